@@ -1,0 +1,53 @@
+import ./samples { PartSeed, full_kit, grown, oven }
+
+fn ids(spots: [Spot]) -> List<Text> { spots.map(spot => spot.id) }
+
+test "spots that share parts share one teardown" {
+  sheet = plan(oven, oven.spots[..2], full_kit)
+  expect sheet.removals == [0, 2, 3, 4]
+  expect sheet.refits == [4, 3, 2, 0]
+  expect sheet.minutes(oven) == 31
+}
+
+test "each spot is inspected as soon as it's bare" {
+  sheet = plan(oven, oven.spots, full_kit)
+  expect List.filled_by(6, steps => ids(sheet.spots_after(steps)).join(" "))
+    == ["feet", "", "spindle", "", "runner", "shaft"]
+}
+
+test "nothing comes off for a pick that's out of reach" {
+  sheet = plan(oven, oven.spots[..2], Kit { tools: [:screwdriver], access: :off })
+  expect sheet.removals == [0, 3]
+  expect ids(sheet.spots()) == ["runner"] and ids(sheet.missed) == ["shaft"]
+}
+
+test "no picks make an empty sheet" {
+  expect plan(oven, [], full_kit) == Sheet { removals: [], looks: [], refits: [], missed: [] }
+}
+
+test "following a sheet never traps a part, and leaves the machine whole" (
+  seeds: List<PartSeed>,
+  spot_bits: List<u8>,
+  kit: Kit,
+) {
+  machine = grown(seeds, spot_bits)
+  sheet = plan(machine, machine.spots, kit)
+  var off = Set<Text>(), seen = sheet.spots_after(0).size
+  for step, position in sheet.removals {
+    part = machine.parts[position]
+    expect part.beneath.all(name => off.has(name))
+    expect off.add(part.name)
+    for spot in sheet.spots_after(step + 1) {
+      expect spot.behind.all(name => off.has(name))
+      seen += 1
+    }
+  }
+
+  for position in sheet.refits {
+    part = machine.parts[position]
+    expect part.beneath.all(name => off.has(name))
+    expect off.swap_remove(part.name)
+  }
+
+  expect off.is_empty() and seen + sheet.missed.size == machine.spots.size
+}
