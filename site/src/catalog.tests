@@ -1,0 +1,22 @@
+test "no two machines or spots share an id or a title" {
+  spots = machines.flat_map(machine => machine.spots)
+  expect Set.of(machines.map(machine => machine.id)).size == machines.size
+  expect Set.of(spots.map(spot => spot.id)).size == spots.size
+  expect Set.of(spots.map(spot => spot.title)).size == spots.size
+}
+
+test "every entry is written out in full" {
+  for machine in machines {
+    expect machine.caution != ""
+    for part in machine.parts { expect part.removal != "" and part.refit != "" }
+    for spot in machine.spots {
+      expect spot.why != "" and spot.neglect != "" and spot.wording != ""
+    }
+  }
+}
+
+test "every part is in the way of some spot" {
+  for machine in machines {
+    expect Set.of(machine.spots.flat_map(spot => machine.way_to(spot))).size == machine.parts.size
+  }
+}
