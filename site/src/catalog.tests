@@ -1,3 +1,5 @@
+import ./rules/machine { Soil }
+
 test "no two machines or spots share an id or a title" {
   spots = machines.flat_map(machine => machine.spots)
   expect Set.of(machines.map(machine => machine.id)).size == machines.size
@@ -19,4 +21,10 @@ test "every part is in the way of some spot" {
   for machine in machines {
     expect Set.of(machine.spots.flat_map(spot => machine.way_to(spot))).size == machine.parts.size
   }
+}
+
+test "there are eight machines and 49 spots, with some of each soil" {
+  spots = machines.flat_map(machine => machine.spots)
+  expect machines.size == 8 and spots.size == 49
+  for soil in Soil.all { expect spots.any(spot => spot.soil == soil) }
 }
