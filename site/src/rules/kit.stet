@@ -34,3 +34,15 @@ pub data Kit { tools: List<Tool>, access: Access }
 Tool is Json
 Access is Json
 Kit is Json
+
+// Packs a tool, or leaves it behind.
+pub fn Kit.with_tool(self, tool: Tool, is_packed: Bool) -> Kit {
+  claim result.access == @access
+  claim every other: Tool {
+    result.tools.has(other) == if other == tool { is_packed } else { @tools.has(other) }
+  }
+
+  var tools = @tools.filter(other => other != tool)
+  if is_packed { tools.push(tool) }
+  Kit { tools, access: @access }
+}

@@ -1,0 +1,91 @@
+// The catalog's filters, what they show, and the count beside each choice.
+import text_search
+import ./kit { Access, Kit, Tool }
+import ./machine { Machine, Soil, Spot }
+import ./reach { is_reachable }
+
+// What she's looking for. A facet that's none lets everything through.
+pub data Interest { machine: Text? = none, soil: Soil? = none, minutes: Int? = none }
+
+pub data Filters { kit: Kit, interest: Interest }
+
+pub type Choice =
+  | machine(Text?)
+  | soil(Soil?)
+  | minutes(Int?)
+  | access(Access)
+  | tool(tool: Tool, is_packed: Bool)
+
+// Both a click and the count beside it go through here, which is why they can't disagree.
+pub fn Filters.after(self, choice: Choice) -> Filters {
+  var next = self
+  match choice {
+    :machine(id) => next.interest.machine = id
+    :soil(soil) => next.interest.soil = soil
+    :minutes(limit) => next.interest.minutes = limit
+    :access(access) => next.kit.access = access
+    :tool(tool, is_packed) => next.kit = @kit.with_tool(tool, is_packed)
+  }
+
+  next
+}
+
+// A spot, with the machine that it's in.
+pub data Entry { machine: Frozen<Machine>, spot: Spot }
+
+pub fn entries_of(machines: [Machine]) -> List<Entry> {
+  machines.flat_map(machine => {
+    shared = Frozen.of(machine)
+    machine.spots.map(spot => Entry { machine: shared, spot })
+  })
+}
+
+fn Interest.includes(self, entry: Entry) -> Bool {
+  if @machine is some(id) and id != entry.machine.id { return false }
+  if @soil is some(soil) and soil != entry.spot.soil { return false }
+  if @minutes is some(limit) and entry.machine.minutes_for(entry.spot) > limit { return false }
+  true
+}
+
+fn Filters.shows(self, entry: Entry) -> Bool {
+  @interest.includes(entry) and is_reachable(entry.machine, entry.spot, @kit)
+}
+
+pub fn shown(entries: [Entry], filters: Filters) -> List<Entry> {
+  claim every entry in result { is_reachable(entry.machine, entry.spot, filters.kit) }
+  claim if filters.interest == Interest {} {
+    result.size == entries.count(entry => is_reachable(entry.machine, entry.spot, filters.kit))
+  }
+
+  entries.filter(entry => filters.shows(entry))
+}
+
+// The entries that she'd be shown if only she could reach them.
+pub fn ruled_out(entries: [Entry], filters: Filters) -> List<Entry> {
+  claim every entry in result { not is_reachable(entry.machine, entry.spot, filters.kit) }
+
+  entries.filter(entry => filters.interest.includes(entry) and not filters.shows(entry))
+}
+
+pub fn count_for(entries: [Entry], filters: Filters, choice: Choice) -> Int {
+  claim result == shown(entries, filters.after(choice)).size
+
+  next = filters.after(choice)
+  entries.count(entry => next.shows(entry))
+}
+
+// The entries that have every word in their title, machine, soil, signs or the parts in their way.
+pub fn search(entries: [Entry], query: Str) -> List<Entry> {
+  words = text_search.fold(query).words().list().map(word => Text(word))
+  if words.is_empty() { return entries.list() }
+  entries.filter(entry => {
+    text = text_search.fold(searched_text(entry))
+    words.all(word => text.contains(word))
+  })
+}
+
+fn searched_text(entry: Entry) -> Text {
+  (machine, spot) = (entry.machine, entry.spot)
+  parts = machine.way_to(spot).map(part => machine.parts[part].name).join(" ")
+  "{spot.title} {machine.name} {spot.soil.label} {spot.neglect} {parts}"
+}

@@ -1,0 +1,44 @@
+import ./samples { full_kit, grown, oven }
+
+const everything = Filters { kit: full_kit, interest: Interest {} }
+
+fn sample_entries() -> List<Entry> { entries_of([oven, grown([], [0])]) }
+
+fn ids(entries: [Entry]) -> Text { entries.map(entry => entry.spot.id).join(" ") }
+
+fn shown_after(choices: [Choice]) -> Text {
+  var filters = everything
+  for choice in choices { filters = filters.after(choice) }
+  ids(shown(sample_entries(), filters))
+}
+
+test "each facet narrows the list, and they combine" {
+  expect shown_after([]) == "shaft runner spindle feet 0"
+  expect shown_after([:machine("oven")]) == "shaft runner spindle feet"
+  expect shown_after([:soil(:food)]) == "runner 0"
+  expect shown_after([:access(:off)]) == "runner spindle feet 0"
+  expect shown_after([:tool(:screwdriver, false)]) == "spindle feet 0"
+  expect shown_after([:soil(:food), :machine("oven")]) == "runner"
+}
+
+test "a later choice in a facet replaces the earlier one" {
+  expect shown_after([:soil(:food), :soil(:dust)]) == "feet"
+  expect shown_after([:soil(:food), :soil(none)]) == shown_after([])
+  expect shown_after([:tool(:wrench, false), :tool(:wrench, true)]) == shown_after([])
+}
+
+test "a spot that takes exactly the time she has is shown" {
+  expect shown_after([:minutes(10)]) == "runner spindle feet 0"
+  expect shown_after([:minutes(9)]) == "spindle feet 0"
+}
+
+test "only spots of interest are listed as ruled out" {
+  filters = everything.after(:tool(:screwdriver, false)).after(:soil(:grease))
+  expect ids(ruled_out(sample_entries(), filters)) == "shaft"
+}
+
+test "a search needs every word, in any order or case" {
+  expect ids(search(sample_entries(), " PANEL  oven ")) == "shaft runner"
+  expect ids(search(sample_entries(), "panel knob")) == ""
+  expect search(sample_entries(), "  ").size == 5
+}
