@@ -3,12 +3,10 @@ import ./space { Pair }
 
 pub type Outline = List<Pair>
 
-// Curves are made of straight pieces that each turn by no more than this many degrees.
-const smoothness = 12.0
-
+// A curve is made of straight pieces, and a wider one needs more of them to look smooth.
 pub fn arc(center: Pair, radius: F64, degrees: Pair) -> Outline {
   sweep = degrees.1 - degrees.0
-  pieces = (sweep / (if radius < 9.0 { 2.5 * smoothness } else { smoothness })).ceil()
+  pieces = (sweep / min(30.0, 54.0 / radius.sqrt())).ceil()
   List.filled_by(pieces.to_int_clamped(1, 360) + 1, at => {
     angle = (degrees.0 + sweep * F64(at) / pieces).to_radians()
     (center.0 + radius * angle.cos(), center.1 + radius * angle.sin())

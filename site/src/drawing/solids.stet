@@ -42,7 +42,9 @@ fn Ends.is_shaded(self, face: Face, corner: Int) -> Bool {
 
 // A solid that changes evenly from one outline to another. What's already drawn shows through the
 // holes in its near end.
-pub fn loft(face: Face, far: [Pair], near: [Pair], span: Pair, holes: [Outline] = []) -> Solid {
+fn loft(face: Face, far: [Pair], near: [Pair], span: Pair, holes: [Outline] = []) -> Solid {
+  require far.size == near.size
+
   ends = Ends(face, far, near, span)
   walls = ends.walls()
   var lit = List<List<Dot>>(), shaded = List<List<Dot>>(), edges = List<List<Dot>>()
@@ -77,7 +79,10 @@ pub fn rod(face: Face, center: Pair, radius: F64, span: Pair) -> Solid {
 }
 
 pub fn cone(face: Face, center: Pair, radii: Pair, span: Pair) -> Solid {
-  loft(face, circle(center, radii.0), circle(center, radii.1), span)
+  near = circle(center, radii.1)
+  scale = radii.0 / radii.1
+  far = near.map(((u, v)) => (center.0 + (u - center.0) * scale, center.1 + (v - center.1) * scale))
+  loft(face, far, near, span)
 }
 
 // A recess with a convex outline. The span runs from its floor to its rim.
