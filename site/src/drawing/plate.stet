@@ -15,7 +15,7 @@ pub fn grime(spot: Str, take stain: Solid, on_part: Text? = none) -> Layer {
   Layer { part: on_part, spot, strokes: stain }
 }
 
-// How far a part travels when it comes off: out of the front first, then right, then up. Its number
+// How far a part travels when it comes off: out of the front first, then up, then right. Its number
 // stands beside it at this hour of a clock face.
 pub data Move { part: Text, out: F64 = 0.0, right: F64 = 0.0, up: F64 = 0.0, hour: F64 }
 
@@ -62,7 +62,7 @@ fn callout(move: Move, dots: [Dot]) -> Callout {
   route = [
     Point { x: 0, y: 0, z: 0 },
     Point { x: 0, y: move.out, z: 0 },
-    Point { x: move.right, y: move.out, z: 0 },
+    Point { x: 0, y: move.out, z: move.up },
     Point { x: move.right, y: move.out, z: move.up },
   ].map(point => point.on_paper())
 
