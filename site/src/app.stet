@@ -5,7 +5,7 @@ view Page() {
   <Stencils/>
   <main class="flow">
     <h1>"Where Kitchen Grime Hides"</h1>
-    for machine in catalog.machines[..4] {
+    for machine in catalog.machines {
       drawn = plate_of(machine.id)
       all = List.filled_by(machine.parts.size, part => Size(part))
       <div class="columns">

@@ -1,7 +1,7 @@
 import ./catalog
 
 test "each spot is drawn once, on its own machine's plate" {
-  for machine in catalog.machines[..4] {
+  for machine in catalog.machines {
     drawn = draw(machine).pieces.filter_map(piece => piece.spot)
     expect drawn.sorted() == machine.spots.map(spot => spot.id).sorted()
   }

@@ -69,3 +69,10 @@ pub fn stain(face: Face, level: F64, trail: [Pair], spread: F64 = 4.0) -> Solid 
 
   [Stroke { ink: :grime, lines: blotches }]
 }
+
+// A cage of wire, with hoops that follow an outline and a bar at every third corner of it.
+pub fn cage(outline: [Pair], z: Pair, hoops: Int) -> Solid {
+  var lines = spaced(z, hoops).map(level => Face.top.dots(outline, level))
+  for corner in 0..outline.size by 3 { lines.push([lines[0][corner], lines[hoops - 1][corner]]) }
+  [Stroke { ink: :edge, lines }]
+}

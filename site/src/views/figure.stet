@@ -5,7 +5,7 @@ import ../drawing/plate { Callout, Plate, balloon_radius }
 import ../drawing/space { Frame }
 import ../rules/machine { Spot }
 
-live plates = catalog.machines[..4].map(machine => Frozen.of(atlas.draw(machine)))
+live plates = catalog.machines.map(machine => Frozen.of(atlas.draw(machine)))
 
 pub fn plate_of(id: Str) -> Frozen<Plate> {
   @plates.first_where(drawn => drawn.id == id) else panic("a machine has no plate")
