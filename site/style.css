@@ -25,3 +25,28 @@
 [data-soil="scale"] { --soil: light-dark(#0f7fa6, #62d0f5) }
 [data-soil="dust"] { --soil: light-dark(#687080, #b4bccb) }
 [data-soil="pests"] { --soil: light-dark(#6c3cb5, #bd9bff) }
+
+h1, h2, h3 { margin: 0; font-family: var(--font-heading); font-weight: 700; letter-spacing: 0 }
+p { margin: 0 }
+
+.eyebrow {
+  color: var(--muted-foreground);
+  font: 700 0.72rem / 1.4 var(--font-sans);
+  letter-spacing: 0.07em;
+  text-transform: uppercase;
+}
+
+.tags { display: flex; margin: 0; padding: 0; flex-wrap: wrap; gap: 0.2rem 0.8rem; font-size: 0.82rem }
+.tag { display: flex; margin: 0; align-items: center; gap: 0.3em; white-space: nowrap }
+.swatch { flex: none; width: 0.8em; height: 0.8em; background: var(--soil); border-radius: 60% 40% 55% 45% }
+
+.own-icon {
+  flex: none;
+  width: 1.1em;
+  height: 1.1em;
+  fill: none;
+  stroke: currentColor;
+  stroke-width: 2;
+  stroke-linecap: round;
+  stroke-linejoin: round;
+}

@@ -1,27 +1,17 @@
-import ./catalog
-import ./views/figure { Figure, Pose, Stencils, plate_of }
+// A catalog of the dirt traps in kitchen equipment, for a hygiene auditor.
+import site
+import ./views/browse { Browse }
+import ./views/figure { Stencils }
+
+const config = site.Config { base: "./" }
 
 view Page() {
   <Stencils/>
-  <main class="flow">
+  <header class="masthead">
     <h1>"Where Kitchen Grime Hides"</h1>
-    for machine in catalog.machines {
-      drawn = plate_of(machine.id)
-      all = List.filled_by(machine.parts.size, part => Size(part))
-      <div class="columns">
-        <Figure
-          drawn={drawn}
-          pose={Pose { soiled: machine.spots }}
-          frame={drawn.frame(all)}
-          label={machine.name}
-        />
-        <Figure
-          drawn={drawn}
-          pose={Pose { off: all, lit: all, soiled: machine.spots }}
-          frame={drawn.frame(all)}
-          label="{machine.name}, exploded"
-        />
-      </div>
-    }
-  </main>
+  </header>
+  <main><Browse/></main>
+  <footer>
+    "Every machine, drawing and spot here is invented, as an illustration. On real equipment, follow its maker's manual and the site's safety rules."
+  </footer>
 }

@@ -1,6 +1,15 @@
 import test_tabs { css, open_tab }
 
-test "the exploded slicer has its seven parts numbered" with test_tabs {
+with test_tabs
+
+test "a card says what its spot takes, counting every part in the way" {
   tab = open_tab("/")
-  expect tab.texts(css("[aria-label^='Meat slicer'] .balloon")).join(" ") == "1 2 3 4 5 6 7"
+
+  // The pusher, carriage and sharpener take a minute each, the guard two, and the look one.
+  expect tab.texts(css(".spot-card .words", showing: "Behind the blade guard"))
+    == ["Meat slicer Behind the blade guard Food residue 6 min Switched off Cut gloves"]
+}
+
+test "the page says that it's all invented" {
+  expect open_tab("/").has_text(css("footer"), "invented, as an illustration")
 }

@@ -21,7 +21,7 @@
 .ink-pipe_core { fill: none; stroke: var(--metal); stroke-width: 3.2 }
 .ink-grime { fill: var(--soil) }
 
-.piece { transition: translate 0.6s cubic-bezier(0.3, 0, 0.2, 1) }
+.piece, .pin { transition: translate 0.6s cubic-bezier(0.3, 0, 0.2, 1) }
 .piece.lit { --metal: var(--lit) }
 .piece.stuck { --metal: var(--stuck) }
 
@@ -29,8 +29,10 @@
 
 .balloon { fill: var(--paper); stroke: var(--ink); stroke-width: 1 }
 .balloon text { fill: var(--ink) }
+.pin path { fill: var(--soil); stroke: var(--paper); stroke-width: 1.5 }
+.pin text { fill: var(--paper) }
 .figure text { stroke: none; font: 700 13px var(--font-sans); text-anchor: middle; dominant-baseline: central }
 
 @media (prefers-reduced-motion: reduce) {
-  .piece { transition: none }
+  .piece, .pin { transition: none }
 }

@@ -92,3 +92,10 @@ pub fn Plate.spot_frame(self, spot: Str, off: [Size]) -> Frame {
   stain = @pieces.first_where(it => it.spot == spot) else panic("a spot isn't on its plate")
   Frame.around(stain.frame.corners().map(dot => dot.plus(@shift(stain, off))))
 }
+
+// A view of a spot and its surroundings. It leans toward the middle of the machine, so that a spot
+// at the edge isn't shown beside empty paper.
+pub fn Plate.close_up(self, spot: Str, off: [Size]) -> Frame {
+  center = @spot_frame(spot, off).center().toward(@frame(off).center(), 0.45)
+  Frame { left: center.x - 180.0, top: center.y - 120.0, width: 360, height: 240 }
+}

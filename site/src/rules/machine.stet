@@ -140,3 +140,10 @@ pub fn marked(marks: [Bool]) -> List<Size> {
 pub fn Machine.minutes_for(self, spot: Spot) -> Int {
   spot.look_minutes + @way_to(spot).sum(part => Int(@parts[part].minutes))
 }
+
+// Parts have numbers on a drawing, so spots have letters.
+pub fn Machine.letter_of(self, spot: Spot) -> Text {
+  position =
+    @spots.find_where(other => other.id == spot.id) else panic("it's another machine's spot")
+  "ABCDEFGHIJKLMNOPQRSTUVWXYZ"[position..position + 1]
+}

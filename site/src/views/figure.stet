@@ -1,9 +1,9 @@
 // Draws a machine with some of its parts off.
 import ../atlas
 import ../catalog
-import ../drawing/plate { Callout, Plate, balloon_radius }
+import ../drawing/plate { Plate, balloon_radius }
 import ../drawing/space { Frame }
-import ../rules/machine { Spot }
+import ../rules/machine { Machine, Spot }
 
 live plates = catalog.machines.map(machine => Frozen.of(atlas.draw(machine)))
 
@@ -60,18 +60,28 @@ pub view Figure(drawn: Plate, pose: Pose, frame: Frame, label: Str, children: vi
       />
     }
     children()
-    for part in pose.off {
-      <Balloon number={part + 1} callout={drawn.callouts[part]}/>
-    }
   </svg>
 }
 
-view Balloon(number: Int, callout: Callout) {
-  (from, to) = (callout.anchor.plus(callout.shift), callout.balloon.plus(callout.shift))
+// The numbers of the parts that are off.
+pub view Balloons(drawn: Plate, off: [Size]) {
+  for part in off {
+    callout = drawn.callouts[part]
+    (from, to) = (callout.anchor.plus(callout.shift), callout.balloon.plus(callout.shift))
+    <g class="balloon">
+      <line x1={from.x} y1={from.y} x2={to.x} y2={to.y}/>
+      <circle cx={to.x} cy={to.y} r={balloon_radius}/>
+      <text x={to.x} y={to.y}>"{part + 1}"</text>
+    </g>
+  }
+}
 
-  <g class="balloon">
-    <line x1={from.x} y1={from.y} x2={to.x} y2={to.y}/>
-    <circle cx={to.x} cy={to.y} r={balloon_radius}/>
-    <text x={to.x} y={to.y}>"{number}"</text>
+// A lettered pin that's stuck in a spot's grime.
+pub view Pin(machine: Machine, spot: Spot, off: [Size]) {
+  tip = plate_of(machine.id).spot_frame(spot.id, off).center()
+
+  <g class="pin" data-soil={spot.soil} style.translate="{tip.x}px {tip.y}px">
+    <path d="M0 0 -7.5 -14 A9.5 9.5 0 1 1 7.5 -14Z"/>
+    <text y="-20">{machine.letter_of(spot)}</text>
   </g>
 }

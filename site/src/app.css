@@ -1,0 +1,19 @@
+.masthead, main, footer { padding-inline: max(clamp(0.9rem, 2.5vw, 2rem), 50% - 45rem) }
+
+.masthead {
+  position: sticky;
+  top: 0;
+  z-index: 5;
+  display: flex;
+  align-items: center;
+  justify-content: space-between;
+  gap: 0.75rem;
+  height: 3.5rem;
+  color: var(--on-yellow);
+  background: var(--yellow);
+  border-bottom: 2px solid var(--on-yellow);
+}
+
+h1 { font-size: clamp(1.05rem, 3.4vw, 1.75rem); line-height: 1; text-transform: uppercase }
+main { padding-block: 1.25rem 2.5rem }
+footer { padding-block: 1.25rem; color: var(--muted-foreground); font-size: 0.85rem; border-top: 1px solid var(--rule) }

@@ -1,0 +1,12 @@
+.spot-card {
+  position: relative;
+  margin: 0;
+  overflow: hidden;
+  background: var(--paper);
+  border: 1px solid var(--rule);
+  border-radius: var(--radius);
+}
+
+.spot-card > :global(.figure) { aspect-ratio: 3 / 2 }
+.words { display: grid; gap: 0.3rem; padding: 0.7rem 0.85rem 0.85rem; border-top: 1px solid var(--rule) }
+h3 { font-size: 1.25rem; line-height: 1.15 }
