@@ -50,3 +50,5 @@ p { margin: 0 }
   stroke-linecap: round;
   stroke-linejoin: round;
 }
+
+.lacking { color: var(--alarm); font-size: 0.85rem }

@@ -1,8 +1,32 @@
-.cards {
+.lede { margin-bottom: 1rem; font-size: 1.02rem }
+.workbench { display: grid; grid-template-columns: 14.5rem minmax(0, 1fr); gap: 2rem; margin-top: 1.5rem }
+section { display: grid; grid-template-columns: minmax(0, 1fr); gap: 1rem; align-content: start }
+
+.toolbar { display: flex; flex-wrap: wrap; align-items: center; gap: 0.5rem }
+.toolbar h2 { flex: 1 1 auto; font-size: 1.6rem; outline: none }
+.toolbar input { width: 15rem }
+.drawer-button { display: none }
+.done { position: sticky; bottom: 0; width: 100%; margin-top: 1rem }
+
+ul {
   display: grid;
   grid-template-columns: repeat(auto-fill, minmax(min(16rem, 100%), 1fr));
   gap: 1rem;
   margin: 0;
   padding: 0;
   list-style: none;
+}
+
+.nothing { padding: 3rem 1rem; text-align: center; border: 1px dashed var(--muted-foreground); border-radius: var(--radius) }
+.ruled-out summary { font: 700 1.25rem var(--font-heading) }
+.ruled-out ul { margin-top: 1rem }
+.ruled-out li { margin: 0; padding-left: 0.75rem; border-left: 3px solid var(--stuck) }
+
+@media (max-width: 52rem) {
+  .lede { font-size: 0.92rem }
+  .workbench { grid-template-columns: minmax(0, 1fr); margin-top: 1rem }
+  aside { display: none }
+  .toolbar h2 { flex-basis: 60%; font-size: 1.4rem }
+  .toolbar input { flex: 1 1 45%; width: 0 }
+  .drawer-button { display: inline-flex }
 }

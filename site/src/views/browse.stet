@@ -1,12 +1,106 @@
 // The catalog's screen.
-import ../catalog
-import ../rules/facets
+import icons { Icon }
+import widgets/dialog
+import ../audit
+import ../browsing
+import ../rules/reach { shortfall }
+import ../words
 import ./card { Card }
-
-live entries = facets.entries_of(catalog.machines)
+import ./filters { FilterForm }
+import ./lineup { Lineup }
 
 pub view Browse() {
-  <ul class="cards">
-    for entry in @entries key entry.spot.id { <Card machine={entry.machine} spot={entry.spot}/> }
-  </ul>
+  <p class="lede">
+    <strong>"The worktops will be clean. "</strong>
+    "Here are {browsing.entries.size} places that nobody opens, on eight illustrative machines. Say what's in your bag, and see which you can reach today."
+  </p>
+  <Lineup/>
+  <div class="workbench">
+    <aside><FilterForm/></aside>
+    <section aria-label="Spots">
+      <Toolbar/>
+      <Cards/>
+      if not browsing.ruled_out.is_empty() { <RuledOut/> }
+    </section>
+  </div>
+}
+
+view Toolbar() {
+  <div class="toolbar">
+    <h2 id="tally" tabindex="-1" aria-live="polite">
+      "{browsing.shown.size.with_noun("spot", "spots")} within reach"
+    </h2>
+    if browsing.is_narrowed {
+      <button
+        class="ghost"
+        on.click={
+          browsing.clear()
+          Window.focus("tally")
+        }
+      >
+        "Clear filters"
+      </button>
+    }
+    <input
+      type="search"
+      aria-label="Search"
+      placeholder="Search: seal, pink, fan…"
+      value={browsing.query}
+      on.input={browsing.search_for(value)}
+    />
+    <FilterDrawer/>
+  </div>
+}
+
+// A narrow screen has no room for the facets beside the list.
+view FilterDrawer() {
+  var is_open = false
+
+  <button class="drawer-button" on.click={@is_open = true}>
+    <Icon name={icons.sliders_horizontal}/>"Bag and filters"
+  </button>
+  if @is_open {
+    <dialog.Sheet side={:bottom} aria-label="Bag and filters" on.close={@is_open = false}>
+      <FilterForm/>
+      <button class="primary done" on.click={@is_open = false}>
+        "Show {browsing.shown.size.with_noun("spot", "spots")}"
+      </button>
+    </dialog.Sheet>
+  }
+}
+
+view Cards() {
+  if browsing.shown.is_empty() {
+    <p class="nothing">
+      if browsing.ruled_out.is_empty() {
+        "No spot matches. Try other words, or clear the filters."
+      } else {
+        "Every spot that matches is out of reach today."
+      }
+    </p>
+  } else {
+    <ul class="cards">
+      for entry in browsing.shown key entry.spot.id {
+        <Card machine={entry.machine} spot={entry.spot}/>
+      }
+    </ul>
+  }
+}
+
+view RuledOut() {
+  <details class="ruled-out">
+    <summary>"{browsing.ruled_out.size} ruled out by today's bag and access"</summary>
+    <ul>
+      for entry in browsing.ruled_out key entry.spot.id {
+        (machine, spot) = (entry.machine, entry.spot)
+        <li>
+          <p class="eyebrow">{machine.name}</p>
+          <p>{spot.title}</p>
+          <p class="lacking">
+            {words.needs(shortfall(machine, machine.way_to(spot), audit.todays_kit))}
+          </p>
+        </li>
+      }
+    </ul>
+  </details>
 }

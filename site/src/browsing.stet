@@ -1,0 +1,29 @@
+// What she's looking for in the catalog just now. Unlike her kit, this starts afresh at a reload.
+import ./audit
+import ./catalog
+import ./rules/facets { Choice, Filters, Interest }
+
+pub live entries = facets.entries_of(catalog.machines)
+
+pub var query = ""
+pub var interest = Interest {}
+
+live filters = Filters { kit: audit.todays_kit, interest: @interest }
+live found = facets.search(@entries, @query)
+
+pub live shown = facets.shown(@found, @filters)
+pub live ruled_out = facets.ruled_out(@found, @filters)
+pub live is_narrowed = @query != "" or @interest != Interest {}
+
+pub fn count_for(choice: Choice) -> Int { facets.count_for(@found, @filters, choice) }
+
+pub fn choose(choice: Choice) {
+  next = @filters.after(choice)
+  @interest = next.interest
+  if next.kit != audit.todays_kit { audit.set_kit(next.kit) }
+}
+
+pub fn search_for(text: Str) { @query = text }
+
+// Her bag and her access are facts about today, so this leaves them alone.
+pub fn clear() { (@query, @interest) = ("", Interest {}) }

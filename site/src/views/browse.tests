@@ -1,0 +1,94 @@
+import test_tabs { BrowserTab, css, open_blank_tab, open_tab }
+import ../helpers { choose, titles }
+
+with test_tabs
+
+test "leaving the screwdriver behind rules out all that's beneath a screwed panel" {
+  tab = open_tab("/")
+  choose(tab, "Locked out")
+  choose(tab, "Ice machine")
+  expect titles(tab).size == 6
+  choose(tab, "Screwdriver")
+
+  // The curtain and the trough need no tool themselves, but the front panel is over them.
+  expect titles(tab) == ["Along the bin door's hinge", "The coil behind the air filter"]
+  tab.click("4 ruled out by today's bag and access")
+  expect tab.texts(css(".ruled-out li"))[0]
+    == "Ice machine Above the water curtain Needs a screwdriver"
+  choose(tab, "Screwdriver")
+  expect titles(tab).size == 6 and tab.count(css(".ruled-out")) == 0
+}
+
+test "during service the slicer can't be opened at all" {
+  tab = open_tab("/")
+  choose(tab, "In service")
+  choose(tab, "Meat slicer")
+  expect titles(tab) == [] and tab.is_visible("Every spot that matches is out of reach today.")
+}
+
+test "soil and minutes narrow the list together" {
+  tab = open_tab("/")
+  choose(tab, "Mold")
+  choose(tab, "Up to 2 min")
+  expect titles(tab) == ["Along the bin door's hinge", "Behind the drip tray"]
+  expect tab.is_visible("2 spots within reach")
+}
+
+fn expect_count_is_kept(tab: BrowserTab, name: Str) {
+  promised = tab.texts(css(".facet", showing: name))[0]
+  choose(tab, name)
+  expect promised.ends_with(" {tab.count(css(".spot-card"))}")
+}
+
+test "every facet's count is the number of cards that choosing it shows" {
+  set_time_limit(120s)
+  tab = open_tab("/")
+  tab.type("Search", each("", "door"))
+  names = tab.texts(css(".facet .name"))
+  expect names.size == 30
+
+  // Going backward leaves each facet on "any", and going forward piles the choices up.
+  for name in names.reversed() + names { expect_count_is_kept(tab, name) }
+}
+
+test "clearing the filters clears the search too, and keeps the bag and the access" {
+  tab = open_tab("/")
+  choose(tab, "In service")
+  choose(tab, "Wrench")
+  before = titles(tab)
+  choose(tab, "Slime")
+  tab.type("Search", "PINK")
+  expect titles(tab) == ["Behind the bin baffle"]
+  tab.type("Search", "pink elephant")
+  expect tab.is_visible("No spot matches. Try other words, or clear the filters.")
+  tab.click("Clear filters")
+  expect titles(tab) == before and tab.value("Search") == ""
+}
+
+test "the bag outlasts a reload, and is the same in a second tab" {
+  tab = open_tab("/")
+  other = open_tab("/")
+  choose(tab, "Screwdriver")
+  choose(other, "In service")
+  tab.reload()
+  choose(tab, "Dishwasher")
+  choose(other, "Dishwasher")
+  expect titles(tab) == ["Under the rack rails"] and titles(other) == titles(tab)
+}
+
+test "a damaged save doesn't stop the page" {
+  tab = open_blank_tab()
+  tab.store(:local, "audit", "not json")
+  tab.visit("/")
+  choose(tab, "Locked out")
+  expect titles(tab).size == 49
+}
+
+test "on a phone the facets are in a drawer" {
+  tab = open_tab("/")
+  tab.resize(360, 740)
+  tab.click("Bag and filters")
+  choose(tab, "Dust")
+  tab.click("Show 4 spots")
+  expect titles(tab).size == 4 and not tab.overflows_horizontally(css("html"))
+}

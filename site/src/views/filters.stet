@@ -1,0 +1,101 @@
+// The facets beside the list. The number on each control is how many spots a press on it shows.
+import ../audit
+import ../browsing
+import ../rules/facets { Choice }
+import ../rules/kit { Access, Tool }
+import ../rules/machine { Soil }
+import ./tags { AccessIcon, ToolIcon }
+
+const time_limits = [2, 5, 10]
+
+pub view FilterForm() {
+  <form aria-label="Filters">
+    <p class="hint">"Each number is how many spots you'll see if you press it."</p>
+    <fieldset>
+      <legend class="eyebrow">"Equipment can be"</legend>
+      for access in Access.all {
+        <Option
+          choice={:access(access)}
+          label={access.label}
+          is_chosen={audit.todays_kit.access == access}
+          name="access"
+        >
+          <AccessIcon access={access}/>
+        </Option>
+      }
+      <p class="hint">{meaning(audit.todays_kit.access)}</p>
+    </fieldset>
+    <fieldset>
+      <legend class="eyebrow">"In my bag"</legend>
+      for tool in Tool.all { <ToolOption tool={tool}/> }
+    </fieldset>
+    <fieldset>
+      <legend class="eyebrow">"Minutes for a spot"</legend>
+      <Option
+        choice={:minutes(none)}
+        label="Any time"
+        is_chosen={browsing.interest.minutes is none}
+        name="minutes"
+      />
+      for limit in time_limits {
+        <Option
+          choice={:minutes(limit)}
+          label="Up to {limit} min"
+          is_chosen={browsing.interest.minutes == limit}
+          name="minutes"
+        />
+      }
+    </fieldset>
+    <fieldset>
+      <legend class="eyebrow">"Type of soil"</legend>
+      <Option
+        choice={:soil(none)}
+        label="Any soil"
+        is_chosen={browsing.interest.soil is none}
+        name="soil"
+      />
+      for soil in Soil.all {
+        <Option
+          choice={:soil(soil)}
+          label={soil.label}
+          is_chosen={browsing.interest.soil == soil}
+          name="soil"
+        >
+          <span class="swatch" data-soil={soil}></span>
+        </Option>
+      }
+    </fieldset>
+  </form>
+}
+
+table meaning(access: Access) -> Str {
+  :running  => "Nothing may be stopped."
+  :off      => "Stopped, but still hot or plugged in."
+  :isolated => "Unplugged, drained and cold."
+}
+
+view Option(choice: Choice, label: Str, is_chosen: Bool, name: HtmlName, children: view()) {
+  count = browsing.count_for(choice)
+
+  <label class="facet" class.chosen={is_chosen} class.barren={count == 0}>
+    <input type="radio" name={name} checked={is_chosen} on.change={browsing.choose(choice)}/>
+    children()
+    <span class="name">{label}</span>
+    <span class="count">" {count}"</span>
+  </label>
+}
+
+view ToolOption(tool: Tool) {
+  is_packed = audit.todays_kit.tools.has(tool)
+  choice = Choice.tool(tool, not is_packed)
+
+  <label class="facet" class.left-behind={not is_packed}>
+    <input type="checkbox" checked={is_packed} on.change={browsing.choose(choice)}/>
+    <ToolIcon tool={tool}/>
+    <span class="name">{tool.label}</span>
+    <span class="hint">
+      if is_packed { " without" } else { " with" }
+    </span>
+    <span class="count">" {browsing.count_for(choice)}"</span>
+  </label>
+}
