@@ -1,5 +1,6 @@
 @import "stet/look";
 @import "./styles/figure.css";
+@import "./styles/manual.css";
 
 @palette { color: #b5440f; gray: warm; buttons: ink }
 
@@ -25,6 +26,8 @@
 [data-soil="scale"] { --soil: light-dark(#0f7fa6, #62d0f5) }
 [data-soil="dust"] { --soil: light-dark(#687080, #b4bccb) }
 [data-soil="pests"] { --soil: light-dark(#6c3cb5, #bd9bff) }
+
+:root:has(:modal) { overflow: hidden }
 
 h1, h2, h3 { margin: 0; font-family: var(--font-heading); font-weight: 700; letter-spacing: 0 }
 p { margin: 0 }

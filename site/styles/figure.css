@@ -27,6 +27,9 @@
 
 .guide { fill: none; stroke: var(--ink); stroke-width: 0.7; stroke-dasharray: 8 3 1 3; opacity: 0.6 }
 
+.balloon, .guide { animation: appear 0.4s 0.25s backwards }
+@keyframes appear { from { opacity: 0 } }
+
 .balloon { fill: var(--paper); stroke: var(--ink); stroke-width: 1 }
 .balloon text { fill: var(--ink) }
 .pin path { fill: var(--soil); stroke: var(--paper); stroke-width: 1.5 }
@@ -35,4 +38,5 @@
 
 @media (prefers-reduced-motion: reduce) {
   .piece, .pin { transition: none }
+  .balloon, .guide { animation: none }
 }

@@ -8,6 +8,7 @@ import ../words
 import ./card { Card }
 import ./filters { FilterForm }
 import ./lineup { Lineup }
+import ./links { SpotLink }
 
 pub view Browse() {
   <p class="lede">
@@ -95,7 +96,7 @@ view RuledOut() {
         (machine, spot) = (entry.machine, entry.spot)
         <li>
           <p class="eyebrow">{machine.name}</p>
-          <p>{spot.title}</p>
+          <p><SpotLink id={spot.id}>{spot.title}</SpotLink></p>
           <p class="lacking">
             {words.needs(shortfall(machine, machine.way_to(spot), audit.todays_kit))}
           </p>

@@ -10,3 +10,8 @@
 .spot-card > :global(.figure) { aspect-ratio: 3 / 2 }
 .words { display: grid; gap: 0.3rem; padding: 0.7rem 0.85rem 0.85rem; border-top: 1px solid var(--rule) }
 h3 { font-size: 1.25rem; line-height: 1.15 }
+
+/* The title's link covers the whole card. */
+.cover { color: inherit; text-decoration: none }
+.cover::after { position: absolute; inset: 0; content: "" }
+.spot-card:hover { border-color: var(--ink) }

@@ -1,6 +1,7 @@
 // One spot in the catalog's list.
 import ../rules/machine { Machine, Spot }
 import ./figure { Figure, Pin, Pose, plate_of }
+import ./links { SpotLink }
 import ./tags { SpotTags }
 
 pub view Card(machine: Machine, spot: Spot) {
@@ -18,7 +19,7 @@ pub view Card(machine: Machine, spot: Spot) {
     </Figure>
     <div class="words">
       <p class="eyebrow">{machine.name}</p>
-      <h3>{spot.title}</h3>
+      <h3><SpotLink class="cover" id={spot.id}>{spot.title}</SpotLink></h3>
       <SpotTags machine={machine} spot={spot}/>
     </div>
   </li>

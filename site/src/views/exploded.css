@@ -1,0 +1,7 @@
+figure { display: grid; grid-template-columns: minmax(0, 1fr); gap: 0.6rem; align-content: start; margin: 0 }
+figure :global(.zoomable-frame) { background: var(--paper); border: 1px solid var(--rule) }
+figure :global(.figure) { aspect-ratio: 5 / 4; max-height: 62vh; stroke-width: 1 }
+.controls, .slider { display: flex; align-items: center; gap: 0.6rem; white-space: nowrap }
+.controls { gap: 1.25rem }
+.slider, .slider input { flex: 1; min-width: 0 }
+figcaption { color: var(--muted-foreground); font-size: 0.8rem }
