@@ -17,3 +17,13 @@
 h1 { font-size: clamp(1.05rem, 3.4vw, 1.75rem); line-height: 1; text-transform: uppercase }
 main { padding-block: 1.25rem 2.5rem }
 footer { padding-block: 1.25rem; color: var(--muted-foreground); font-size: 0.85rem; border-top: 1px solid var(--rule) }
+
+nav { display: flex; gap: 0.25rem }
+nav a { padding: 0.35rem 0.7rem; color: inherit; font-weight: 700; white-space: nowrap; text-decoration: none; border-radius: var(--radius) }
+nav a:hover { background: #0002 }
+nav a[aria-current] { color: #fff; background: var(--on-yellow) }
+nav small { color: inherit; font-weight: 400 }
+
+@media print {
+  main { padding: 0 }
+}

@@ -2,22 +2,38 @@
 import router
 import site
 import widgets/toasts
+import ./audit
 import ./browsing
 import ./views/browse { Browse }
 import ./views/entry { EntryDialog }
 import ./views/figure { Stencils }
+import ./views/sheets { Sheets }
 
 const config = site.Config { base: "./" }
 
+live shows_sheets = router.query("screen") == "sheets"
 live open_entry = browsing.entries.first_where(it => router.query("spot") == it.spot.id)
 
 view Page() {
   <Stencils/>
-  <header class="masthead">
+  <header class="masthead screen-only">
     <h1>"Where Kitchen Grime Hides"</h1>
+    <nav>
+      <a href="?" aria-current={if not @shows_sheets { "page" }}>
+        "Catalog"
+      </a>
+      <a href="?screen=sheets" aria-current={if @shows_sheets { "page" }}>
+        "Sheets"
+        if audit.pick_count > 0 {
+          <small>" {audit.pick_count.with_noun("spot", "spots")}"</small>
+        }
+      </a>
+    </nav>
   </header>
-  <main><Browse/></main>
-  <footer>
+  <main>
+    if @shows_sheets { <Sheets/> } else { <Browse/> }
+  </main>
+  <footer class="screen-only">
     "Every machine, drawing and spot here is invented, as an illustration. On real equipment, follow its maker's manual and the site's safety rules."
   </footer>
   if @open_entry is some(open) {
@@ -25,7 +41,9 @@ view Page() {
       key={open.spot.id}
       machine={open.machine}
       spot={open.spot}
-      on.close={router.return_to("?")}
+      on.close={
+        if @shows_sheets { router.return_to("?screen=sheets") } else { router.return_to("?") }
+      }
     />
   }
   <toasts.ToastList/>

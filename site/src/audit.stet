@@ -1,13 +1,40 @@
 // Today's audit, which is saved in the browser.
 import json { Json }
 import storage
+import ./catalog
 import ./rules/kit { Kit, Tool }
+import ./rules/machine { Machine, Spot }
+import ./rules/teardown { Sheet }
 
-data Saved { kit: Kit = Kit { tools: Tool.all.list(), access: :off } }
+data Saved { kit: Kit = Kit { tools: Tool.all.list(), access: :off }, picks: List<Text> = [] }
 Saved is Json
 
 live store = storage.slot("audit", Saved {})
 
 pub live todays_kit = @store.value.kit
 
+// These go through the catalog, so a saved pick that it no longer has is ignored.
+pub live picked_machines = catalog.machines.filter(machine => not picks_on(machine).is_empty())
+pub live pick_count = catalog.machines.sum(machine => Int(picks_on(machine).size))
+
 pub fn set_kit(next: Kit) { @store.change(saved => saved.kit = next) }
+
+pub fn is_picked(spot: Spot) -> Bool { @store.value.picks.has(spot.id) }
+
+fn picks_on(machine: Machine) -> List<Spot> { machine.spots.filter(spot => is_picked(spot)) }
+
+pub fn sheet_for(machine: Machine) -> Sheet {
+  teardown.plan(machine, picks_on(machine), @todays_kit)
+}
+
+pub fn pick(spots: [Spot]) {
+  @store.change(saved => {
+    for spot in spots {
+      if not saved.picks.has(spot.id) { saved.picks.push(spot.id) }
+    }
+  })
+}
+
+pub fn drop(spot: Spot) {
+  @store.change(saved => saved.picks.retain(id => id != spot.id))
+}

@@ -28,4 +28,7 @@
 
 @media print {
   .screen-only { display: none !important }
+  html:root { --background: white; --paper: white }
 }
+
+@page { margin: 12mm }

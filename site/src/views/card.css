@@ -15,3 +15,4 @@ h3 { font-size: 1.25rem; line-height: 1.15 }
 .cover { color: inherit; text-decoration: none }
 .cover::after { position: absolute; inset: 0; content: "" }
 .spot-card:hover { border-color: var(--ink) }
+.spot-card > :global(.pick) { position: absolute; top: 0.5rem; right: 0.5rem }

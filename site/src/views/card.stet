@@ -2,6 +2,7 @@
 import ../rules/machine { Machine, Spot }
 import ./figure { Figure, Pin, Pose, plate_of }
 import ./links { SpotLink }
+import ./pick_button { PickButton }
 import ./tags { SpotTags }
 
 pub view Card(machine: Machine, spot: Spot) {
@@ -22,5 +23,6 @@ pub view Card(machine: Machine, spot: Spot) {
       <h3><SpotLink class="cover" id={spot.id}>{spot.title}</SpotLink></h3>
       <SpotTags machine={machine} spot={spot}/>
     </div>
+    <PickButton spot={spot}/>
   </li>
 }

@@ -7,6 +7,7 @@ import ../rules/reach { is_reachable, shortfall }
 import ../words
 import ./copy_button { CopyButton }
 import ./exploded { Exploded }
+import ./pick_button { PickButton }
 import ./removal { Removal }
 import ./tags { SpotTags }
 
@@ -17,6 +18,7 @@ pub view EntryDialog(machine: Machine, spot: Spot, on.close) {
         <p class="eyebrow">"{machine.name} · Spot {machine.letter_of(spot)} · Illustrative"</p>
         <h2>{spot.title}</h2>
       </div>
+      <PickButton spot={spot}/>
       <button class="ghost icon screen-only" aria-label="Close" autofocus on.click={on.close()}>
         <Icon name={icons.x}/>
       </button>

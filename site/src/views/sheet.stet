@@ -1,0 +1,126 @@
+// One machine's teardown sheet, which is laid out to be printed.
+import icons { Icon }
+import ../audit
+import ../rules/machine { Machine, Spot }
+import ../rules/reach { kit_for, shortfall }
+import ../rules/teardown { Sheet }
+import ../words
+import ./figure { Balloons, Figure, Pin, Pose, plate_of }
+import ./links { SpotLink }
+import ./removal { Removal }
+import ./tags { KitTags, MinutesTag }
+
+pub view TeardownSheet(machine: Machine) {
+  plan = audit.sheet_for(machine)
+
+  <article class="teardown" aria-label={machine.name}>
+    <header>
+      <div>
+        <p class="eyebrow">"Teardown sheet · Illustrative, not a maker's procedure"</p>
+        <h3>{machine.name}</h3>
+      </div>
+      <p class="blanks"><span>"Site"</span><span>"Date"</span><span>"Auditor"</span></p>
+    </header>
+    if not plan.looks.is_empty() {
+      <div class="procedure">
+        <Briefing machine={machine} plan={plan}/>
+        <Drawing machine={machine} plan={plan}/>
+        <StripDown machine={machine} plan={plan}/>
+        <BuildUp machine={machine} plan={plan}/>
+      </div>
+    }
+    if not plan.missed.is_empty() { <Missed machine={machine} plan={plan}/> }
+  </article>
+}
+
+view Briefing(machine: Machine, plan: Sheet) {
+  <section class="briefing">
+    <ul class="tags">
+      <MinutesTag minutes={plan.minutes(machine)}/>
+      <KitTags needed={kit_for(machine, plan.removals)}/>
+    </ul>
+    <p class="caution"><Icon name={icons.triangle_alert}/>{machine.caution}</p>
+  </section>
+}
+
+view Drawing(machine: Machine, plan: Sheet) {
+  (drawn, off) = (plate_of(machine.id), plan.removals)
+
+  <Figure
+    drawn={drawn}
+    pose={Pose { off, lit: off, soiled: plan.spots() }}
+    frame={drawn.frame(off)}
+    label="{machine.name}, exploded"
+  >
+    <Balloons drawn={drawn} off={off}/>
+    for spot in plan.spots() { <Pin machine={machine} spot={spot} off={off}/> }
+  </Figure>
+}
+
+view StripDown(machine: Machine, plan: Sheet) {
+  <section class="strip-down">
+    <h4>"Take off and inspect"</h4>
+    <ol class="steps">
+      for spot in plan.spots_after(0) { <Inspection machine={machine} spot={spot}/> }
+      for step, position in plan.removals key position {
+        <Removal machine={machine} position={position}/>
+        for spot in plan.spots_after(step + 1) { <Inspection machine={machine} spot={spot}/> }
+      }
+    </ol>
+  </section>
+}
+
+view Inspection(machine: Machine, spot: Spot) {
+  <li class="step inspection" data-soil={spot.soil}>
+    <span class="part-number letter">{machine.letter_of(spot)}</span>
+    <div>
+      <SpotHeading spot={spot}/>
+      <p>{spot.neglect}</p>
+    </div>
+  </li>
+}
+
+view SpotHeading(spot: Spot) {
+  <div class="spot-heading">
+    <strong><SpotLink class="quiet" id={spot.id}>{spot.title}</SpotLink></strong>
+    <button
+      class="ghost icon small screen-only"
+      aria-label="Drop {spot.title}"
+      on.click={audit.drop(spot)}
+    >
+      <Icon name={icons.x}/>
+    </button>
+  </div>
+}
+
+view BuildUp(machine: Machine, plan: Sheet) {
+  <section class="build-up">
+    <h4>"Refit, in this order"</h4>
+    if plan.refits.is_empty() { <p>"Nothing came off."</p> }
+    <ol class="steps">
+      for position in plan.refits {
+        part = machine.parts[position]
+        <li class="step">
+          <span class="part-number">"{position + 1}"</span>
+          <div><strong>{part.name}</strong>" {part.refit}"</div>
+        </li>
+      }
+    </ol>
+  </section>
+}
+
+view Missed(machine: Machine, plan: Sheet) {
+  <section class="missed">
+    <h4>"Picked, but out of reach today"</h4>
+    <ul class="steps">
+      for spot in plan.missed {
+        <li>
+          <SpotHeading spot={spot}/>
+          <p class="lacking">
+            {words.needs(shortfall(machine, machine.way_to(spot), audit.todays_kit))}
+          </p>
+        </li>
+      }
+    </ul>
+  </section>
+}

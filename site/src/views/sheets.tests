@@ -1,0 +1,87 @@
+import test_tabs { BrowserTab, css, open_blank_tab, open_tab }
+import ../helpers { choose, open_sheets }
+
+with test_tabs
+
+fn sheets_for(titles: [Str]) -> BrowserTab {
+  tab = open_tab("/")
+  choose(tab, "Locked out")
+  for title in titles { tab.click("Pick {title}") }
+  open_sheets(tab)
+  tab
+}
+
+test "spots that share parts share one teardown, which is refitted in reverse" {
+  tab = sheets_for(["The pump intake", "Under the rack rails"])
+  expect tab.texts(css(".strip-down strong")) == [
+    "Door",
+    "Rack",
+    "Under the rack rails",
+    "Wash arm",
+    "Scrap screen",
+    "Pump strainer",
+    "The pump intake",
+  ]
+  expect tab.texts(css(".build-up strong"))
+    == ["Pump strainer", "Scrap screen", "Wash arm", "Rack", "Door"]
+  expect tab.texts(css(".build-up li"))[3] == "3 Rack Slide it back onto its rails."
+  expect tab.texts(css(".balloon")) == ["1", "3", "4", "5", "6"]
+  expect tab.texts(css(".pin")) == ["B", "E"] and tab.texts(css(".letter")) == ["B", "E"]
+
+  // Alone they'd take 12 and 3 minutes, but the door and the rack come off just once.
+  expect tab.texts(css(".briefing .tags")) == ["13 min Locked out Wrench Cut gloves"]
+}
+
+test "there's one sheet for each machine, and they outlast a reload" {
+  tab = sheets_for(["On top of the hood", "Inside the base", "Inside the grease cup"])
+  tab.reload()
+  expect tab.texts(css(".teardown h3")) == ["Meat slicer", "Extraction hood"]
+  expect tab.is_visible("2 sheets, 9 min in all") and tab.is_visible("Sheets 3 spots")
+  expect tab.texts(css(".strip-down strong")) == [
+    "Base panel",
+    "Inside the base",
+    "On top of the hood",
+    "Grease cup",
+    "Inside the grease cup",
+  ]
+}
+
+test "a pick that falls out of reach stays on its sheet, but nothing comes off for it" {
+  tab = sheets_for(["Above the water curtain", "Along the bin door's hinge"])
+  tab.click("Catalog")
+  choose(tab, "Screwdriver")
+  open_sheets(tab)
+  expect tab.texts(css(".removal strong")) == ["Bin door"]
+  expect tab.texts(css(".missed li")) == ["Above the water curtain Needs a screwdriver"]
+  expect tab.is_visible("1 sheet, 2 min in all")
+}
+
+test "a second press takes a pick back, and dropping the last pick leaves no sheet" {
+  tab = sheets_for(["Inside the flue", "Inside the lamp", "Inside the flue"])
+  expect tab.texts(css(".teardown h3")) == ["Extraction hood"]
+  tab.click("Drop Inside the lamp")
+  expect tab.is_visible("No spots picked yet")
+}
+
+test "an entry that's opened from a sheet closes back onto it" {
+  tab = sheets_for(["Inside the flue"])
+  tab.click("Inside the flue")
+  if each(false, true) { tab.reload() }
+  tab.click("Close")
+  expect tab.address() == "/?screen=sheets"
+}
+
+test "a saved pick that's unknown or repeated isn't counted" {
+  tab = open_blank_tab()
+  tab.store(:local, "audit", `{"picks":["gone","hood-top","hood-top"]}`)
+  tab.visit("/?screen=sheets")
+  expect tab.is_visible("Sheets 1 spot") and tab.is_visible("Nothing came off.")
+}
+
+test "a printed sheet has lines to write on and no buttons" {
+  tab = sheets_for(["Inside the flue"])
+  expect tab.is_visible("Print") and not tab.is_visible("Auditor")
+  tab.set_printing(true)
+  expect tab.texts(css("button")) == [] and tab.is_visible("Auditor")
+  expect tab.has_text(css(".teardown header"), "Illustrative")
+}
