@@ -1,6 +1,7 @@
 // A catalog of the dirt traps in kitchen equipment, for a hygiene auditor.
 import router
 import site
+import widgets/dialog
 import widgets/toasts
 import ./audit
 import ./browsing
@@ -46,5 +47,6 @@ view Page() {
       }
     />
   }
+  <dialog.ConfirmDialog/>
   <toasts.ToastList/>
 }

@@ -1,5 +1,7 @@
 // How the page puts tools and access into sentences.
-import ./rules/reach { Shortfall }
+import ./rules/kit { Kit }
+import ./rules/machine { Machine, Spot }
+import ./rules/reach { Shortfall, shortfall }
 
 pub fn listed(items: [Text]) -> Text {
   last = items.last() else return ""
@@ -10,6 +12,11 @@ pub fn needs(lacking: Shortfall) -> Text {
   var things = lacking.tools.map(tool => Text(tool.phrase))
   if lacking.access is some(access) { things.push("the machine {access.phrase}") }
   "Needs {listed(things)}"
+}
+
+// Why a spot is out of reach.
+pub fn obstacle(machine: Machine, spot: Spot, kit: Kit) -> Text {
+  needs(shortfall(machine, machine.way_to(spot), kit))
 }
 
 expect needs(Shortfall { tools: [:wrench], access: none }) == "Needs a wrench"

@@ -3,7 +3,6 @@ import icons { Icon }
 import widgets/dialog
 import ../audit
 import ../browsing
-import ../rules/reach { shortfall }
 import ../words
 import ./card { Card }
 import ./filters { FilterForm }
@@ -97,9 +96,7 @@ view RuledOut() {
         <li>
           <p class="eyebrow">{machine.name}</p>
           <p><SpotLink id={spot.id}>{spot.title}</SpotLink></p>
-          <p class="lacking">
-            {words.needs(shortfall(machine, machine.way_to(spot), audit.todays_kit))}
-          </p>
+          <p class="lacking">{words.obstacle(machine, spot, audit.todays_kit)}</p>
         </li>
       }
     </ul>

@@ -3,7 +3,7 @@ import icons { Icon }
 import widgets/dialog
 import ../audit
 import ../rules/machine { Machine, Spot }
-import ../rules/reach { is_reachable, shortfall }
+import ../rules/reach { is_reachable }
 import ../words
 import ./copy_button { CopyButton }
 import ./exploded { Exploded }
@@ -48,7 +48,7 @@ view Verdict(machine: Machine, spot: Spot) {
       if can_reach {
         "Within reach today."
       } else {
-        "Out of reach today. {words.needs(shortfall(machine, machine.way_to(spot), audit.todays_kit))}."
+        "Out of reach today. {words.obstacle(machine, spot, audit.todays_kit)}."
       }
     </strong>
     <SpotTags machine={machine} spot={spot}/>

@@ -12,6 +12,7 @@ pub view Exploded(machine: Machine, spot: Spot) {
   live all_off = if @shows_all { List.filled_by(machine.parts.size, at => Size(at)) } else { @way }
   live off = @all_off.first_items(@parts_off).list()
   live is_bare = @way.all(part => @off.has(part))
+  live pose = Pose { off: @off, lit: @way, soiled: if @is_bare { [spot] } else { [] } }
 
   task play {
     run while @is_playing
@@ -31,7 +32,7 @@ pub view Exploded(machine: Machine, spot: Spot) {
     <Zoomable label="Drawing" most={4.0}>
       <Figure
         drawn={drawn}
-        pose={Pose { off: @off, lit: @way, soiled: if @is_bare { [spot] } else { [] } }}
+        pose={@pose}
         frame={drawn.frame(@all_off)}
         label="{machine.name}, with {@off.size.with_noun("part", "parts")} off"
       >

@@ -2,10 +2,11 @@
 import icons { Icon }
 import ../audit
 import ../rules/machine { Machine, Spot }
-import ../rules/reach { kit_for, shortfall }
+import ../rules/reach { kit_for }
 import ../rules/teardown { Sheet }
 import ../words
 import ./figure { Balloons, Figure, Pin, Pose, plate_of }
+import ./findings { FindingBoxes }
 import ./links { SpotLink }
 import ./removal { Removal }
 import ./tags { KitTags, MinutesTag }
@@ -76,6 +77,7 @@ view Inspection(machine: Machine, spot: Spot) {
     <div>
       <SpotHeading spot={spot}/>
       <p>{spot.neglect}</p>
+      <FindingBoxes spot={spot}/>
     </div>
   </li>
 }
@@ -116,9 +118,8 @@ view Missed(machine: Machine, plan: Sheet) {
       for spot in plan.missed {
         <li>
           <SpotHeading spot={spot}/>
-          <p class="lacking">
-            {words.needs(shortfall(machine, machine.way_to(spot), audit.todays_kit))}
-          </p>
+          <p class="lacking">{words.obstacle(machine, spot, audit.todays_kit)}</p>
+          if audit.finding_at(spot) is not none { <FindingBoxes spot={spot}/> }
         </li>
       }
     </ul>

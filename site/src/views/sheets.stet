@@ -1,6 +1,8 @@
 // The screen with a teardown sheet for each machine that has a pick.
 import icons { Icon }
+import widgets/dialog
 import ../audit
+import ./findings { DraftReport }
 import ./sheet { TeardownSheet }
 
 pub view Sheets() {
@@ -14,8 +16,20 @@ pub view Sheets() {
     } else {
       <Toolbar/>
       for machine in audit.picked_machines { <TeardownSheet machine={machine}/> }
+      <DraftReport/>
     }
   </div>
+}
+
+fn ask_to_start_over() {
+  detail = "This clears every pick and finding. Your bag stays packed."
+  is_sure = await dialog.confirm(
+    "Start a new audit?",
+    detail: detail,
+    accept: "Clear them",
+    is_destructive: true,
+  )
+  if is_sure { audit.start_over() }
 }
 
 view Toolbar() {
@@ -23,6 +37,7 @@ view Toolbar() {
 
   <div class="toolbar screen-only">
     <h2>"{audit.picked_machines.size.with_noun("sheet", "sheets")}, {minutes} min in all"</h2>
+    <button class="ghost" on.click={await ask_to_start_over()}>"New audit"</button>
     <button class="primary" on.click={Window.print()}><Icon name={icons.printer}/>"Print"</button>
   </div>
 }

@@ -1,15 +1,7 @@
-import test_tabs { BrowserTab, css, open_blank_tab, open_tab }
-import ../helpers { choose, open_sheets }
+import test_tabs { css, open_blank_tab }
+import ../helpers { choose, open_sheets, sheets_for }
 
 with test_tabs
-
-fn sheets_for(titles: [Str]) -> BrowserTab {
-  tab = open_tab("/")
-  choose(tab, "Locked out")
-  for title in titles { tab.click("Pick {title}") }
-  open_sheets(tab)
-  tab
-}
 
 test "spots that share parts share one teardown, which is refitted in reverse" {
   tab = sheets_for(["The pump intake", "Under the rack rails"])

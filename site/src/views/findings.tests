@@ -1,0 +1,70 @@
+import test_tabs { css, open_tab }
+import ../helpers { choose, open_sheets, sheets_for }
+
+with test_tabs
+
+test "the report has a spot's wording only if she found it soiled" {
+  tab = sheets_for(["On top of the hood", "Inside the grease cup", "Inside the lamp"])
+  tab.click("Clean: On top of the hood")
+  tab.click("Soiled: Inside the grease cup")
+  tab.reload()
+  tab.click("Copy report")
+  expect tab.copied() == """
+    On top of the hood (Extraction hood): Inspected and found clean.
+    Inside the grease cup (Extraction hood): The extraction hood's grease cup was full, and held dead insects. Empty and wash it daily.
+    Inside the lamp (Extraction hood): Not inspected.
+    """
+}
+
+test "a spot is never both clean and soiled, and a tick can be taken back" {
+  tab = sheets_for(["Inside the flue"])
+  tab.click("Soiled: Inside the flue")
+  tab.click("Clean: Inside the flue")
+  expect tab.is_checked("Clean: Inside the flue") and not tab.is_checked("Soiled: Inside the flue")
+  tab.click("Clean: Inside the flue")
+  expect tab.texts(css(".wording")) == ["Inside the flue (Deep fryer): Not inspected."]
+}
+
+test "losing access keeps what she has seen, and explains what she hasn't" {
+  tab = sheets_for(["Inside the base", "Inside the flue"])
+  tab.click("Clean: Inside the base")
+  tab.click("Catalog")
+  choose(tab, "In service")
+  open_sheets(tab)
+  expect tab.is_checked("Clean: Inside the base")
+  expect tab.texts(css(".wording")) == [
+    "Inside the base (Meat slicer): Inspected and found clean.",
+    "Inside the flue (Deep fryer): Not inspected. Needs the machine locked out.",
+  ]
+}
+
+test "no finding carries over to a new audit, or outlasts its pick" {
+  tab = sheets_for(["Inside the flue"])
+  tab.click("Soiled: Inside the flue")
+  if each(true, false) {
+    tab.click("New audit")
+    tab.click("Clear them")
+  } else {
+    tab.click("Drop Inside the flue")
+  }
+
+  tab.click("Browse the catalog")
+  tab.click("Pick Inside the flue")
+  open_sheets(tab)
+  expect not tab.is_checked("Soiled: Inside the flue")
+}
+
+test "backing out of a new audit clears nothing" {
+  tab = sheets_for(["Inside the flue"])
+  tab.click("New audit")
+  tab.press("escape")
+  expect tab.texts(css(".teardown h3")) == ["Deep fryer"]
+}
+
+test "two tabs add to the same audit" {
+  tab = sheets_for(["Inside the flue"])
+  other = open_tab("/")
+  tab.click("Clean: Inside the flue")
+  other.click("Pick Inside the lamp")
+  expect tab.is_visible("Sheets 2 spots") and tab.is_checked("Clean: Inside the flue")
+}
