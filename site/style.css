@@ -2,7 +2,7 @@
 @import "./styles/figure.css";
 @import "./styles/manual.css";
 
-@palette { color: #b5440f; gray: warm; buttons: ink }
+@palette { color: #b5440f; gray: cool; buttons: ink }
 
 /* By day the page is a workshop manual, and by night a blueprint. */
 :root {

@@ -1,4 +1,5 @@
 import ./catalog
+import ./drawing/space { Dot }
 
 test "each spot is drawn once, on its own machine's plate" {
   for machine in catalog.machines {
@@ -12,4 +13,35 @@ test "grime on a part travels with it, and other grime stays" {
   expect drawn.spot_frame("slicer-teeth", [0]).top
     < drawn.spot_frame("slicer-teeth", []).top - 100.0
   expect drawn.spot_frame("slicer-slot", [0]) == drawn.spot_frame("slicer-slot", [])
+}
+
+test "on a stripped machine, no pin or number hides another" {
+  var crowded = List<Text>()
+  for machine in catalog.machines {
+    (drawn, off) = (draw(machine), machine.all_parts())
+    var heads = drawn.callouts.map(callout => callout.balloon.plus(callout.shift))
+    for spot in machine.spots {
+      heads.push(drawn.spot_frame(spot.id, off).center().plus(Dot { x: 0, y: -20 }))
+    }
+
+    for at, head in heads {
+      is_crowded = heads[..at].any(other => (head.x - other.x).hypot(head.y - other.y) < 17.0)
+      if is_crowded { crowded.push("{machine.id} {at}") }
+    }
+  }
+
+  expect crowded == []
+}
+
+test "a spot's pin fits in its close-up and in its entry's drawing" {
+  for machine in catalog.machines {
+    drawn = draw(machine)
+    for spot in machine.spots {
+      way = machine.way_to(spot)
+      (frame, tip) = (drawn.close_up(spot.id, way), drawn.spot_frame(spot.id, way).center())
+      expect frame.left + 10.0 < tip.x < frame.left + frame.width - 10.0
+      expect frame.top + 30.0 < tip.y < frame.top + frame.height
+      expect drawn.frame(way).top + 30.0 < tip.y
+    }
+  }
 }

@@ -29,8 +29,8 @@ fn bin() -> List<Layer> {
       hollow(:front, rect((12, 138), (62, 110)), (70, 110)),
       cubes(),
     ]),
-    grime("ice-baffle", stain(:front, 102, [(16, 96), (120, 96)], spread: 6)),
-    grime("ice-hinge", stain(:front, 110, [(14, 114), (136, 114)], spread: 3)),
+    grime("ice-baffle", stain(:front, 102, [(16, 96), (76, 96)], spread: 6)),
+    grime("ice-hinge", stain(:front, 110, [(60, 114), (136, 114)], spread: 3)),
     part("Bin baffle", [
       box((14, 134), (107, 109), (88, 107)),
       holes(:front, 109, [(20, 98), (128, 98)]),

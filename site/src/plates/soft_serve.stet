@@ -9,7 +9,7 @@ pub const moves: List<Move> = [
   Move { part: "Feed tube", up: 62, hour: 10 },
   Move { part: "Draw valve", out: 250, up: 108, hour: 10 },
   Move { part: "Dispensing head", out: 250, hour: 8 },
-  Move { part: "Auger", out: 188, hour: 12 },
+  Move { part: "Auger", out: 188, hour: 5.5 },
   Move { part: "Side panel", right: 135, hour: 3 },
 ]
 

@@ -69,6 +69,8 @@ fn names_are_sound(parts: [Part], spots: [Spot]) -> Bool {
 
 fn names_one(parts: [Part], name: Str) -> Bool { parts.count(part => part.name == name) == 1 }
 
+pub fn Machine.all_parts(self) -> List<Size> { List.filled_by(@parts.size, at => Size(at)) }
+
 // Whether `upper` lies directly over `lower`.
 pub fn Machine.covers(self, upper: Int, lower: Int) -> Bool {
   require 0 <= upper < @parts.size and 0 <= lower < @parts.size

@@ -3,11 +3,13 @@ import icons { Icon }
 import widgets/dialog
 import ../audit
 import ../browsing
+import ../catalog
 import ../words
 import ./card { Card }
 import ./filters { FilterForm }
 import ./lineup { Lineup }
 import ./links { SpotLink }
+import ./overview { Overview }
 
 pub view Browse() {
   <p class="lede">
@@ -19,6 +21,9 @@ pub view Browse() {
     <aside><FilterForm/></aside>
     <section aria-label="Spots">
       <Toolbar/>
+      for machine in catalog.machines if browsing.interest.machine == machine.id {
+        <Overview machine={machine} spots={browsing.shown.map(entry => entry.spot)}/>
+      }
       <Cards/>
       if not browsing.ruled_out.is_empty() { <RuledOut/> }
     </section>

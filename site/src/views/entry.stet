@@ -7,6 +7,7 @@ import ../rules/reach { is_reachable }
 import ../words
 import ./copy_button { CopyButton }
 import ./exploded { Exploded }
+import ./parts_list { PartsList }
 import ./pick_button { PickButton }
 import ./removal { Removal }
 import ./tags { SpotTags }
@@ -24,7 +25,12 @@ pub view EntryDialog(machine: Machine, spot: Spot, on.close) {
       </button>
     </header>
     <div class="spread">
-      <Exploded machine={machine} spot={spot}/>
+      <div>
+        <Exploded machine={machine} spot={spot}/>
+        <details>
+          <summary>"All {machine.parts.size} parts"</summary><PartsList machine={machine}/>
+        </details>
+      </div>
       <div class="prose">
         <Verdict machine={machine} spot={spot}/>
         <section><h3>"Why it hides here"</h3><p>{spot.why}</p></section>

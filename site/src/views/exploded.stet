@@ -9,7 +9,7 @@ pub view Exploded(machine: Machine, spot: Spot) {
   var shows_all = false
 
   live way = machine.way_to(spot)
-  live all_off = if @shows_all { List.filled_by(machine.parts.size, at => Size(at)) } else { @way }
+  live all_off = if @shows_all { machine.all_parts() } else { @way }
   live off = @all_off.first_items(@parts_off).list()
   live is_bare = @way.all(part => @off.has(part))
   live pose = Pose { off: @off, lit: @way, soiled: if @is_bare { [spot] } else { [] } }

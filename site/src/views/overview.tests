@@ -1,0 +1,43 @@
+import test_tabs { css, open_tab }
+import ../helpers { choose, open_sheets }
+
+with test_tabs
+
+test "the machine shuts as far as a missing tool makes it" {
+  tab = open_tab("/")
+  choose(tab, "Locked out")
+  choose(tab, "Ice machine")
+  expect tab.texts(css(".overview .balloon")).join("") == "12345678"
+  expect tab.count(css(".piece.stuck")) == 0
+  choose(tab, "Screwdriver")
+  expect tab.texts(css(".overview .balloon")) == ["1", "8"]
+  expect tab.texts(css(".overview .pin")) == ["B", "F"]
+  expect tab.count(css(".piece.stuck")) == 2
+}
+
+test "the parts list says what covers each part and what it takes" {
+  tab = open_tab("/")
+  choose(tab, "Meat slicer")
+  rows = tab.texts(css(".parts-list tbody tr"))
+  expect rows.size == 7
+  expect rows[3] == "4 Blade guard 2, 3 Switched off Cut gloves 2"
+  expect rows[4] == "5 Blade 4 Needs the machine locked out 7"
+}
+
+test "picking the listed spots together takes the time that it promised" {
+  tab = open_tab("/")
+  choose(tab, "Deep fryer")
+  tab.click("Pick Under the filter pan")
+
+  // The door takes 1, the pan 2 and the control panel 3, and the three looks take 4.
+  tab.click("Pick these 3 spots: 10 min together")
+  open_sheets(tab)
+  expect tab.is_visible("1 sheet, 10 min in all") and tab.is_visible("Sheets 3 spots")
+}
+
+test "a pin opens its entry" {
+  tab = open_tab("/")
+  choose(tab, "Meat slicer")
+  tab.click(css(".overview .pin", text: "D"))
+  expect tab.address() == "/?spot=slicer-stones"
+}
