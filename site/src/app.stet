@@ -31,7 +31,7 @@ view Page() {
       </a>
     </nav>
   </header>
-  <main>
+  <main class.screen-only={@open_entry is not none}>
     if @shows_sheets { <Sheets/> } else { <Browse/> }
   </main>
   <footer class="screen-only">

@@ -42,7 +42,9 @@ h4 { margin: 0 0 0.5rem; font: 700 1.3em var(--font-heading); break-after: avoid
 @media print {
   .teardown { padding: 0; font-size: 8.5pt; line-height: 1.3; background: none; border: 0 }
   .teardown:not(:first-of-type) { break-before: page }
-  .steps { gap: 0.4em }
+  .procedure { row-gap: 0.6em; margin-top: 0.7em }
+  .steps { gap: 0.35em }
+  .inspection { margin-left: 0; padding-block: 0.25em }
 
   /* These are lines to write on. */
   .blanks { display: flex; flex: 1 1 100%; gap: 1em }

@@ -1,5 +1,8 @@
+import json
 import test_tabs { css, open_blank_tab }
+import ../catalog
 import ../helpers { choose, open_sheets, sheets_for }
+import ../rules/kit { Tool }
 
 with test_tabs
 
@@ -76,4 +79,24 @@ test "a printed sheet has lines to write on and no buttons" {
   tab.set_printing(true)
   expect tab.texts(css("button")) == [] and tab.is_visible("Auditor")
   expect tab.has_text(css(".teardown header"), "Illustrative")
+}
+
+test "with all its spots picked, each machine's sheet fits one page of Letter or A4" {
+  set_time_limit(120s)
+  tab = open_blank_tab()
+  picks = json.encode(catalog.machines.flat_map(machine => machine.spots.map(spot => spot.id)))
+  tools = json.encode(Tool.all.list())
+  tab.store(
+    :local,
+    "audit",
+    `{"kit":{"access":"isolated","tools":` + tools + `},"picks":` + picks + `}`,
+  )
+  tab.visit("/?screen=sheets")
+
+  // Inside the margins, A4 is 703 pixels wide and Letter is 965 high.
+  tab.resize(703, 965)
+  tab.set_printing(true)
+  boxes = tab.bounding_boxes(css(".teardown"))
+  expect boxes.size == 8
+  for box in boxes { expect box.height < 965.0 }
 }
