@@ -10,9 +10,8 @@ test "each spot is drawn once, on its own machine's plate" {
 
 test "grime on a part travels with it, and other grime stays" {
   drawn = draw(catalog.machines[0])
-  expect drawn.spot_frame("slicer-teeth", [0]).top
-    < drawn.spot_frame("slicer-teeth", []).top - 100.0
-  expect drawn.spot_frame("slicer-slot", [0]) == drawn.spot_frame("slicer-slot", [])
+  expect drawn.pin_at("slicer-teeth", [0]).y < drawn.pin_at("slicer-teeth", []).y - 100.0
+  expect drawn.pin_at("slicer-slot", [0]) == drawn.pin_at("slicer-slot", [])
 }
 
 test "on a stripped machine, no pin or number hides another" {
@@ -21,11 +20,11 @@ test "on a stripped machine, no pin or number hides another" {
     (drawn, off) = (draw(machine), machine.all_parts())
     var heads = drawn.callouts.map(callout => callout.balloon.plus(callout.shift))
     for spot in machine.spots {
-      heads.push(drawn.spot_frame(spot.id, off).center().plus(Dot { x: 0, y: -20 }))
+      heads.push(drawn.pin_at(spot.id, off).plus(Dot { x: 0, y: -20 }))
     }
 
     for at, head in heads {
-      is_crowded = heads[..at].any(other => (head.x - other.x).hypot(head.y - other.y) < 17.0)
+      is_crowded = heads[..at].any(other => head.distance_to(other) < 22.0)
       if is_crowded { crowded.push("{machine.id} {at}") }
     }
   }
@@ -38,7 +37,7 @@ test "a spot's pin fits in its close-up and in its entry's drawing" {
     drawn = draw(machine)
     for spot in machine.spots {
       way = machine.way_to(spot)
-      (frame, tip) = (drawn.close_up(spot.id, way), drawn.spot_frame(spot.id, way).center())
+      (frame, tip) = (drawn.close_up(spot.id, way), drawn.pin_at(spot.id, way))
       expect frame.left + 10.0 < tip.x < frame.left + frame.width - 10.0
       expect frame.top + 30.0 < tip.y < frame.top + frame.height
       expect drawn.frame(way).top + 30.0 < tip.y

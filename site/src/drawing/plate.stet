@@ -21,8 +21,9 @@ pub data Move { part: Text, out: F64 = 0.0, right: F64 = 0.0, up: F64 = 0.0, hou
 
 pub data Path { ink: Ink, data: Text }
 
-// A layer that's ready to draw.
-pub data Piece { part: Size?, spot: Text?, paths: List<Path>, frame: Frame }
+// A layer that's ready to draw. Its heart is the dot of it that's nearest to its middle, so that a
+// pin for a ring of grime goes in the ring, and not in the hole.
+pub data Piece { part: Size?, spot: Text?, paths: List<Path>, frame: Frame, heart: Dot }
 
 // All of these are where they'd be with the part in place, apart from the guide, which stays put.
 pub data Callout { shift: Dot, guide: Text, anchor: Dot, balloon: Dot }
@@ -50,7 +51,10 @@ fn piece(machine: Machine, layer: Layer) -> Piece {
   })
 
   paths = layer.strokes.filter(stroke => not stroke.lines.is_empty()).map(path_of)
-  Piece { part: position, spot: layer.spot, paths, frame: Frame.around(dots_of(layer)) }
+  dots = dots_of(layer)
+  frame = Frame.around(dots)
+  heart = dots.min_by(dot => dot.distance_to(frame.center())) else panic("a layer is empty")
+  Piece { part: position, spot: layer.spot, paths, frame, heart }
 }
 
 fn path_of(stroke: Stroke) -> Path {
@@ -87,15 +91,15 @@ pub fn Plate.frame(self, off: [Size]) -> Frame {
   Frame.around(corners + balloons, margin: balloon_radius + 4.0)
 }
 
-// Where a spot's grime is with those parts off.
-pub fn Plate.spot_frame(self, spot: Str, off: [Size]) -> Frame {
+// Where a spot's pin goes with those parts off.
+pub fn Plate.pin_at(self, spot: Str, off: [Size]) -> Dot {
   stain = @pieces.first_where(it => it.spot == spot) else panic("a spot isn't on its plate")
-  Frame.around(stain.frame.corners().map(dot => dot.plus(@shift(stain, off))))
+  stain.heart.plus(@shift(stain, off))
 }
 
 // A view of a spot and its surroundings. It leans toward the middle of the machine, so that a spot
 // at the edge isn't shown beside empty paper.
 pub fn Plate.close_up(self, spot: Str, off: [Size]) -> Frame {
-  center = @spot_frame(spot, off).center().toward(@frame(off).center(), 0.45)
+  center = @pin_at(spot, off).toward(@frame(off).center(), 0.45)
   Frame { left: center.x - 180.0, top: center.y - 120.0, width: 360, height: 240 }
 }

@@ -16,6 +16,8 @@ pub fn Point.on_paper(self) -> Dot {
 
 pub fn Dot.plus(self, other: Dot) -> Dot { Dot { x: @x + other.x, y: @y + other.y } }
 
+pub fn Dot.distance_to(self, other: Dot) -> F64 { (@x - other.x).hypot(@y - other.y) }
+
 pub fn Dot.toward(self, other: Dot, share: F64) -> Dot {
   Dot { x: @x + (other.x - @x) * share, y: @y + (other.y - @y) * share }
 }

@@ -37,7 +37,7 @@ fn tank() -> List<Layer> {
       box((14, 20), (30, 126), (86, 90)),
     ]),
     grime("dish-tank", stain(:top, 55, [(60, 87), (80, 87), (78, 102), (62, 102)], spread: 5)),
-    grime("dish-intake", stain(:top, 55, arc((38, 97), 9, (0, 360)))),
+    grime("dish-intake", stain(:top, 55, arc((38, 97), 9, (0, 360)) + [(34.0, 99.0)])),
     grime("dish-rails", stain(:side, 18, [(36, 83), (96, 83)])),
   ]
 }
@@ -76,7 +76,7 @@ fn doorway() -> List<Layer> {
       etch(:front, 130, rect((14, 52), (188, 198)), ink: :cavity),
       holes(:front, 130, [(108, 193), (120, 193), (132, 193)], radius: 3),
     ]),
-    grime("dish-seal", stain(:front, 130, [(70, 56), (140, 56), (140, 74)])),
+    grime("dish-seal", stain(:front, 130, [(104, 56), (140, 56), (140, 120)])),
     part("Door seal", [
       prism(:front, rect((6, 144), (53, 180), round: 9), (130, 132), holes: [inside_seal]),
     ]),

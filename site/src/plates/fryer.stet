@@ -44,8 +44,8 @@ fn splashback() -> List<Layer> {
       hollow(:top, rect((6, 104), (4, 20)), (150, 222)),
       holes(:front, 24, [(20, 202), (90, 202)]),
     ]),
-    grime("fryer-flue", stain(:top, 222, [(10, 12), (100, 12)], spread: 7)),
-    grime("fryer-hanger", stain(:front, 24, [(12, 197), (98, 197)], spread: 6)),
+    grime("fryer-flue", stain(:top, 222, [(36, 12), (102, 12)], spread: 7)),
+    grime("fryer-hanger", stain(:front, 24, [(12, 197), (66, 197)], spread: 6)),
     part("Flue cap", [
       box((-2, 112), (-2, 26), (220, 230)),
       fins(:top, 230, (8, 102), (4, 20), 16),

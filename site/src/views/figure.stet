@@ -78,7 +78,7 @@ pub view Balloons(drawn: Plate, off: [Size]) {
 
 // A lettered pin that's stuck in a spot's grime.
 pub view Pin(machine: Machine, spot: Spot, off: [Size]) {
-  tip = plate_of(machine.id).spot_frame(spot.id, off).center()
+  tip = plate_of(machine.id).pin_at(spot.id, off)
 
   <g class="pin" data-soil={spot.soil} style.translate="{tip.x}px {tip.y}px">
     <path d="M0 0 -7.5 -14 A9.5 9.5 0 1 1 7.5 -14Z"/>
