@@ -1,12 +1,13 @@
 .lede { margin-bottom: 1rem; font-size: 1.02rem }
 .workbench { display: grid; grid-template-columns: 14.5rem minmax(0, 1fr); gap: 2rem; margin-top: 1.5rem }
+aside { position: sticky; top: 4.5rem; align-self: start; max-height: calc(100dvh - 5rem); overflow-y: auto; scrollbar-width: thin }
 section { display: grid; grid-template-columns: minmax(0, 1fr); gap: 1rem; align-content: start }
 
 .toolbar { display: flex; flex-wrap: wrap; align-items: center; gap: 0.5rem }
 .toolbar h2 { flex: 1 1 auto; font-size: 1.6rem; outline: none }
 .toolbar input { width: 15rem }
 .drawer-button { display: none }
-.done { position: sticky; bottom: 0; width: 100%; margin-top: 1rem }
+.done { position: sticky; bottom: 0; width: 100%; margin-top: 1rem; box-shadow: 0 1rem 0 1.5rem var(--popover) }
 
 ul {
   display: grid;

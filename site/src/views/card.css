@@ -16,3 +16,8 @@ h3 { font-size: 1.25rem; line-height: 1.15 }
 .cover::after { position: absolute; inset: 0; content: "" }
 .spot-card:hover { border-color: var(--ink) }
 .spot-card > :global(.pick) { position: absolute; top: 0.5rem; right: 0.5rem }
+
+/* The list has thousands of lines, so a phone is spared those that are off the screen. */
+@media (pointer: coarse) {
+  .spot-card > :global(.figure) { content-visibility: auto }
+}

@@ -8,7 +8,7 @@
   border-radius: var(--radius);
 }
 
-figure { display: grid; gap: 0.5rem; align-content: space-between; margin: 0 }
+figure { display: grid; grid-template-rows: 1fr auto; gap: 0.5rem; align-items: center; margin: 0 }
 figure > :global(.figure) { max-height: 27rem }
 .pin-link { cursor: pointer }
 .key { width: 0.9em; height: 0.9em; border: 1px solid var(--ink) }

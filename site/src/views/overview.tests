@@ -41,3 +41,13 @@ test "a pin opens its entry" {
   tab.click(css(".overview .pin", text: "D"))
   expect tab.address() == "/?spot=slicer-stones"
 }
+
+test "on a phone, no column of a parts list is cut off" {
+  set_time_limit(120s)
+  tab = open_tab("/")
+  tab.resize(375, 740)
+  for name in ["Prep fridge", "Soft-serve freezer", "Extraction hood"] {
+    choose(tab, name)
+    expect not tab.overflows_horizontally(css(".parts-list"))
+  }
+}

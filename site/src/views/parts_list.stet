@@ -27,11 +27,11 @@ fn row_for(machine: Machine, position: Int) -> PartRow {
 
 pub view PartsList(machine: Machine) {
   live columns = [
-    data_table.column("number", "No."),
-    data_table.column("name", "Part"),
+    data_table.column("number", "No.", sortable: false),
+    data_table.column("name", "Part", sortable: false, cell_class: "wrap"),
     data_table.column("beneath", "Under", sortable: false),
     data_table.column("takes", "Takes", cell_class: "wrap", has_data: false),
-    data_table.column("minutes", "Min"),
+    data_table.column("minutes", "Min", sortable: false),
   ]
 
   live rows = List.filled_by(machine.parts.size, position => row_for(machine, position))
