@@ -9,7 +9,7 @@ import ./copy_button { CopyButton }
 import ./exploded { Exploded }
 import ./parts_list { PartsList }
 import ./pick_button { PickButton }
-import ./removal { Removal }
+import ./removal { Caution, Removal }
 import ./tags { SpotTags }
 
 pub view EntryDialog(machine: Machine, spot: Spot, on.close) {
@@ -66,7 +66,7 @@ view WayIn(machine: Machine, spot: Spot) {
 
   <section>
     <h3>"Parts in the way"</h3>
-    <p class="caution"><Icon name={icons.triangle_alert}/>{machine.caution}</p>
+    <Caution machine={machine} parts={way}/>
     if way.is_empty() {
       <p>"Nothing has to come off."</p>
     } else {

@@ -8,7 +8,7 @@ import ../words
 import ./figure { Balloons, Figure, Pin, Pose, plate_of }
 import ./findings { FindingBoxes }
 import ./links { SpotLink }
-import ./removal { Removal }
+import ./removal { Caution, Removal }
 import ./tags { KitTags, MinutesTag }
 
 pub view TeardownSheet(machine: Machine) {
@@ -40,7 +40,7 @@ view Briefing(machine: Machine, plan: Sheet) {
       <MinutesTag minutes={plan.minutes(machine)}/>
       <KitTags needed={kit_for(machine, plan.removals)}/>
     </ul>
-    <p class="caution"><Icon name={icons.triangle_alert}/>{machine.caution}</p>
+    <Caution machine={machine} parts={plan.removals}/>
   </section>
 }
 

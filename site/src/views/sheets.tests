@@ -100,3 +100,9 @@ test "with all its spots picked, each machine's sheet fits one page of Letter or
   expect boxes.size == 8
   for box in boxes { expect box.height < 965.0 }
 }
+
+test "a sheet asks for the machine to be stopped only as far as its own parts need" {
+  tab = sheets_for(["Inside the base", "Around the drain valve", "Inside the lamp"])
+  expect tab.texts(css(".caution b"))
+    == ["First have the machine locked out.", "First have the machine switched off."]
+}
