@@ -13,3 +13,11 @@ test "a card says what its spot takes, counting every part in the way" {
 test "the page says that it's all invented" {
   expect open_tab("/").has_text(css("footer"), "invented, as an illustration")
 }
+
+test "nothing panics under random use, from any screen" {
+  set_time_limit(5m)
+  tab = open_tab("/")
+  tab.click("Pick Behind the blade guard")
+  tab.visit(each("/", "/?spot=ice-spray", "/?screen=sheets"))
+  tab.run_random_steps(30)
+}

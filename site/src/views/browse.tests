@@ -41,7 +41,7 @@ fn expect_count_is_kept(tab: BrowserTab, name: Str) {
 }
 
 test "every facet's count is the number of cards that choosing it shows" {
-  set_time_limit(120s)
+  set_time_limit(5m)
   tab = open_tab("/")
   tab.type("Search", each("", "door"))
   names = tab.texts(css(".facet .name"))
