@@ -64,3 +64,19 @@ test "a link to an unknown spot shows the catalog" {
   tab = open_tab("/?spot=nowhere")
   expect tab.count(role(:dialog)) == 0 and titles(tab).size == 34
 }
+
+test "a part in the way is tinted while it's on, and moves when it comes off" {
+  tab = open_tab("/?spot=slicer-stones")
+  tab.set_reduced_motion(true)
+  sharpener = css("dialog .piece.lit")
+  tab.type("Parts off", "1")
+  lifted = tab.bounding_box(sharpener)
+  tab.type("Parts off", "0")
+  expect tab.bounding_box(sharpener).y > lifted.y + 40.0
+}
+
+test "each passage is under its own heading" {
+  passages = open_tab("/?spot=hood-cup").texts(css(".prose section"))
+  expect passages[1].starts_with("Why it hides here It's out of sight at the end of the line")
+  expect passages[3].starts_with("What neglect looks like Rancid oil up to the brim")
+}
