@@ -18,6 +18,18 @@ pub type Choice =
 
 // Both a click and the count beside it go through here, which is why they can't disagree.
 pub fn Filters.after(self, choice: Choice) -> Filters {
+  // A choice sets its own facet, and leaves each of the others alone.
+  claim result.interest.machine == if choice is :machine(id) { id } else { @interest.machine }
+  claim result.interest.soil == if choice is :soil(soil) { soil } else { @interest.soil }
+  claim result.interest.minutes == if choice is :minutes(limit) { limit } else { @interest.minutes }
+  claim result.kit.access == if choice is :access(access) { access } else { @kit.access }
+  claim every tool: Tool {
+    result.kit.tools.has(tool) == match choice {
+      :tool(chosen, is_packed) if chosen == tool => is_packed
+      else => @kit.tools.has(tool)
+    }
+  }
+
   var next = self
   match choice {
     :machine(id) => next.interest.machine = id
@@ -34,13 +46,26 @@ pub fn Filters.after(self, choice: Choice) -> Filters {
 pub data Entry { machine: Frozen<Machine>, spot: Spot }
 
 pub fn entries_of(machines: [Machine]) -> List<Entry> {
+  claim result.map(entry => entry.spot) == machines.flat_map(machine => machine.spots)
+  claim every entry in result { entry.machine.spots.has(entry.spot) }
+
   machines.flat_map(machine => {
     shared = Frozen.of(machine)
     machine.spots.map(spot => Entry { machine: shared, spot })
   })
 }
 
+// A spot matches if it's in the chosen machine, has the chosen soil, and fits the chosen time.
+spec fn is_match(entry: Entry, interest: Interest) -> Bool {
+  is_in_machine = interest.machine is none or interest.machine == entry.machine.id
+  has_soil = interest.soil is none or interest.soil == entry.spot.soil
+  is_too_slow = interest.minutes is some(limit) and limit < entry.machine.minutes_for(entry.spot)
+  is_in_machine and has_soil and not is_too_slow
+}
+
 fn Interest.includes(self, entry: Entry) -> Bool {
+  claim result == is_match(entry, self)
+
   if @machine is some(id) and id != entry.machine.id { return false }
   if @soil is some(soil) and soil != entry.spot.soil { return false }
   if @minutes is some(limit) and entry.machine.minutes_for(entry.spot) > limit { return false }
@@ -52,6 +77,10 @@ fn Filters.shows(self, entry: Entry) -> Bool {
 }
 
 pub fn shown(entries: [Entry], filters: Filters) -> List<Entry> {
+  claim result == entries.filter(entry => {
+    is_match(entry, filters.interest) and is_reachable(entry.machine, entry.spot, filters.kit)
+  })
+
   claim every entry in result { is_reachable(entry.machine, entry.spot, filters.kit) }
   claim if filters.interest == Interest {} {
     result.size == entries.count(entry => is_reachable(entry.machine, entry.spot, filters.kit))
@@ -62,9 +91,24 @@ pub fn shown(entries: [Entry], filters: Filters) -> List<Entry> {
 
 // The entries that she'd be shown if only she could reach them.
 pub fn ruled_out(entries: [Entry], filters: Filters) -> List<Entry> {
+  claim result == entries.filter(entry => {
+    is_match(entry, filters.interest) and not is_reachable(entry.machine, entry.spot, filters.kit)
+  })
+
   claim every entry in result { not is_reachable(entry.machine, entry.spot, filters.kit) }
 
   entries.filter(entry => filters.interest.includes(entry) and not filters.shows(entry))
+}
+
+// A spot that she's looking for is never lost, and never both offered and ruled out.
+pub proof fn each_match_is_in_one_list(entries: [Entry], filters: Filters) {
+  spec offered = shown(entries, filters)
+  spec withheld = ruled_out(entries, filters)
+  claim every entry in entries {
+    if is_match(entry, filters.interest) { offered.has(entry) != withheld.has(entry) }
+  }
+
+  claim offered.size + withheld.size == entries.count(entry => is_match(entry, filters.interest))
 }
 
 pub fn count_for(entries: [Entry], filters: Filters, choice: Choice) -> Int {

@@ -42,3 +42,9 @@ test "a search needs every word, in any order or case" {
   expect ids(search(sample_entries(), "panel knob")) == ""
   expect search(sample_entries(), "  ").size == 5
 }
+
+test "a search reads the title, the soil and the signs of neglect" {
+  spot = Spot { ..oven.spots[3], neglect: "A gray purée" }
+  entries = entries_of([Machine { ..oven, spots: [oven.spots[0], spot] }])
+  expect ids(search(entries, each("feet", "dust", "gray", "PUREE"))) == "feet"
+}
