@@ -42,6 +42,20 @@ pub proof fn more_never_hurts(machine: Machine, spot: Spot, less: Kit, more: Kit
 
 // The least that it takes to remove all of these parts.
 pub fn kit_for(machine: Machine, parts: [Size]) -> Kit {
+  require every part in parts { part < machine.parts.size }
+
+  // With this kit, she's never stuck at a part, or working on a machine that's too live for it.
+  claim every part in parts { can_remove(result, machine.parts[part]) }
+
+  // It lists each tool once, and asks for nothing that none of the parts needs.
+  claim every tool: Tool {
+    is_needed = any part in parts { machine.parts[part].tools.has(tool) }
+    result.tools.count(listed => listed == tool) == if is_needed { 1 } else { 0 }
+  }
+
+  claim result.access == :running
+    or any part in parts { machine.parts[part].access == result.access }
+
   tools = Tool.all.filter(tool => parts.any(part => machine.parts[part].tools.has(tool)))
   access = Access.all.first_where(level => {
     parts.all(part => permits(level, machine.parts[part].access))
@@ -54,9 +68,36 @@ pub fn kit_for(machine: Machine, parts: [Size]) -> Kit {
 pub data Shortfall { tools: List<Tool>, access: Access? }
 
 pub fn shortfall(machine: Machine, parts: [Size], kit: Kit) -> Shortfall {
+  require every part in parts { part < machine.parts.size }
+
+  // It names just the tools that a part needs and that she hasn't packed.
+  claim every tool: Tool {
+    is_needed = any part in parts { machine.parts[part].tools.has(tool) }
+    result.tools.has(tool) == (is_needed and not kit.tools.has(tool))
+  }
+
+  // It asks for more access only if hers won't do, and then for the least that will.
+  claim every part in parts {
+    permits(result.access else kit.access, machine.parts[part].access)
+  }
+
+  claim if result.access is some(asked) {
+    not permits(kit.access, asked) and any part in parts { machine.parts[part].access == asked }
+  }
+
   needed = kit_for(machine, parts)
   Shortfall {
     tools: needed.tools.filter(tool => not kit.tools.has(tool)),
     access: if permits(kit.access, needed.access) { none } else { needed.access },
   }
+}
+
+// A spot is out of reach exactly when there's a reason to give, and that reason is all of it.
+pub proof fn a_shortfall_is_the_whole_reason(machine: Machine, spot: Spot, kit: Kit, more: Kit) {
+  spec lacking = shortfall(machine, machine.way_to(spot), kit)
+  claim is_reachable(machine, spot, kit) == (lacking.tools.is_empty() and lacking.access is none)
+
+  spec has_tools = every tool in kit.tools + lacking.tools { more.tools.has(tool) }
+  spec has_access = permits(more.access, lacking.access else kit.access)
+  claim if has_tools and has_access { is_reachable(machine, spot, more) }
 }
