@@ -116,6 +116,7 @@ fn Machine.covers_any(self, part: Size, marks: [Bool]) -> Bool {
 
 // The parts in a spot's way, in the order in which they come off.
 pub fn Machine.way_to(self, spot: Spot) -> List<Size> {
+  claim result == range_list(0, @parts.size).filter(part => is_in_way(self, spot, part))
   claim every part in result { part < @parts.size }
   claim every part in 0..@parts.size { result.has(part) == is_in_way(self, spot, part) }
 
@@ -124,6 +125,7 @@ pub fn Machine.way_to(self, spot: Spot) -> List<Size> {
 
 // The positions of the marks that are set, in rising order.
 pub fn marked(marks: [Bool]) -> List<Size> {
+  claim result == range_list(0, marks.size).filter(position => marks[position])
   claim every position in result { position < marks.size }
   claim every position in 0..marks.size { result.has(position) == marks[position] }
   claim every later in 0..result.size {
@@ -140,6 +142,9 @@ pub fn marked(marks: [Bool]) -> List<Size> {
 
 // The time to get in, look, and put everything back.
 pub fn Machine.minutes_for(self, spot: Spot) -> Int {
+  spec in_way = range_list(0, @parts.size).filter(part => is_in_way(self, spot, part))
+  claim result == spot.look_minutes + in_way.sum(part => @parts[part].minutes)
+
   spot.look_minutes + @way_to(spot).sum(part => Int(@parts[part].minutes))
 }
 

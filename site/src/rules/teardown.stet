@@ -49,6 +49,11 @@ pub fn plan(machine: Machine, picked: [Spot], kit: Kit) -> Sheet {
     }
   }
 
+  // And no more comes off before she looks at it, once the last part in its way has.
+  claim every look in result.looks {
+    look.after == 0 or is_in_way(machine, look.spot, result.removals[look.after - 1])
+  }
+
   spots = picked.filter(spot => is_reachable(machine, spot, kit))
   removals = way_to_all(machine, spots)
   Sheet {
@@ -59,8 +64,17 @@ pub fn plan(machine: Machine, picked: [Spot], kit: Kit) -> Sheet {
   }
 }
 
+spec fn is_in_way_of_any(machine: Machine, spots: [Spot], part: Int) -> Bool {
+  0 <= part < machine.parts.size and any spot in spots { is_in_way(machine, spot, part) }
+}
+
+spec fn parts_in_way(machine: Machine, spots: [Spot]) -> [Int] {
+  range_list(0, machine.parts.size).filter(part => is_in_way_of_any(machine, spots, part))
+}
+
 // The parts that are in the way of any of the spots, in the order in which they come off.
 pub fn way_to_all(machine: Machine, spots: [Spot]) -> List<Size> {
+  claim result == parts_in_way(machine, spots)
   claim every part in result { part < machine.parts.size }
   claim every part in 0..machine.parts.size {
     result.has(part) == any spot in spots { is_in_way(machine, spot, part) }
@@ -87,6 +101,7 @@ fn steps_to_bare(machine: Machine, spot: Spot, removals: [Size]) -> Size {
   require every part in removals { part < machine.parts.size }
   claim result <= removals.size
   claim every step in result..removals.size { not is_in_way(machine, spot, removals[step]) }
+  claim result == 0 or is_in_way(machine, spot, removals[result - 1])
 
   in_way = machine.way_marks(spot)
   last = removals.find_last_where(part => in_way[part]) else return 0
@@ -97,11 +112,52 @@ pub fn Sheet.spots(self) -> List<Spot> { @looks.map(look => look.spot) }
 
 // The spots to inspect when just `steps` parts have come off.
 pub fn Sheet.spots_after(self, steps: Int) -> List<Spot> {
+  claim every spot: Spot {
+    result.count(listed => listed == spot)
+      == @looks.count(look => look.spot == spot and look.after == steps)
+  }
+
   @looks.filter(look => look.after == steps).map(look => look.spot)
 }
 
 // A part that several spots share is paid for once.
 pub fn Sheet.minutes(self, machine: Machine) -> Int {
+  require every part in @removals { part < machine.parts.size }
+  spec handling = @removals.sum(part => machine.parts[part].minutes)
+  claim result == handling + @spots().sum(spot => spot.look_minutes)
+
   looking = @looks.sum(look => Int(look.spot.look_minutes))
   looking + @removals.sum(part => Int(machine.parts[part].minutes))
+}
+
+// The printed sheet asks for `spots_after` at the start and after each removal. Between them, those
+// give each reachable pick at just one step, and nothing else.
+pub proof fn each_pick_has_one_step(machine: Machine, picked: [Spot], kit: Kit, spot: Spot) {
+  spec sheet = plan(machine, picked, kit)
+  spec is_due = picked.has(spot) and is_reachable(machine, spot, kit)
+  claim is_due == any step in 0..=sheet.removals.size { sheet.spots_after(step).has(spot) }
+  claim every step in 0..=sheet.removals.size {
+    every earlier in 0..step {
+      not (sheet.spots_after(earlier).has(spot) and sheet.spots_after(step).has(spot))
+    }
+  }
+
+  prove every look in sheet.looks {
+    look.after == steps_to_bare(machine, look.spot, sheet.removals)
+  }
+
+  prove every step in 0..=sheet.removals.size {
+    if sheet.spots_after(step).has(spot) { step == steps_to_bare(machine, spot, sheet.removals) }
+  }
+
+  prove is_due == any look in sheet.looks { look.spot == spot }
+  prove every look in sheet.looks { sheet.spots_after(look.after).has(look.spot) }
+}
+
+// A sheet's time is each reachable pick's look, and each part that's in the way of any, once.
+pub proof fn a_shared_part_is_timed_once(machine: Machine, picked: [Spot], kit: Kit) {
+  spec reached = picked.filter(spot => is_reachable(machine, spot, kit))
+  spec looking = reached.sum(spot => spot.look_minutes)
+  spec handling = parts_in_way(machine, reached).sum(part => machine.parts[part].minutes)
+  claim plan(machine, picked, kit).minutes(machine) == looking + handling
 }
