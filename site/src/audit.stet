@@ -2,11 +2,13 @@
 import json { Json }
 import storage
 import ./catalog
+import ./rules/checklist { Checklist }
 import ./rules/kit { Kit, Tool }
 import ./rules/machine { Machine, Spot }
 import ./rules/report { Finding }
 import ./rules/teardown { Sheet }
 
+// This has no claims, since a save that broke one would be unreadable as a whole.
 data Saved {
   kit: Kit = Kit { tools: Tool.all.list(), access: :off },
   picks: List<Text> = [],
@@ -18,6 +20,7 @@ Saved is Json
 live store = storage.slot("audit", Saved {})
 
 pub live todays_kit = @store.value.kit
+live todays_list = Checklist(@store.value.picks, @store.value.findings)
 
 // These go through the catalog, so a saved pick that it no longer has is ignored.
 pub live picked_machines = catalog.machines.filter(machine => not picks_on(machine).is_empty())
@@ -29,7 +32,7 @@ pub live report_lines = catalog.machines.flat_map(machine => {
 
 pub fn set_kit(next: Kit) { @store.change(saved => saved.kit = next) }
 
-pub fn is_picked(spot: Spot) -> Bool { @store.value.picks.has(spot.id) }
+pub fn is_picked(spot: Spot) -> Bool { @todays_list.picks.has(spot.id) }
 
 fn picks_on(machine: Machine) -> List<Spot> { machine.spots.filter(spot => is_picked(spot)) }
 
@@ -37,32 +40,22 @@ pub fn sheet_for(machine: Machine) -> Sheet {
   teardown.plan(machine, picks_on(machine), @todays_kit)
 }
 
+fn change_list(make_change: pure fn(edit Checklist)) {
+  @store.change(saved => {
+    var list = Checklist(saved.picks, saved.findings)
+    make_change(edit list)
+    (saved.picks, saved.findings) = (list.picks, list.findings)
+  })
+}
+
 pub fn pick(spots: [Spot]) {
-  @store.change(saved => {
-    for spot in spots {
-      if not saved.picks.has(spot.id) { saved.picks.push(spot.id) }
-    }
-  })
+  change_list(list => for spot in spots { list.pick(spot.id) })
 }
 
-// The finding goes too, or it could turn up in the next kitchen's report.
-pub fn drop(spot: Spot) {
-  @store.change(saved => {
-    saved.picks.retain(id => id != spot.id)
-    _ = saved.findings.swap_remove(spot.id)
-  })
-}
+pub fn drop(spot: Spot) { change_list(list => list.drop(spot.id)) }
 
-pub fn finding_at(spot: Spot) -> Finding? { @store.value.findings.get(spot.id) }
+pub fn finding_at(spot: Spot) -> Finding? { @todays_list.findings.get(spot.id) }
 
-pub fn record(spot: Spot, finding: Finding?) {
-  @store.change(saved => {
-    if finding is some(found) {
-      saved.findings[spot.id] = found
-    } else {
-      _ = saved.findings.swap_remove(spot.id)
-    }
-  })
-}
+pub fn record(spot: Spot, finding: Finding?) { change_list(list => list.record(spot.id, finding)) }
 
 pub fn start_over() { @store.change(saved => saved = Saved { kit: saved.kit }) }

@@ -1,4 +1,4 @@
-import test_tabs { css, open_tab }
+import test_tabs { css, open_blank_tab, open_tab }
 import ../helpers { choose, open_sheets, sheets_for }
 
 with test_tabs
@@ -67,4 +67,32 @@ test "two tabs add to the same audit" {
   tab.click("Clean: Inside the flue")
   other.click("Pick Inside the lamp")
   expect tab.is_visible("Sheets 2 spots") and tab.is_checked("Clean: Inside the flue")
+}
+
+test "a saved finding that has no pick isn't reported once the spot is picked" {
+  tab = open_blank_tab()
+  tab.store(:local, "audit", `{"picks":[],"findings":{"hood-top":"soiled"}}`)
+  tab.visit("/")
+  tab.click("Pick On top of the hood")
+  open_sheets(tab)
+  expect tab.texts(css(".wording")) == ["On top of the hood (Extraction hood): Not inspected."]
+}
+
+test "a stray finding doesn't cost her the rest of the save" {
+  tab = open_blank_tab()
+  findings = `"findings":{"hood-cup":"soiled","hood-top":"clean"}`
+  tab.store(:local, "audit", `{"picks":["hood-top"],` + findings + `}`)
+  tab.visit("/?screen=sheets")
+  expect tab.texts(css(".wording"))
+    == ["On top of the hood (Extraction hood): Inspected and found clean."]
+}
+
+test "a tick in a tab that slept through a new audit doesn't get into that audit" {
+  tab = sheets_for(["On top of the hood"])
+  tab.store(:local, "audit", `{"picks":[]}`, is_heard: false)
+  tab.click("Soiled: On top of the hood")
+  tab.click("Browse the catalog")
+  tab.click("Pick On top of the hood")
+  open_sheets(tab)
+  expect tab.texts(css(".wording")) == ["On top of the hood (Extraction hood): Not inspected."]
 }

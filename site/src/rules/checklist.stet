@@ -1,0 +1,50 @@
+// The spots that she has picked, by their ids, and what she found at each.
+import ./report { Finding }
+
+// No finding outlasts its pick, or it could turn up in the next kitchen's report.
+pub type Checklist { pub readonly picks: List<Text>, pub readonly findings: Map<Text, Finding> }
+  claim every id, _ in @findings { @picks.has(id) }
+
+// A save may hold a finding that has no pick. That's left out, and all the rest is kept.
+pub fn Checklist.new(take picks: List<Text>, findings: Map<Text, Finding>) -> Checklist {
+  claim result.picks == old picks
+  claim every id: Text {
+    result.findings.get(id) == if result.picks.has(id) { findings.get(id) } else { none }
+  }
+
+  var kept = findings
+  kept.retain((id, _) => picks.has(id))
+  Checklist { picks, findings: kept }
+}
+
+pub fn Checklist.pick(edit self, id: Text) {
+  claim every other: Text { @picks.has(other) == (other == id or old @picks.has(other)) }
+  claim identical(@findings, old @findings)
+
+  // A spot that she has only just picked hasn't been inspected.
+  claim old @picks.has(id) or not @findings.has(id)
+
+  if not @picks.has(id) { @picks.push(id) }
+}
+
+pub fn Checklist.drop(edit self, id: Text) {
+  claim every other: Text { @picks.has(other) == (other != id and old @picks.has(other)) }
+  claim every other: Text {
+    @findings.get(other) == if other == id { none } else { old @findings.get(other) }
+  }
+
+  @picks.retain(other => other != id)
+  _ = @findings.swap_remove(id)
+}
+
+// This does nothing if the spot isn't picked, as when another tab has just dropped it.
+pub fn Checklist.record(edit self, id: Text, finding: Finding?) {
+  claim @picks == old @picks
+  claim every other: Text {
+    @findings.get(other)
+      == if other == id and @picks.has(id) { finding } else { old @findings.get(other) }
+  }
+
+  if not @picks.has(id) { return }
+  if finding is some(found) { @findings[id] = found } else { _ = @findings.swap_remove(id) }
+}
