@@ -25,16 +25,13 @@ live todays_list = Checklist(@store.value.picks, @store.value.findings)
 // These go through the catalog, so a saved pick that it no longer has is ignored.
 pub live picked_machines = catalog.machines.filter(machine => not picks_on(machine).is_empty())
 pub live pick_count = catalog.machines.sum(machine => Int(picks_on(machine).size))
-
-pub live report_lines = catalog.machines.flat_map(machine => {
-  picks_on(machine).map(spot => report.line(machine, spot, finding_at(spot), @todays_kit))
-})
+pub live report_lines = report.draft(catalog.machines, @todays_list, @todays_kit)
 
 pub fn set_kit(next: Kit) { @store.change(saved => saved.kit = next) }
 
 pub fn is_picked(spot: Spot) -> Bool { @todays_list.picks.has(spot.id) }
 
-fn picks_on(machine: Machine) -> List<Spot> { machine.spots.filter(spot => is_picked(spot)) }
+fn picks_on(machine: Machine) -> List<Spot> { @todays_list.picks_on(machine) }
 
 pub fn sheet_for(machine: Machine) -> Sheet {
   teardown.plan(machine, picks_on(machine), @todays_kit)

@@ -1,4 +1,5 @@
 // The spots that she has picked, by their ids, and what she found at each.
+import ./machine { Machine, Spot }
 import ./report { Finding }
 
 // No finding outlasts its pick, or it could turn up in the next kitchen's report.
@@ -47,4 +48,13 @@ pub fn Checklist.record(edit self, id: Text, finding: Finding?) {
 
   if not @picks.has(id) { return }
   if finding is some(found) { @findings[id] = found } else { _ = @findings.swap_remove(id) }
+}
+
+// This goes through the machine, so a saved pick that's unknown or repeated adds nothing.
+pub fn Checklist.picks_on(self, machine: Machine) -> List<Spot> {
+  claim every spot: Spot {
+    result.has(spot) == (machine.spots.has(spot) and @picks.has(spot.id))
+  }
+
+  machine.spots.filter(spot => @picks.has(spot.id))
 }

@@ -1,6 +1,7 @@
 // Puts what she found into words for her report.
 import json { Json }
 import ../words
+import ./checklist { Checklist }
 import ./kit { Kit }
 import ./machine { Machine, Spot }
 import ./reach { is_reachable }
@@ -13,7 +14,18 @@ pub table Finding | label: Str {
 Finding is Json
 
 // What she has seen stands, even if her access has been taken away since.
-pub fn line(machine: Machine, spot: Spot, finding: Finding?, kit: Kit) -> Text {
+fn line(machine: Machine, spot: Spot, finding: Finding?, kit: Kit) -> Text {
+  spec heading = "{spot.title} ({machine.name})"
+  claim if finding == :soiled { result == "{heading}: {spot.wording}" }
+  claim if finding == :clean { result == "{heading}: Inspected and found clean." }
+  claim if finding is none {
+    if is_reachable(machine, spot, kit) {
+      result == "{heading}: Not inspected."
+    } else {
+      result == "{heading}: Not inspected. {words.obstacle(machine, spot, kit)}."
+    }
+  }
+
   outcome: Text = match finding {
     some(:soiled) => spot.wording
     some(:clean) => "Inspected and found clean."
@@ -22,4 +34,29 @@ pub fn line(machine: Machine, spot: Spot, finding: Finding?, kit: Kit) -> Text {
   }
 
   "{spot.title} ({machine.name}): {outcome}"
+}
+
+pub fn draft(machines: [Machine], list: Checklist, kit: Kit) -> List<Text> {
+  // Each pick has one line, which gives what she recorded for that very spot.
+  claim result.size == machines.sum(machine => machine.spots.count(spot => list.picks.has(spot.id)))
+  claim every machine in machines {
+    every spot in machine.spots {
+      if list.picks.has(spot.id) {
+        result.has(line(machine, spot, list.findings.get(spot.id), kit))
+      }
+    }
+  }
+
+  // The report says nothing else.
+  claim every text in result {
+    any machine in machines {
+      any spot in machine.spots {
+        list.picks.has(spot.id) and text == line(machine, spot, list.findings.get(spot.id), kit)
+      }
+    }
+  }
+
+  machines.flat_map(machine => {
+    list.picks_on(machine).map(spot => line(machine, spot, list.findings.get(spot.id), kit))
+  })
 }
