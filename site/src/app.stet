@@ -8,9 +8,16 @@ import ./browsing
 import ./views/browse { Browse }
 import ./views/entry { EntryDialog }
 import ./views/figure { Stencils }
+import ./views/findings
 import ./views/sheets { Sheets }
 
 const config = site.Config { base: "./" }
+
+// An audit is never cleared unless she has said yes.
+claim before audit.start_over() { dialog.confirm returned true }
+
+// Only the Clean and Soiled boxes record a finding.
+claim never uses audit.record except [findings.FindingBoxes]
 
 live shows_sheets = router.query("screen") == "sheets"
 live open_entry = browsing.entries.first_where(it => router.query("spot") == it.spot.id)
