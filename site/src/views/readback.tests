@@ -1,0 +1,167 @@
+// No claim says what a view draws. So these tests read the whole catalog back from the page, with
+// several bags, and compare it with a plain model that calls none of the rules.
+import json
+import test_tabs { BrowserTab, css, open_blank_tab }
+import ../catalog { machines }
+import ../rules/kit { Access, Kit, Tool }
+import ../rules/machine { Machine, Part, Spot }
+
+with test_tabs
+
+const kits = [
+  Kit { tools: Tool.all.list(), access: :isolated },
+  Kit { tools: [:hex_keys, :wrench, :gloves], access: :isolated },
+  Kit { tools: [:screwdriver, :pick, :stool], access: :off },
+  Kit { tools: [], access: :running },
+]
+
+fn open_with_all_picked(address: Str, kit: Kit) -> BrowserTab {
+  picks = json.encode(machines.flat_map(machine => machine.spots.map(spot => spot.id)))
+  tab = open_blank_tab()
+  tab.store(:local, "audit", `{"kit":` + json.encode(kit) + `,"picks":` + picks + `}`)
+  tab.visit(address)
+  tab
+}
+
+fn parts_over(machine: Machine, spots: [Spot]) -> List<Part> {
+  var names = spots.flat_map(spot => spot.behind)
+  for part in reverse machine.parts {
+    if names.has(part.name) { names += part.beneath }
+  }
+
+  machine.parts.filter(part => names.has(part.name))
+}
+
+fn tools_for(parts: [Part]) -> List<Tool> {
+  Tool.all.filter(tool => parts.any(part => part.tools.has(tool)))
+}
+
+fn access_for(parts: [Part]) -> Access {
+  parts.max_by(part => Int(part.access))?.access else :running
+}
+
+// What she lacks for a spot, in the page's words.
+fn lacks(machine: Machine, spot: Spot, kit: Kit) -> List<Text> {
+  parts = parts_over(machine, [spot])
+  tools = tools_for(parts).filter(tool => not kit.tools.has(tool)).map(tool => Text(tool.phrase))
+  access = access_for(parts)
+  if Int(access) > Int(kit.access) { tools + ["the machine {access.phrase}"] } else { tools }
+}
+
+fn reached(machine: Machine, kit: Kit) -> List<Spot> {
+  machine.spots.filter(spot => lacks(machine, spot, kit).is_empty())
+}
+
+// Each spot that's out of reach, with its reason.
+fn refusals(machine: Machine, kit: Kit) -> List<Text> {
+  machine.spots.filter_map(spot => {
+    var things = lacks(machine, spot, kit)
+    last = try things.pop()
+    others: Text = if things.is_empty() { "" } else { "{things.join(", ")} and " }
+    some("{spot.title} Needs {others}{last}")
+  })
+}
+
+fn minutes(machine: Machine, spots: [Spot]) -> Int {
+  handling = parts_over(machine, spots).sum(part => Int(part.minutes))
+  handling + spots.sum(spot => Int(spot.look_minutes))
+}
+
+fn tags(machine: Machine, spots: [Spot]) -> Text {
+  parts = parts_over(machine, spots)
+  tools = tools_for(parts).map(tool => " {tool.label}").join("")
+  "{minutes(machine, spots)} min {access_for(parts).label}{tools}"
+}
+
+fn numbered(machine: Machine, part: Part) -> Text {
+  "{(machine.parts.find(part) else panic("it's another machine's part")) + 1} {part.name}"
+}
+
+// Takes the parts off in turn, and looks at each spot as soon as nothing lies over it.
+fn strip_down(machine: Machine, spots: [Spot]) -> List<Text> {
+  parts = parts_over(machine, spots)
+  var steps = List<Text>(), seen = Set<Text>()
+  for count in 0..=parts.size {
+    off = parts[..count].map(part => part.name)
+    for at, spot in machine.spots {
+      if spots.has(spot) and spot.behind.all(name => off.has(name)) and seen.add(spot.id) {
+        steps.push("{"ABCDEFG"[at..at + 1]} {spot.title} {spot.neglect} Clean Soiled")
+      }
+    }
+
+    part = parts.get(count) else break
+    tools = part.tools.map(tool => " {tool.label}").join("")
+    steps.push("{numbered(machine, part)}{tools} {part.removal}")
+  }
+
+  steps
+}
+
+fn caution(machine: Machine, spots: [Spot]) -> Text {
+  match access_for(parts_over(machine, spots)) {
+    :running => machine.caution
+    :off => "First have the machine switched off. {machine.caution}"
+    :isolated => "First have the machine locked out. {machine.caution}"
+  }
+}
+
+fn on_sheet(tab: BrowserTab, machine: Machine, selector: Str) -> List<Text> {
+  tab.texts(css(".teardown[aria-label='{machine.name}'] {selector}"))
+}
+
+test "every spot is either a card that says what it takes, or ruled out with its reason" {
+  set_time_limit(5m)
+  kit = kits[each(0..kits.size)]
+  tab = open_with_all_picked("/", kit)
+  var cards = List<Text>(), refused = List<Text>()
+  for machine in machines {
+    for spot in reached(machine, kit) {
+      cards.push("{machine.name} {spot.title} {spot.soil.label} {tags(machine, [spot])}")
+    }
+
+    for refusal in refusals(machine, kit) { refused.push("{machine.name} {refusal}") }
+  }
+
+  expect tab.texts(css(".spot-card .words")) == cards
+  expect tab.is_visible("{cards.size} spots within reach")
+  if not refused.is_empty() {
+    tab.click("{refused.size} ruled out by today's bag and access")
+  }
+
+  expect tab.texts(css(".ruled-out li")) == refused
+}
+
+test "every machine's sheet has the right warning, tools, steps and refits" {
+  set_time_limit(5m)
+  kit = kits[each(0..kits.size)]
+  tab = open_with_all_picked("/?screen=sheets", kit)
+  total = machines.sum(machine => minutes(machine, reached(machine, kit)))
+  expect tab.is_visible("8 sheets, {total} min in all")
+  for machine in machines {
+    spots = reached(machine, kit)
+    refits = parts_over(machine, spots).map(part => "{numbered(machine, part)} {part.refit}")
+    expect on_sheet(tab, machine, ".strip-down li") == strip_down(machine, spots)
+    expect on_sheet(tab, machine, ".build-up li") == refits.reversed()
+    expect on_sheet(tab, machine, ".missed li") == refusals(machine, kit)
+    if spots.is_empty() { continue }
+    expect on_sheet(tab, machine, ".briefing .tags") == [tags(machine, spots)]
+    expect on_sheet(tab, machine, ".caution") == [caution(machine, spots)]
+  }
+}
+
+test "an entry warns of what its own parts need, whatever access she has" {
+  set_time_limit(5m)
+  fryer = machines[2]
+  spot = fryer.spots[each(0..3)]  // These need it in service, switched off and locked out.
+  tab = open_with_all_picked("/?spot={spot.id}", kits[2])
+  expect tab.texts(css("dialog .caution")) == [caution(fryer, [spot])]
+}
+
+test "printing hides nothing that a sheet says on the screen" {
+  set_time_limit(5m)
+  tab = open_with_all_picked("/?screen=sheets", kits[1])
+  sections = css(".teardown section, .teardown .balloon, .teardown .pin")
+  on_screen = tab.texts(sections)
+  tab.set_printing(true)
+  expect on_screen.size > 8 and tab.texts(sections) == on_screen
+}
