@@ -51,6 +51,24 @@ test "every facet's count is the number of cards that choosing it shows" {
   for name in names.reversed() + names { expect_count_is_kept(tab, name) }
 }
 
+fn ticked(tab: BrowserTab) -> Text { tab.texts(css(".facet input:checked ~ .name")).join(", ") }
+
+test "the facets that are ticked are the ones in force" {
+  set_time_limit(5m)
+  tab = open_blank_tab()
+  tab.store(:local, "audit", `{"kit":{"access":"off","tools":["wrench","stool"]}}`)
+  tab.visit("/")
+  expect ticked(tab) == "All machines, Switched off, Wrench, Step stool, Any time, Any soil"
+  for name in ["Deep fryer", "Locked out", "Wrench", "Screwdriver", "Up to 5 min", "Grease"] {
+    choose(tab, name)
+  }
+
+  expect ticked(tab) == "Deep fryer, Locked out, Screwdriver, Step stool, Up to 5 min, Grease"
+  expect titles(tab) == ["Around the drain valve", "Inside the flue"]
+  tab.click("Clear filters")
+  expect ticked(tab) == "All machines, Locked out, Screwdriver, Step stool, Any time, Any soil"
+}
+
 test "clearing the filters clears the search too, and keeps the bag and the access" {
   tab = open_tab("/")
   choose(tab, "In service")
