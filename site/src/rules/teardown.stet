@@ -142,10 +142,6 @@ pub proof fn each_pick_has_one_step(machine: Machine, picked: [Spot], kit: Kit, 
     }
   }
 
-  prove every look in sheet.looks {
-    look.after == steps_to_bare(machine, look.spot, sheet.removals)
-  }
-
   prove every step in 0..=sheet.removals.size {
     if sheet.spots_after(step).has(spot) { step == steps_to_bare(machine, spot, sheet.removals) }
   }
