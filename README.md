@@ -7,10 +7,10 @@ of it is a maker's procedure.
 It's a web page with no server, written in Stet. Stet's pages are experimental, and this one has
 been tried only in Chromium.
 
-    stet run --watch    # serves it, and prints its address
-    stet test           # needs Node 22.15 or later, and Chromium
+    stet run --watch       # serves it, and prints its address
+    stet test --scripts    # needs Node 22.15 or later, and Chromium
     stet prove
-    stet release        # writes site/dist, which can be served from any folder
+    stet release           # writes site/dist, which can be served from any folder
 
 ## Using it
 
@@ -25,29 +25,63 @@ been tried only in Chromium.
 A spot's minutes cover taking its parts off, looking, and putting them back. A pick that's out of
 reach stays on its sheet with the reason, and nothing comes off for it. Dropping a pick erases its
 finding. Your bag, access, picks and findings are kept in the browser, and the other filters start
-afresh at a reload.
+afresh at a reload. A saved finding that has no pick is ignored, and so is a tick on a spot that
+another tab has since dropped.
 
 ## Its rules
 
-These are proved, for any machine and any bag, about the functions in site/src/rules:
+### Proved
+
+These hold for any machine and any bag. They're about what the functions in site/src/rules return,
+and stop short of what the page draws.
 
 - **A spot is reachable exactly when every part in its way can come off** with your tools and
   access. A part is in the way if it covers the spot, or covers another part that's in the way.
   Another tool or more access never loses you a spot. (machine.stet, reach.stet)
-- **Each facet's count is the length of the list that choosing it gives.** That list has only
-  reachable spots, and the ruled-out list has none. (facets.stet)
+- **Each spot that matches your machine, soil and time limit is in just one list:** within reach if
+  you can reach it, and otherwise ruled out. No other spot is in either. The search narrows the
+  spots before this, and is only tested. (facets.stet)
+- **Each facet's count is the length of the list that choosing it gives.** A choice sets its own
+  facet or tool, and leaves the others alone. (facets.stet)
 - **A sheet removes each part once, and refits them in reverse order.** It removes just the parts in
   the way of your reachable picks, never one that you can't remove, and never one that's still
-  covered. Each pick is either inspected, once it's bare, or listed as out of reach. (teardown.stet)
+  covered. Each pick is either inspected at just one step, as soon as it's bare, or listed as out of
+  reach. (teardown.stet)
+- **The tools and access worked out for some parts are enough for all of them, and no more.** What
+  you're said to lack for a spot is just what stops you, and making it up gets you in. Putting those
+  into words, as in "First have the machine locked out", is only tested. (reach.stet)
+- **A spot's or a sheet's minutes are its looks, and each part in the way once.** A pick that's out
+  of reach adds nothing. (machine.stet, teardown.stet)
+- **No finding outlasts its pick,** whatever picks and findings were saved, so a new pick has none.
+  Picking, dropping or ticking a spot does that, and changes no other. (checklist.stet)
+- **The report has a line for each pick, and no others.** That gives the spot's wording if its
+  finding is Soiled, says that it's clean if it's Clean, and otherwise says "Not inspected".
+  (report.stet)
 
-These are only tested:
+Two more cover every handler on the page, and rely on Stet's experimental model of pages (app.stet):
 
-- That the page passes the right values to those functions and shows their answers. One test presses
-  every facet and counts the cards.
-- Which spots match a machine, a soil, a time limit or a search, and what each choice changes.
-- The minutes, the lists of tools that are needed or missing, the report, and saving.
-- The drawings, the layout on a phone, and that a machine with all its spots picked and in reach
-  fits one page of A4 or Letter.
+- `audit.start_over`, which is New audit, runs only after you've answered yes.
+- Only the Clean and Soiled boxes call `audit.record`. That they pass it the right spot and finding
+  is only tested, as is the rest of audit.stet, which reads and writes the save.
+
+### Checked as the code runs
+
+- A machine can't be made with a misspelled or repeated part name, or with a part listed before one
+  that covers it. The check on order is proved right, and the one on names is tested.
+- A part's number has to be one of its machine's, wherever that isn't proved.
+
+### Only tested
+
+- **The catalog's facts.** site/src/machines/facts.txt is a second record of each part's covers,
+  tools, access and minutes, and of each spot's soil, way in and minutes. It catches a later slip,
+  but not a fact that's wrong in both places. A part's tools also have to fit its instruction, so
+  "four screws" needs a screwdriver.
+- **That the page passes the right values to the rules, and shows their answers.** With four
+  different bags, every card, reason and sheet is read back and compared with a plain model. Another
+  test presses every facet and counts the cards.
+- **Printing.** site/test/print.mjs prints to A4 and Letter in Chromium, with one pick on each
+  machine and then with all of them, and finds each machine alone on one page.
+- The search, saving, two tabs on one audit, the drawings, and the layout on a phone.
 
 Nothing checks that the invented machines are like real ones.
 
@@ -56,8 +90,8 @@ Nothing checks that the invented machines are like real ones.
 Under site/src, rules/ has the rules, machines/ has each machine's parts and spots, and views/ has
 the screens. audit.stet and browsing.stet hold the state. There are no picture files for the
 machines: plates/ models each one from boxes, rods and recesses, and drawing/ projects those into
-SVG line art. To add a machine, write it in machines/ and plates/, and list it in catalog.stet and
-atlas.stet.
+SVG line art. To add a machine, write it in machines/ and plates/, list it in catalog.stet and
+atlas.stet, and record it in machines/facts.txt.
 
 The page uses Stet's look, icons, dialog, toasts, data_table and zoomable. It leaves these out:
 
