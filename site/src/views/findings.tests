@@ -96,3 +96,13 @@ test "a tick in a tab that slept through a new audit doesn't get into that audit
   open_sheets(tab)
   expect tab.texts(css(".wording")) == ["On top of the hood (Extraction hood): Not inspected."]
 }
+
+test "a stray press on Picked doesn't cost her a finding" {
+  tab = sheets_for(["Inside the flue"])
+  tab.click("Soiled: Inside the flue")
+  tab.click("Catalog")
+  tab.click("Pick Inside the flue")
+  tab.press("escape")
+  open_sheets(tab)
+  expect tab.is_visible("Sheets 1 spot") and tab.is_checked("Soiled: Inside the flue")
+}
