@@ -5,6 +5,7 @@ import widgets/dialog
 import widgets/toasts
 import ./audit
 import ./browsing
+import ./rules/checklist { Checklist }
 import ./views/browse { Browse }
 import ./views/entry { EntryDialog }
 import ./views/figure { Stencils }
@@ -13,8 +14,10 @@ import ./views/sheets { Sheets }
 
 const config = site.Config { base: "./" }
 
-// An audit is never cleared unless she has said yes.
+// An audit is never cleared, nor a finding dropped with its pick, unless she has said yes.
 claim before audit.start_over() { dialog.confirm returned true }
+claim before audit.drop(_) { dialog.confirm returned true }
+claim never uses Checklist.drop except [audit.drop]
 
 // Only the Clean and Soiled boxes record a finding.
 claim never uses audit.record except [findings.FindingBoxes]
