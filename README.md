@@ -24,9 +24,9 @@ been tried only in Chromium.
 
 A spot's minutes cover taking its parts off, looking, and putting them back. A pick that's out of
 reach stays on its sheet with the reason, and nothing comes off for it. Dropping a pick erases its
-finding. Your bag, access, picks and findings are kept in the browser, and the other filters start
-afresh at a reload. A saved finding that has no pick is ignored, and so is a tick on a spot that
-another tab has since dropped.
+finding, so it asks first if there is one. Your bag, access, picks and findings are kept in the
+browser, and the other filters start afresh at a reload. A saved finding that has no pick is
+ignored, and so is a tick on a spot that another tab has since dropped.
 
 ## Its rules
 

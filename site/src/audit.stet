@@ -37,17 +37,21 @@ pub fn sheet_for(machine: Machine) -> Sheet {
   teardown.plan(machine, picks_on(machine), @todays_kit)
 }
 
-fn change_list(make_change: pure fn(edit Checklist)) {
+fn change_list<R: Owned>(make_change: pure fn(edit Checklist) -> R) -> R {
   @store.change(saved => {
     var list = Checklist(saved.picks, saved.findings)
-    make_change(edit list)
+    outcome = make_change(edit list)
     (saved.picks, saved.findings) = (list.picks, list.findings)
+    outcome
   })
 }
 
 pub fn pick(spots: [Spot]) {
   change_list(list => for spot in spots { list.pick(spot.id) })
 }
+
+// Returns false, and keeps the pick, if the newest save has a finding for it.
+pub fn unpick(spot: Spot) -> Bool { change_list(list => list.unpick(spot.id)) }
 
 pub fn drop(spot: Spot) { change_list(list => list.drop(spot.id)) }
 

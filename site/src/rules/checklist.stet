@@ -28,6 +28,20 @@ pub fn Checklist.pick(edit self, id: Text) {
   if not @picks.has(id) { @picks.push(id) }
 }
 
+// Takes a pick back, unless she has recorded a finding there. Returns whether it did.
+pub fn Checklist.unpick(edit self, id: Text) -> Bool {
+  claim result == not old @findings.has(id)
+  claim identical(@findings, old @findings)
+  claim every other: Text {
+    @picks.has(other) == (old @picks.has(other) and not (result and other == id))
+  }
+
+  if @findings.has(id) { return false }
+  @picks.retain(other => other != id)
+  true
+}
+
+// Takes a pick back, and erases its finding.
 pub fn Checklist.drop(edit self, id: Text) {
   claim every other: Text { @picks.has(other) == (other != id and old @picks.has(other)) }
   claim every other: Text {

@@ -46,6 +46,7 @@ test "no finding carries over to a new audit, or outlasts its pick" {
     tab.click("Clear them")
   } else {
     tab.click("Drop Inside the flue")
+    tab.click("Drop both")
   }
 
   tab.click("Browse the catalog")
@@ -105,4 +106,24 @@ test "a stray press on Picked doesn't cost her a finding" {
   tab.press("escape")
   open_sheets(tab)
   expect tab.is_visible("Sheets 1 spot") and tab.is_checked("Soiled: Inside the flue")
+}
+
+test "an entry asks too before it drops a finding, and stays open either way" {
+  tab = sheets_for(["Inside the flue", "Inside the lamp"])
+  tab.click("Clean: Inside the flue")
+  tab.click("Inside the flue")
+  tab.click("Pick Inside the flue")
+  (answer, lines) = each(("Cancel", 2), ("Drop both", 1))
+  tab.click(answer)
+  tab.click("Close")
+  expect tab.count(css(".wording")) == lines
+}
+
+test "she's asked before dropping a finding that this tab hasn't heard of" {
+  tab = sheets_for(["On top of the hood"])
+  newest = `{"picks":["hood-top"],"findings":{"hood-top":"soiled"}}`
+  tab.store(:local, "audit", newest, is_heard: false)
+  tab.click("Drop On top of the hood")
+  tab.click("Cancel")
+  expect tab.is_checked("Soiled: On top of the hood")
 }

@@ -8,6 +8,7 @@ import ../words
 import ./figure { Balloons, Figure, Pin, Pose, plate_of }
 import ./findings { FindingBoxes }
 import ./links { SpotLink }
+import ./pick_button { drop_pick }
 import ./removal { Caution, Removal }
 import ./tags { KitTags, MinutesTag }
 
@@ -88,7 +89,7 @@ view SpotHeading(spot: Spot) {
     <button
       class="ghost icon small screen-only"
       aria-label="Drop {spot.title}"
-      on.click={audit.drop(spot)}
+      on.click={await drop_pick(spot)}
     >
       <Icon name={icons.x}/>
     </button>
