@@ -127,3 +127,14 @@ test "she's asked before dropping a finding that this tab hasn't heard of" {
   tab.click("Cancel")
   expect tab.is_checked("Soiled: On top of the hood")
 }
+
+test "a finding that's unticked by mistake can be put back, though its spot is now out of reach" {
+  tab = sheets_for(["Inside the flue"])
+  tab.click("Soiled: Inside the flue")
+  tab.click("Catalog")
+  choose(tab, "In service")
+  open_sheets(tab)
+  tab.click("Soiled: Inside the flue")
+  tab.click("Soiled: Inside the flue")
+  expect tab.is_checked("Soiled: Inside the flue")
+}
