@@ -1,5 +1,7 @@
+import json
 import test_tabs { css, open_blank_tab, open_tab }
 import ../helpers { choose, open_sheets, sheets_for }
+import ../rules/kit { Access, Kit, Tool }
 
 with test_tabs
 
@@ -137,4 +139,24 @@ test "a finding that's unticked by mistake can be put back, though its spot is n
   tab.click("Soiled: Inside the flue")
   tab.click("Soiled: Inside the flue")
   expect tab.is_checked("Soiled: Inside the flue")
+}
+
+test "the boxes of a spot that she has inspected follow every press, whatever her kit is now" {
+  set_time_limit(5m)
+  kit = Kit { tools: each([], Tool.all.list()), access: Access.all[each(0..Access.all.size)] }
+  first = each(Finding.clean, :soiled)
+  tab = open_blank_tab()
+  list = `"picks":["fryer-flue"],"findings":{"fryer-flue":` + json.encode(first) + `}`
+  tab.store(:local, "audit", `{"kit":` + json.encode(kit) + `,` + list + `}`)
+  tab.visit("/?screen=sheets")
+
+  // This presses each box with itself ticked, with the other ticked, and with neither.
+  var ticked: Finding? = first
+  for pressed in [Finding.clean, :soiled, :soiled, :soiled, :clean, :clean, :clean] {
+    tab.click("{pressed.label}: Inside the flue")
+    ticked = if ticked == pressed { none } else { pressed }
+    for box in Finding.all {
+      expect tab.is_checked("{box.label}: Inside the flue") == (ticked == box)
+    }
+  }
 }
