@@ -116,13 +116,18 @@ view Missed(machine: Machine, plan: Sheet) {
   <section class="missed">
     <h4>"Picked, but out of reach today"</h4>
     <ul class="steps">
-      for spot in plan.missed {
-        <li>
-          <SpotHeading spot={spot}/>
-          <p class="lacking">{words.obstacle(machine, spot, audit.todays_kit)}</p>
-          if audit.finding_at(spot) is not none { <FindingBoxes spot={spot}/> }
-        </li>
-      }
+      for spot in plan.missed { <MissedSpot machine={machine} spot={spot}/> }
     </ul>
   </section>
+}
+
+view MissedSpot(machine: Machine, spot: Spot) {
+  // The boxes stay after she unticks one, so that she can tick again.
+  var had_finding = audit.finding_at(spot) is not none
+
+  <li>
+    <SpotHeading spot={spot}/>
+    <p class="lacking">{words.obstacle(machine, spot, audit.todays_kit)}</p>
+    if @had_finding or audit.finding_at(spot) is not none { <FindingBoxes spot={spot}/> }
+  </li>
 }
