@@ -1,4 +1,4 @@
-import test_tabs { open_tab }
+import test_tabs { BrowserTab, open_tab }
 import ./helpers { choose, sheets_for, titles }
 
 with test_tabs
@@ -20,4 +20,74 @@ test "unticking Clean in a tab that's behind doesn't erase a newer Soiled" {
   tab.store(:local, "audit", newest, is_heard: false)
   tab.click("Clean: On top of the hood")
   expect tab.is_checked("Soiled: On top of the hood")
+}
+
+// The tab shows `seen`, and misses the save of `newest`.
+fn fall_behind(tab: BrowserTab, seen: Saved, newest: Saved) {
+  tab.store(:local, "audit", json.encode(seen))
+  tab.store(:local, "audit", json.encode(newest), is_heard: false)
+}
+
+fn saved_in(tab: BrowserTab) -> Saved {
+  json.decode<Saved>(tab.stored(:local, "audit") else panic("nothing is saved"))
+}
+
+const kits = [
+  Kit { tools: [:screwdriver, :wrench, :gloves], access: :isolated },
+  Kit { tools: [:screwdriver, :hex_keys, :stool], access: :running },
+]
+
+test "each facet changes just its own part of the newest save" {
+  set_time_limit(5m)
+  at = each(0..2)
+  seen = Saved { kit: kits[at] }
+  newest = Saved { ..with_finding(:soiled), kit: kits[1 - at] }
+  tab = open_tab("/")
+  tab.type("Search", "flue")  // A short list is quicker to draw.
+  for tool in Tool.all {
+    fall_behind(tab, seen, newest)
+    choose(tab, tool.label)
+    is_packed = not seen.kit.tools.has(tool)
+    expect saved_in(tab) == Saved { ..newest, kit: newest.kit.with_tool(tool, is_packed) }
+  }
+
+  for access in kit.Access.all.filter(other => other != seen.kit.access) {
+    fall_behind(tab, seen, newest)
+    choose(tab, access.label)
+    expect saved_in(tab) == Saved { ..newest, kit: Kit { ..newest.kit, access } }
+  }
+
+  for name in ["Deep fryer", "Grease", "Up to 5 min"] {
+    fall_behind(tab, seen, newest)
+    choose(tab, name)
+    expect saved_in(tab) == newest
+  }
+}
+
+fn with_finding(finding: Finding?) -> Saved {
+  var saved = Saved { picks: ["hood-top"] }
+  if finding is some(found) { saved.findings["hood-top"] = found }
+  saved
+}
+
+test "each box sets or clears just its own finding in the newest save" {
+  set_time_limit(5m)
+  findings: List<Finding?> = [none, :clean, :soiled]
+  pressed = each(Finding.clean, :soiled)
+  tab = open_tab("/?screen=sheets")
+  for seen in findings {
+    for newest in findings {
+      fall_behind(tab, with_finding(seen), Saved { ..with_finding(newest), kit: kits[0] })
+      tab.click("{pressed.label}: On top of the hood")
+      left: Finding? = if seen != pressed {
+        pressed
+      } else if newest == pressed {
+        none
+      } else {
+        newest
+      }
+
+      expect saved_in(tab) == Saved { ..with_finding(left), kit: kits[0] }
+    }
+  }
 }
