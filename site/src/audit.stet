@@ -27,7 +27,8 @@ pub live picked_machines = catalog.machines.filter(machine => not picks_on(machi
 pub live pick_count = catalog.machines.sum(machine => Int(picks_on(machine).size))
 pub live report_lines = report.draft(catalog.machines, @todays_list, @todays_kit)
 
-pub fn set_kit(next: Kit) { @store.change(saved => saved.kit = next) }
+// This starts from the newest save, which another tab may have made since `todays_kit` was read.
+pub fn change_kit(next: pure fn(Kit) -> Kit) { @store.change(saved => saved.kit = next(saved.kit)) }
 
 pub fn is_picked(spot: Spot) -> Bool { @todays_list.picks.has(spot.id) }
 
@@ -57,6 +58,8 @@ pub fn drop(spot: Spot) { change_list(list => list.drop(spot.id)) }
 
 pub fn finding_at(spot: Spot) -> Finding? { @todays_list.findings.get(spot.id) }
 
-pub fn record(spot: Spot, finding: Finding?) { change_list(list => list.record(spot.id, finding)) }
+pub fn record(spot: Spot, finding: Finding, is_ticked: Bool) {
+  change_list(list => list.record(spot.id, finding, is_ticked))
+}
 
 pub fn start_over() { @store.change(saved => saved = Saved { kit: saved.kit }) }

@@ -18,9 +18,12 @@ pub live is_narrowed = @query != "" or @interest != Interest {}
 pub fn count_for(choice: Choice) -> Int { facets.count_for(@found, @filters, choice) }
 
 pub fn choose(choice: Choice) {
-  next = @filters.after(choice)
-  @interest = next.interest
-  if next.kit != audit.todays_kit { audit.set_kit(next.kit) }
+  match choice {
+    :machine(_) | :soil(_) | :minutes(_) => @interest = @filters.after(choice).interest
+    :access(_) | :tool(_, _) => {
+      audit.change_kit(kit => Filters { kit, interest: Interest {} }.after(choice).kit)
+    }
+  }
 }
 
 pub fn search_for(text: Str) { @query = text }

@@ -52,16 +52,25 @@ pub fn Checklist.drop(edit self, id: Text) {
   _ = @findings.swap_remove(id)
 }
 
-// This does nothing if the spot isn't picked, as when another tab has just dropped it.
-pub fn Checklist.record(edit self, id: Text, finding: Finding?) {
+// Ticks or unticks one box. Another tab may have got there first, so this does nothing if the spot
+// isn't picked, or if she unticks a finding that it no longer has.
+pub fn Checklist.record(edit self, id: Text, finding: Finding, is_ticked: Bool) {
   claim @picks == old @picks
   claim every other: Text {
-    @findings.get(other)
-      == if other == id and @picks.has(id) { finding } else { old @findings.get(other) }
+    other == id or @findings.get(other) == old @findings.get(other)
+  }
+
+  claim if is_ticked and @picks.has(id) { @findings.get(id) == finding }
+  claim if not is_ticked {
+    @findings.get(id) == if old @findings.get(id) == finding { none } else { old @findings.get(id) }
   }
 
   if not @picks.has(id) { return }
-  if finding is some(found) { @findings[id] = found } else { _ = @findings.swap_remove(id) }
+  if is_ticked {
+    @findings[id] = finding
+  } else if @findings.get(id) == finding {
+    _ = @findings.swap_remove(id)
+  }
 }
 
 // This goes through the machine, so a saved pick that's unknown or repeated adds nothing.

@@ -13,7 +13,7 @@ pub view FindingBoxes(spot: Spot) {
           type="checkbox"
           aria-label="{finding.label}: {spot.title}"
           checked={audit.finding_at(spot) == finding}
-          on.change={audit.record(spot, if checked { finding } else { none })}
+          on.change={audit.record(spot, finding, checked)}
         />
         {finding.label}
       </label>
