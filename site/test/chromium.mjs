@@ -1,0 +1,111 @@
+// Serves the built page and drives a real Chromium, for the scripts in this folder.
+import assert from "node:assert/strict";
+import { spawn } from "node:child_process";
+import { once } from "node:events";
+import { existsSync, mkdtempSync, readFileSync, rmSync } from "node:fs";
+import { createServer } from "node:http";
+import { tmpdir } from "node:os";
+import { delimiter, extname, join } from "node:path";
+import { setTimeout as sleep } from "node:timers/promises";
+
+async function serve(folder) {
+  const types = { ".html": "text/html", ".css": "text/css", ".js": "text/javascript" };
+  const server = createServer((request, response) => {
+    const path = new URL(request.url, "http://localhost").pathname;
+    const file = join(folder, path === "/" ? "index.html" : path);
+    if (!existsSync(file)) return response.writeHead(404).end();
+    response.setHeader("content-type", types[extname(file)] ?? "application/octet-stream");
+    response.end(readFileSync(file));
+  });
+  await once(server.listen(0, "127.0.0.1"), "listening");
+  return server;
+}
+
+function findChromium() {
+  const { CHROME, CHROME_PATH, PATH } = process.env;
+  const onPath = PATH.split(delimiter).flatMap((folder) =>
+    ["chromium", "chromium-browser", "google-chrome"].map((name) => join(folder, name)),
+  );
+  return CHROME || CHROME_PATH || onPath.find(existsSync) || assert.fail("Chromium wasn't found");
+}
+
+// Talks to Chromium by its DevTools protocol, in which each message is JSON and then a zero byte.
+async function openTab(chromium) {
+  const waiting = [];
+  let unread = "";
+  chromium.stdio[4].setEncoding("utf8").on("data", (text) => {
+    const messages = (unread + text).split("\0");
+    unread = messages.pop();
+    for (const { id, result, error } of messages.map((message) => JSON.parse(message))) {
+      if (error) waiting[id].reject(new Error(error.message));
+      else waiting[id]?.resolve(result);
+    }
+  });
+  chromium.on("exit", () => waiting.forEach((call) => call.reject(new Error("Chromium ended"))));
+
+  const send = (method, params, sessionId) =>
+    new Promise((resolve, reject) => {
+      const id = waiting.push({ resolve, reject }) - 1;
+      chromium.stdio[3].write(JSON.stringify({ id, method, params, sessionId }) + "\0");
+    });
+
+  const { targetId } = await send("Target.createTarget", { url: "about:blank" });
+  const { sessionId } = await send("Target.attachToTarget", { targetId, flatten: true });
+  return (method, params) => send(method, params, sessionId);
+}
+
+// Runs a function in the page, and returns its answer.
+export async function run(tab, code, ...values) {
+  const expression = `(${code})(...${JSON.stringify(values)})`;
+  const answer = await tab("Runtime.evaluate", { expression, returnByValue: true });
+  assert(!answer.exceptionDetails, answer.result.description);
+  return answer.result.value;
+}
+
+export async function waitFor(tab, selector) {
+  for (let tries = 0; tries < 600; tries++) {
+    if (await run(tab, (it) => document.querySelector(it) !== null, selector)) return;
+    await sleep(100);
+  }
+  assert.fail(`${selector} never appeared`);
+}
+
+// Opens the page in a new Chromium, takes the steps, and then ends that Chromium with the signal.
+async function visit(url, profile, steps, signal = "SIGTERM") {
+  const flags = ["--headless", "--remote-debugging-pipe", "--disable-background-networking"];
+
+  // Root can't have Chromium's sandbox, here or in the page tests. Only our own page is loaded.
+  if (process.getuid?.() === 0) flags.push("--no-sandbox");
+
+  const chromium = spawn(findChromium(), [...flags, `--user-data-dir=${profile}`], {
+    stdio: ["ignore", "ignore", "pipe", "pipe", "pipe"],
+    timeout: 240_000,
+  });
+
+  // Chromium's helpers share its standard error, so that closes once they've all left the profile.
+  chromium.stderr.resume();
+  const ended = once(chromium, "close");
+
+  try {
+    const tab = await openTab(chromium);
+    await tab("Page.navigate", { url });
+    await waitFor(tab, "nav");
+    await steps(tab);
+  } finally {
+    chromium.kill(signal);
+    await ended;
+  }
+}
+
+// Gives a script `visit(steps, signal)`. Its visits share one profile, and so what the page saves.
+export async function withSite(script) {
+  const server = await serve(process.env.SITE);
+  const url = `http://127.0.0.1:${server.address().port}/`;
+  const profile = mkdtempSync(join(tmpdir(), "profile-"));
+  try {
+    await script((steps, signal) => visit(url, profile, steps, signal));
+  } finally {
+    server.close();
+    rmSync(profile, { recursive: true, force: true, maxRetries: 10 });
+  }
+}
