@@ -17,7 +17,17 @@ data Saved {
 
 Saved is Json
 
-live store = storage.slot("audit", Saved {})
+// Only `:unsent` outlasts a killed browser. Earlier versions of the page saved in `:local`, and an
+// audit from there stands in until her next change is saved.
+live earlier = storage.slot("audit", Saved {})
+live store = storage.slot("audit", @earlier.value, area: :unsent)
+
+// Left there, the earlier audit would come back in another kitchen if the save were ever damaged.
+task forget_earlier {
+  run while @earlier.found is not none and @store.found is not none and not @store.has_failed
+
+  _ = Storage.set(:local, "audit", none)
+}
 
 pub live todays_kit = @store.value.kit
 live todays_list = Checklist(@store.value.picks, @store.value.findings)

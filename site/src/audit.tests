@@ -1,4 +1,4 @@
-import test_tabs { BrowserTab, open_tab }
+import test_tabs { BrowserTab, open_blank_tab, open_tab, role }
 import ./helpers { choose, sheets_for, titles }
 
 with test_tabs
@@ -8,7 +8,7 @@ test "unpacking a tool in a tab that's behind doesn't bring back access that she
   choose(tab, "Locked out")
   choose(tab, "Meat slicer")
   newest = `{"kit":{"access":"running","tools":["wrench"]}}`
-  tab.store(:local, "audit", newest, is_heard: false)
+  tab.store(:unsent, "audit", newest, is_heard: false)
   choose(tab, "Wrench")
   expect titles(tab) == []
 }
@@ -17,19 +17,19 @@ test "unticking Clean in a tab that's behind doesn't erase a newer Soiled" {
   tab = sheets_for(["On top of the hood"])
   tab.click("Clean: On top of the hood")
   newest = `{"picks":["hood-top"],"findings":{"hood-top":"soiled"}}`
-  tab.store(:local, "audit", newest, is_heard: false)
+  tab.store(:unsent, "audit", newest, is_heard: false)
   tab.click("Clean: On top of the hood")
   expect tab.is_checked("Soiled: On top of the hood")
 }
 
 // The tab shows `seen`, and misses the save of `newest`.
 fn fall_behind(tab: BrowserTab, seen: Saved, newest: Saved) {
-  tab.store(:local, "audit", json.encode(seen))
-  tab.store(:local, "audit", json.encode(newest), is_heard: false)
+  tab.store(:unsent, "audit", json.encode(seen))
+  tab.store(:unsent, "audit", json.encode(newest), is_heard: false)
 }
 
 fn saved_in(tab: BrowserTab) -> Saved {
-  json.decode<Saved>(tab.stored(:local, "audit") else panic("nothing is saved"))
+  json.decode<Saved>(tab.stored(:unsent, "audit") else panic("nothing is saved"))
 }
 
 const kits = [
@@ -90,4 +90,33 @@ test "each box sets or clears just its own finding in the newest save" {
       expect saved_in(tab) == Saved { ..with_finding(left), kit: kits[0] }
     }
   }
+}
+
+fn open_with_earlier_save() -> BrowserTab {
+  tab = open_blank_tab()
+  kit = `"kit":{"tools":["stool"],"access":"running"}`
+  list = `"picks":["hood-top","hood-cup"],"findings":{"hood-top":"soiled"}`
+  tab.store(:local, "audit", `{` + kit + `,` + list + `}`)
+  tab.visit("/?screen=sheets")
+  tab
+}
+
+test "an audit that an earlier version saved carries on, and moves with her next change" {
+  tab = open_with_earlier_save()
+  expect tab.is_checked("Soiled: On top of the hood")
+  tab.click("Clean: Inside the grease cup")
+  expect tab.stored(:local, "audit") is none
+  tab.reload()
+  expect tab.is_checked("Soiled: On top of the hood")
+  expect tab.is_checked("Clean: Inside the grease cup")
+  expect saved_in(tab).kit == Kit { tools: [:stool], access: :running }
+}
+
+test "an earlier version's audit is kept if there's no room to move it" {
+  tab = open_with_earlier_save()
+  tab.set_storage_full(true)
+  tab.click("Clean: Inside the grease cup")
+  expect tab.has_text(role(:alert), "couldn't be saved")
+  tab.reload()
+  expect tab.is_checked("Soiled: On top of the hood")
 }

@@ -15,3 +15,11 @@ pub fn sheets_for(picks: [Str]) -> BrowserTab {
   open_sheets(tab)
   tab
 }
+
+// A tab that loads with this text as its save. A test can only reach `:unsent` from an open page.
+pub fn open_with_save(address: Str, save: Str) -> BrowserTab {
+  tab = open_tab("/?screen=sheets")
+  tab.store(:unsent, "audit", save, is_heard: false)
+  tab.close()
+  open_tab(address)
+}

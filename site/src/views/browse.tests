@@ -1,5 +1,5 @@
-import test_tabs { BrowserTab, css, open_blank_tab, open_tab }
-import ../helpers { choose, titles }
+import test_tabs { BrowserTab, css, open_tab }
+import ../helpers { choose, open_with_save, titles }
 
 with test_tabs
 
@@ -55,9 +55,7 @@ fn ticked(tab: BrowserTab) -> Text { tab.texts(css(".facet input:checked ~ .name
 
 test "the facets that are ticked are the ones in force" {
   set_time_limit(5m)
-  tab = open_blank_tab()
-  tab.store(:local, "audit", `{"kit":{"access":"off","tools":["wrench","stool"]}}`)
-  tab.visit("/")
+  tab = open_with_save("/", `{"kit":{"access":"off","tools":["wrench","stool"]}}`)
   expect ticked(tab) == "All machines, Switched off, Wrench, Step stool, Any time, Any soil"
   for name in ["Deep fryer", "Locked out", "Wrench", "Screwdriver", "Up to 5 min", "Grease"] {
     choose(tab, name)
@@ -95,9 +93,7 @@ test "the bag outlasts a reload, and is the same in a second tab" {
 }
 
 test "a damaged save doesn't stop the page" {
-  tab = open_blank_tab()
-  tab.store(:local, "audit", "not json")
-  tab.visit("/")
+  tab = open_with_save("/", "not json")
   choose(tab, "Locked out")
   expect titles(tab).size == 49
 }

@@ -1,8 +1,9 @@
 // No claim says what a view draws. So these tests read the whole catalog back from the page, with
 // several bags, and compare it with a plain model that calls none of the rules.
 import json
-import test_tabs { BrowserTab, css, open_blank_tab }
+import test_tabs { BrowserTab, css }
 import ../catalog { machines }
+import ../helpers { open_with_save }
 import ../rules/kit { Access, Kit, Tool }
 import ../rules/machine { Machine, Part, Spot }
 
@@ -17,10 +18,7 @@ const kits = [
 
 fn open_with_all_picked(address: Str, kit: Kit) -> BrowserTab {
   picks = json.encode(machines.flat_map(machine => machine.spots.map(spot => spot.id)))
-  tab = open_blank_tab()
-  tab.store(:local, "audit", `{"kit":` + json.encode(kit) + `,"picks":` + picks + `}`)
-  tab.visit(address)
-  tab
+  open_with_save(address, `{"kit":` + json.encode(kit) + `,"picks":` + picks + `}`)
 }
 
 fn parts_over(machine: Machine, spots: [Spot]) -> List<Part> {

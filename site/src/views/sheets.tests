@@ -1,7 +1,7 @@
 import json
-import test_tabs { css, open_blank_tab }
+import test_tabs { css }
 import ../catalog
-import ../helpers { choose, open_sheets, sheets_for }
+import ../helpers { choose, open_sheets, open_with_save, sheets_for }
 import ../rules/kit { Tool }
 
 with test_tabs
@@ -67,9 +67,7 @@ test "an entry that's opened from a sheet closes back onto it" {
 }
 
 test "a saved pick that's unknown or repeated isn't counted" {
-  tab = open_blank_tab()
-  tab.store(:local, "audit", `{"picks":["gone","hood-top","hood-top"]}`)
-  tab.visit("/?screen=sheets")
+  tab = open_with_save("/?screen=sheets", `{"picks":["gone","hood-top","hood-top"]}`)
   expect tab.is_visible("Sheets 1 spot") and tab.is_visible("Nothing came off.")
 }
 
@@ -83,15 +81,12 @@ test "a printed sheet has lines to write on and no buttons" {
 
 test "with all its spots picked, each machine's sheet fits one page of Letter or A4" {
   set_time_limit(120s)
-  tab = open_blank_tab()
   picks = json.encode(catalog.machines.flat_map(machine => machine.spots.map(spot => spot.id)))
   tools = json.encode(Tool.all.list())
-  tab.store(
-    :local,
-    "audit",
+  tab = open_with_save(
+    "/?screen=sheets",
     `{"kit":{"access":"isolated","tools":` + tools + `},"picks":` + picks + `}`,
   )
-  tab.visit("/?screen=sheets")
 
   // Inside the margins, A4 is 703 pixels wide and Letter is 965 high.
   tab.resize(703, 965)
