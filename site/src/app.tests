@@ -1,4 +1,5 @@
-import test_tabs { css, open_tab }
+import test_tabs { BrowserTab, css, open_tab }
+import ./helpers { open_with_save }
 
 with test_tabs
 
@@ -20,4 +21,28 @@ test "nothing panics under random use, from any screen" {
   tab.click("Pick Behind the blade guard")
   tab.visit(each("/", "/?spot=ice-spray", "/?screen=sheets"))
   tab.run_random_steps(30)
+}
+
+// Presses a key many times, and expects that a bar never covers the middle of what has the focus.
+fn expect_focus_in_sight(tab: BrowserTab, key: Str, presses: Int, bar: Str) {
+  focused = css(":focus:not({bar}, {bar} *)")
+  var stops = 0
+  for _ in 0..presses {
+    tab.press(key)
+    if tab.count(focused) == 0 { continue }
+    (focus, cover) = (tab.bounding_box(focused), tab.bounding_box(css(bar)))
+    expect not (cover.y <= focus.y + focus.height / 2.0 <= cover.y + cover.height)
+    stops += 1
+  }
+
+  expect stops > presses / 3
+}
+
+test "tabbing back up the sheets never hides the focus under the masthead" {
+  set_time_limit(5m)
+  picks = `["hood-top","hood-cup","hood-plenum","hood-gutter","hood-lamp"]`
+  tab = open_with_save("/?screen=sheets", `{"picks":` + picks + `}`)
+  tab.resize(1000, 400)
+  tab.focus("Copy report")
+  expect_focus_in_sight(tab, "shift+tab", 20, ".masthead")
 }
