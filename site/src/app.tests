@@ -46,3 +46,16 @@ test "tabbing back up the sheets never hides the focus under the masthead" {
   tab.focus("Copy report")
   expect_focus_in_sight(tab, "shift+tab", 20, ".masthead")
 }
+
+test "no bar hides the focus in the catalog, an entry or the drawer, going either way" {
+  set_time_limit(5m)
+  (address, bar, width, height) = each(
+    ("/", ".masthead", 700, 500),
+    ("/?spot=ice-spray", ".entry header", 1280, 500),
+    ("/", ".done", 700, 400),
+  )
+  tab = open_tab(address)
+  tab.resize(width, height)
+  if bar == ".done" { tab.click("Bag and filters") }
+  for key in ["tab", "shift+tab"] { expect_focus_in_sight(tab, key, 16, bar) }
+}
