@@ -27,6 +27,9 @@
 [data-soil="dust"] { --soil: light-dark(#687080, #b4bccb) }
 [data-soil="pests"] { --soil: light-dark(#6c3cb5, #bd9bff) }
 
+/* This keeps the keyboard's focus clear of the masthead. */
+:root { scroll-padding-top: 4.5rem }
+
 :root:has(:modal) { overflow: hidden }
 
 h1, h2, h3 { margin: 0; font-family: var(--font-heading); font-weight: 700; letter-spacing: 0 }

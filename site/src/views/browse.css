@@ -9,6 +9,9 @@ section { display: grid; grid-template-columns: minmax(0, 1fr); gap: 1rem; align
 .drawer-button { display: none }
 .done { position: sticky; bottom: 0; width: 100%; margin-top: 1rem; box-shadow: 0 1rem 0 1.5rem var(--popover) }
 
+/* This keeps the keyboard's focus clear of that button. */
+.filter-drawer { scroll-padding-bottom: 6rem }
+
 ul {
   display: grid;
   grid-template-columns: repeat(auto-fill, minmax(min(16rem, 100%), 1fr));

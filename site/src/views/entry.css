@@ -1,5 +1,8 @@
 .entry { width: min(76rem, 100vw - 2rem); max-width: none; max-height: calc(100dvh - 2rem); padding: 0 1.5rem 1.5rem; background: var(--paper) }
 
+/* This keeps the keyboard's focus clear of the header. */
+.entry { scroll-padding-top: 7rem }
+
 header {
   position: sticky;
   top: 0;
