@@ -80,3 +80,9 @@ test "each passage is under its own heading" {
   expect passages[1].starts_with("Why it hides here It's out of sight at the end of the line")
   expect passages[3].starts_with("What neglect looks like Rancid oil up to the brim")
 }
+
+test "she isn't sent to the fryer's wiring while it's still plugged in" {
+  tab = open_tab("/?spot=fryer-controls")
+  expect tab.texts(css("dialog .caution b")) == ["First have the machine locked out."]
+  expect tab.is_visible("Out of reach today. Needs the machine locked out.")
+}
