@@ -78,3 +78,24 @@ test "no part is said to be safe with less access than the one that covers it" {
     }
   }
 }
+
+// Switched off is still plugged in, so wiring may be live and a drive may start.
+fn speaks_of_power(text: Str) -> Bool {
+  ["wire", "wiring", "cable", "circuit", "motor", "belt", "pulley"].any(sign => text.contains(sign))
+}
+
+test "nothing lays wiring or a drive bare unless the machine is locked out" {
+  var unsafe = parts_where(part => {
+    speaks_of_power("{part.removal} {part.refit}") and part.access != :isolated
+  })
+
+  for machine in machines {
+    for spot in machine.spots {
+      is_locked_out = machine.way_to(spot).any(part => machine.parts[part].access == :isolated)
+      text = "{spot.title} {spot.why} {spot.neglect}"
+      if speaks_of_power(text) and not is_locked_out { unsafe.push(spot.title) }
+    }
+  }
+
+  expect unsafe == []
+}
