@@ -36,7 +36,7 @@ Deep fryer
   3 Crumb screen | under 1 | locked out | 1 min
   4 Heating element | under 2 3 | locked out, hex keys | 6 min
   5 Flue cap | under nothing | locked out, a screwdriver | 3 min
-  6 Control panel | under nothing | switched off, a screwdriver | 3 min
+  6 Control panel | under nothing | locked out, a screwdriver | 3 min
   7 Cabinet door | under nothing | in service | 1 min
   8 Filter pan | under 7 | switched off | 2 min
   A Around the drain valve | Grease | remove 7 | 2 min
@@ -99,7 +99,7 @@ Soft-serve freezer
   4 Draw valve | under nothing | switched off, a seal pick | 4 min
   5 Dispensing head | under 4 | locked out | 5 min
   6 Auger | under 5 | locked out, cut gloves | 3 min
-  7 Side panel | under nothing | switched off, a screwdriver | 3 min
+  7 Side panel | under nothing | locked out, a screwdriver | 3 min
   A Behind the drip tray | Mold | remove 1 | 2 min
   B The bore of the feed tube | Scale | remove 2 3 | 4 min
   C Under the draw valve's rings | Slime | remove 4 | 5 min

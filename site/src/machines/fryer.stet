@@ -53,7 +53,7 @@ const parts: List<Part> = [
   Part {
     name: "Control panel",
     tools: [:screwdriver],
-    access: :off,
+    access: :isolated,
     minutes: 3,
     removal: "Take out the two screws and let it hang on its strap.",
     refit: "Tuck the wires in and tighten both screws.",

@@ -60,7 +60,7 @@ const parts: List<Part> = [
   Part {
     name: "Side panel",
     tools: [:screwdriver],
-    access: :off,
+    access: :isolated,
     minutes: 3,
     removal: "Take out the four screws and lift it away.",
     refit: "Hold it in place and tighten all four screws.",

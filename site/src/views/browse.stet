@@ -65,7 +65,12 @@ view FilterDrawer() {
     <Icon name={icons.sliders_horizontal}/>"Bag and filters"
   </button>
   if @is_open {
-    <dialog.Sheet class="filter-drawer" side={:bottom} aria-label="Bag and filters" on.close={@is_open = false}>
+    <dialog.Sheet
+      class="filter-drawer"
+      side={:bottom}
+      aria-label="Bag and filters"
+      on.close={@is_open = false}
+    >
       <FilterForm/>
       <button class="primary done" on.click={@is_open = false}>
         "Show {browsing.shown.size.with_noun("spot", "spots")}"

@@ -103,6 +103,6 @@ test "on a phone the facets are in a drawer" {
   tab.resize(360, 740)
   tab.click("Bag and filters")
   choose(tab, "Dust")
-  tab.click("Show 4 spots")
-  expect titles(tab).size == 4 and not tab.overflows_horizontally(css("html"))
+  tab.click("Show 3 spots")
+  expect titles(tab).size == 3 and not tab.overflows_horizontally(css("html"))
 }

@@ -62,7 +62,7 @@ test "the wording can be copied" {
 
 test "a link to an unknown spot shows the catalog" {
   tab = open_tab("/?spot=nowhere")
-  expect tab.count(role(:dialog)) == 0 and titles(tab).size == 34
+  expect tab.count(role(:dialog)) == 0 and titles(tab).size == 32
 }
 
 test "a part in the way is tinted while it's on, and moves when it comes off" {

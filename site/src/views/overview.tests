@@ -29,10 +29,10 @@ test "picking the listed spots together takes the time that it promised" {
   choose(tab, "Deep fryer")
   tab.click("Pick Under the filter pan")
 
-  // The door takes 1, the pan 2 and the control panel 3, and the three looks take 4.
-  tab.click("Pick these 3 spots: 10 min together")
+  // The door takes 1 and the pan 2, and the two looks take 2.
+  tab.click("Pick these 2 spots: 5 min together")
   open_sheets(tab)
-  expect tab.is_visible("1 sheet, 10 min in all") and tab.is_visible("Sheets 3 spots")
+  expect tab.is_visible("1 sheet, 5 min in all") and tab.is_visible("Sheets 2 spots")
 }
 
 test "a pin opens its entry" {
