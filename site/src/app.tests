@@ -54,7 +54,9 @@ test "no bar hides the focus in the catalog, an entry or the drawer, going eithe
     ("/?spot=ice-spray", ".entry header", 1280, 500),
     ("/", ".done", 700, 400),
   )
-  tab = open_tab(address)
+
+  // An empty bag leaves few cards, which are slow to lay out.
+  tab = open_with_save(address, `{"kit":{"tools":[],"access":"running"}}`)
   tab.resize(width, height)
   if bar == ".done" { tab.click("Bag and filters") }
   for key in ["tab", "shift+tab"] { expect_focus_in_sight(tab, key, 16, bar) }
