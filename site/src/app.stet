@@ -22,6 +22,17 @@ claim never uses Checklist.drop except [audit.drop]
 // Only the Clean and Soiled boxes record a finding.
 claim never uses audit.record except [findings.FindingBoxes]
 
+// Nothing else writes the save, so no handler can go around those rules.
+claim never uses Storage.set except [
+  audit.change_kit,
+  audit.pick,
+  audit.unpick,
+  audit.drop,
+  audit.record,
+  audit.start_over,
+  audit.forget_earlier,
+]
+
 live shows_sheets = router.query("screen") == "sheets"
 live open_entry = browsing.entries.first_where(it => router.query("spot") == it.spot.id)
 

@@ -48,6 +48,7 @@ pub data Entry { machine: Frozen<Machine>, spot: Spot }
 pub fn entries_of(machines: [Machine]) -> List<Entry> {
   claim result.map(entry => entry.spot) == machines.flat_map(machine => machine.spots)
   claim every entry in result { entry.machine.spots.has(entry.spot) }
+  claim every entry in result { machines.has(entry.machine) }
 
   machines.flat_map(machine => {
     shared = Frozen.of(machine)

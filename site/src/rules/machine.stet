@@ -80,12 +80,13 @@ pub fn Machine.covers(self, upper: Int, lower: Int) -> Bool {
 }
 
 // A part is in a spot's way if it lies over the spot, or over another part that's in the way.
+// This reads the parts for itself, so that a slip in `covers` can't change the rule too.
 pub spec fn is_in_way(machine: Machine, spot: Spot, part: Int) -> Bool {
   require 0 <= part < machine.parts.size
   decreases machine.parts.size - part
 
   spot.behind.has(machine.parts[part].name) or any lower in part + 1..machine.parts.size {
-    machine.covers(part, lower) and is_in_way(machine, spot, lower)
+    machine.parts[lower].beneath.has(machine.parts[part].name) and is_in_way(machine, spot, lower)
   }
 }
 
