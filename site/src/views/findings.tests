@@ -60,6 +60,7 @@ test "no finding carries over to a new audit, or outlasts its pick" {
 test "backing out of a new audit clears nothing" {
   tab = sheets_for(["Inside the flue"])
   tab.click("New audit")
+  expect tab.has_text(css("dialog"), "This clears every pick and finding.")
   tab.press("escape")
   expect tab.texts(css(".teardown h3")) == ["Deep fryer"]
 }
@@ -101,6 +102,7 @@ test "a stray press on Picked doesn't cost her a finding" {
   tab.click("Soiled: Inside the flue")
   tab.click("Catalog")
   tab.click("Pick Inside the flue")
+  expect tab.has_text(css("dialog"), "a finding for “Inside the flue”")
   tab.press("escape")
   open_sheets(tab)
   expect tab.is_visible("Sheets 1 spot") and tab.is_checked("Soiled: Inside the flue")
