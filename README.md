@@ -12,6 +12,25 @@ been tried only in Chromium.
     stet prove
     stet release           # writes site/dist, which can be served from any folder
 
+## Open questions for the owner
+
+The spec is silent on these.
+
+- **Should New audit reset the access?** It keeps it along with the bag, so one kitchen's "Locked
+  out" carries over to the next, and a phone shows it only in the drawer. A first visit assumes
+  "Switched off". Both could start at "In service".
+- **Should copied text be marked as illustrative?** Copy wording and Copy report have no such mark,
+  and one tick on Soiled reports invented details, such as "held dead insects".
+- **Should "Switched off" allow hot or undrained work?** It offers the dishwasher's tank, the hood's
+  filters and the soft-serve freezer's draw valve, with just the machine's general caution. They
+  could need a lock-out, as wiring and drives do.
+- **Should a tick bring back a pick that another tab has dropped?** It's ignored, and the spot leaves
+  the sheet. Keeping it could put the last kitchen's finding in a new audit.
+- **Should the page say when a save can't be read?** It starts an empty audit without a word. Only a
+  damaged save, or one from another version, can cause that.
+- **Should the search read "Why it hides here" and the wording?** It doesn't, so "cockroach" finds
+  nothing.
+
 ## Using it
 
 1. Say how far the equipment can be stopped, and untick the tools that you left behind.
@@ -23,10 +42,14 @@ been tried only in Chromium.
    Soiled there drafts your report.
 
 A spot's minutes cover taking its parts off, looking, and putting them back. A pick that's out of
-reach stays on its sheet with the reason, and nothing comes off for it. Dropping a pick erases its
-finding, so it asks first if there is one. Your bag, access, picks and findings are kept in the
-browser, and the other filters start afresh at a reload. A saved finding that has no pick is
-ignored, and so is a tick on a spot that another tab has since dropped.
+reach stays on its sheet with the reason, and nothing comes off for it. It has Clean and Soiled boxes
+only if you've already recorded a finding there. Dropping a pick erases its finding, so it asks first
+if there is one.
+
+Your bag, access, picks and findings are kept in the browser, even if that's killed, and the other
+filters start afresh at a reload. A saved finding that has no pick is ignored. Each press changes
+just its own part of the newest save. So in a tab that has missed another's change of bag, a press
+brings that change in too, and the list can differ from the count that was showing.
 
 ## Its rules
 
@@ -53,16 +76,20 @@ and stop short of what the page draws.
 - **A spot's or a sheet's minutes are its looks, and each part in the way once.** A pick that's out
   of reach adds nothing. (machine.stet, teardown.stet)
 - **No finding outlasts its pick,** whatever picks and findings were saved, so a new pick has none.
-  Picking, dropping or ticking a spot does that, and changes no other. (checklist.stet)
+  Picking, dropping or ticking a spot does that, and changes no other. Unticking one box never clears
+  the other, and `unpick`, which takes a pick back without asking, erases no finding.
+  (checklist.stet)
 - **The report has a line for each pick, and no others.** That gives the spot's wording if its
   finding is Soiled, says that it's clean if it's Clean, and otherwise says "Not inspected".
   (report.stet)
 
-Two more cover every handler on the page, and rely on Stet's experimental model of pages (app.stet):
+These cover every handler on the page, and rely on Stet's experimental model of pages (app.stet):
 
-- `audit.start_over`, which is New audit, runs only after you've answered yes.
+- `audit.start_over`, which is New audit, and `audit.drop`, which erases a finding with its pick, run
+  only after you've answered yes. That you were asked the right question is only tested.
 - Only the Clean and Soiled boxes call `audit.record`. That they pass it the right spot and finding
-  is only tested, as is the rest of audit.stet, which reads and writes the save.
+  is only tested.
+- The save is written from just seven named places in audit.stet. What each writes is only tested.
 
 ### Checked as the code runs
 
@@ -75,13 +102,15 @@ Two more cover every handler on the page, and rely on Stet's experimental model 
 - **The catalog's facts.** site/src/machines/facts.txt is a second record of each part's covers,
   tools, access and minutes, and of each spot's soil, way in and minutes. It catches a later slip,
   but not a fact that's wrong in both places. A part's tools also have to fit its instruction, so
-  "four screws" needs a screwdriver.
+  "four screws" needs a screwdriver, and whatever speaks of wiring or a drive needs a lock-out.
 - **That the page passes the right values to the rules, and shows their answers.** With four
   different bags, every card, reason and sheet is read back and compared with a plain model. Another
   test presses every facet and counts the cards.
 - **Printing.** site/test/print.mjs prints to A4 and Letter in Chromium, with one pick on each
   machine and then with all of them, and finds each machine alone on one page.
-- The search, saving, two tabs on one audit, the drawings, and the layout on a phone.
+- **Saving.** site/test/crash.mjs kills Chromium during an audit, and finds it all there afterward.
+  Each tool, access level and box is also pressed in a tab that has missed another's save.
+- The search, the drawings, the layout on a phone, and that no bar hides the keyboard's focus.
 
 Nothing checks that the invented machines are like real ones.
 
