@@ -91,9 +91,8 @@ pub fn way_to_all(machine: Machine, spots: [Spot]) -> List<Size> {
     every earlier in 0..later { result[earlier] < result[later] }
   }
 
-  marked(
-    List.filled_by(machine.parts.size, part => spots.any(spot => machine.way_marks(spot)[part]))
-  )
+  ways = spots.map(spot => machine.way_marks(spot))
+  marked(List.filled_by(machine.parts.size, part => ways.any(way => way[part])))
 }
 
 // How many of the removals it takes before none of the rest is in the spot's way.
