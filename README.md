@@ -12,25 +12,6 @@ been tried only in Chromium.
     stet prove
     stet release           # writes site/dist, which can be served from any folder
 
-## Open questions for the owner
-
-The spec is silent on these.
-
-- **Should New audit reset the access?** It keeps it along with the bag, so one kitchen's "Locked
-  out" carries over to the next, and a phone shows it only in the drawer. A first visit assumes
-  "Switched off". Both could start at "In service".
-- **Should copied text be marked as illustrative?** Copy wording and Copy report have no such mark,
-  and one tick on Soiled reports invented details, such as "held dead insects".
-- **Should "Switched off" allow hot or undrained work?** It offers the dishwasher's tank, the hood's
-  filters and the soft-serve freezer's draw valve, with just the machine's general caution. They
-  could need a lock-out, as wiring and drives do.
-- **Should a tick bring back a pick that another tab has dropped?** It's ignored, and the spot leaves
-  the sheet. Keeping it could put the last kitchen's finding in a new audit.
-- **Should the page say when a save can't be read?** It starts an empty audit without a word. Only a
-  damaged save, or one from another version, can cause that.
-- **Should the search read "Why it hides here" and the wording?** It doesn't, so "cockroach" finds
-  nothing.
-
 ## Using it
 
 1. Say how far the equipment can be stopped, and untick the tools that you left behind.
@@ -46,12 +27,42 @@ reach stays on its sheet with the reason, and nothing comes off for it. It has C
 only if you've already recorded a finding there. Dropping a pick erases its finding, so it asks first
 if there is one.
 
-Your bag, access, picks and findings are kept in the browser, even if that's killed, and the other
-filters start afresh at a reload. A saved finding that has no pick is ignored. Each press changes
-just its own part of the newest save. So in a tab that has missed another's change of bag, a press
-brings that change in too, and the list can differ from the count that was showing.
-
 ## Its rules
+
+These must always hold:
+
+- A new audit never starts with more access than "In service".
+- A part shows as removable exactly when it and every part above it can come off with your tools and
+  access. Otherwise its row says all that you lack for those parts, and the machine's drawing tints
+  it as needing more than you have.
+- Whatever the page copies or prints is marked as illustrative.
+
+**A new audit.** A first visit starts at "In service", with every tool packed. New audit clears the
+picks and findings, sets the access to "In service", and leaves the bag as it is. An audit that's
+already saved keeps its access.
+
+**Copying.** Copy wording and Copy report begin with the line "Illustrative wording. Check it against
+what you saw." The draft on the screen shows it once too.
+
+**The search.** A spot matches when each word that you type begins a word of its text. A word is a
+run of letters and digits, case and accents don't matter, and a search with no words matches every
+spot. The text is the spot's title, machine and soil, the parts in its way, the tools that those
+take, why it hides there, what neglect looks like, and its wording for the report.
+
+**Saving.** Your bag, access, picks and findings are kept in the browser, even if that's killed, and
+the other filters start afresh at a reload.
+
+- A saved finding that has no pick is ignored.
+- A tick on a spot that another tab has dropped is ignored.
+- Each press changes just its own part of the newest save. So in a tab that has missed another's
+  save, a press brings that save in, even though the list may then differ from the count that was
+  showing.
+- If the save can't be read, the audit starts empty, and a notice on every screen says so until you
+  dismiss it or a change of yours is saved. It isn't printed. Dismissing it saves nothing, so a
+  reload before any change shows it again.
+
+**On a phone,** the access and the number of tools packed are beside the tally, and four cards fit on
+a screen of 390 by 844.
 
 ### Proved
 
