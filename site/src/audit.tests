@@ -1,5 +1,5 @@
-import test_tabs { BrowserTab, open_blank_tab, open_tab, role }
-import ./helpers { choose, sheets_for, titles }
+import test_tabs { BrowserTab, css, open_blank_tab, open_tab, role }
+import ./helpers { choose, open_sheets, sheets_for, titles }
 
 with test_tabs
 
@@ -119,4 +119,36 @@ test "an earlier version's audit is kept if there's no room to move it" {
   expect tab.has_text(role(:alert), "couldn't be saved")
   tab.reload()
   expect tab.is_checked("Soiled: On top of the hood")
+}
+
+fn chosen_access(tab: BrowserTab) -> List<Text> { tab.texts(css("[name=access]:checked ~ .name")) }
+
+test "a first visit starts with the equipment in service" {
+  tab = open_tab("/")
+  expect chosen_access(tab) == ["In service"] and tab.is_visible("13 spots within reach")
+  expect tab.texts(css("[name=access] ~ .count")) == ["13", "32", "49"]
+}
+
+test "a new audit keeps her bag, but not the last kitchen's access" {
+  set_time_limit(120s)
+  tab = open_tab("/")
+  choose(tab, "Locked out")
+  choose(tab, "Screwdriver")
+  tab.click("Pick Behind the blade guard")
+  tab.reload()
+  expect chosen_access(tab) == ["Locked out"]
+
+  before = saved_in(tab)
+  open_sheets(tab)
+  tab.click("New audit")
+  tab.click("Cancel")
+  expect saved_in(tab) == before and tab.is_visible("Sheets 1 spot")
+
+  tab.click("New audit")
+  tab.click("Clear them")
+  expect tab.is_visible("No spots picked yet")
+  tab.click("Catalog")
+  if each(false, true) { tab.reload() }
+  expect chosen_access(tab) == ["In service"] and tab.is_visible("11 spots within reach")
+  expect tab.texts(css(".left-behind .name")) == ["Screwdriver"]
 }
