@@ -17,9 +17,19 @@ data Saved {
 
 Saved is Json
 
+// Every audit starts here, on a first visit too.
+fn new_audit(last: Kit) -> Saved {
+  // Nobody in this kitchen has yet agreed to stop anything.
+  claim result.kit.access == :running
+  claim result.kit.tools == last.tools
+  claim result.picks.is_empty() and result.findings.size == 0
+
+  Saved { kit: copy last }
+}
+
 // Only `:unsent` outlasts a killed browser. Earlier versions of the page saved in `:local`, and an
 // audit from there stands in until her next change is saved.
-live earlier = storage.slot("audit", Saved {})
+live earlier = storage.slot("audit", new_audit(Saved {}.kit))
 live store = storage.slot("audit", @earlier.value, area: :unsent)
 
 // Left there, the earlier audit would come back in another kitchen if the save were ever damaged.
@@ -72,4 +82,4 @@ pub fn record(spot: Spot, finding: Finding, is_ticked: Bool) {
   change_list(list => list.record(spot.id, finding, is_ticked))
 }
 
-pub fn start_over() { @store.change(saved => saved = Saved { kit: saved.kit }) }
+pub fn start_over() { @store.change(saved => saved = new_audit(saved.kit)) }

@@ -1,5 +1,5 @@
 import test_tabs { BrowserTab, css, open_blank_tab, open_tab, role }
-import ./helpers { choose, open_sheets, sheets_for, titles }
+import ./helpers { choose, open_sheets, open_with_save, sheets_for, titles }
 
 with test_tabs
 
@@ -151,4 +151,20 @@ test "a new audit keeps her bag, but not the last kitchen's access" {
   if each(false, true) { tab.reload() }
   expect chosen_access(tab) == ["In service"] and tab.is_visible("11 spots within reach")
   expect tab.texts(css(".left-behind .name")) == ["Screwdriver"]
+}
+
+test "a saved audit keeps its access until New audit, which keeps only the newest bag" {
+  set_time_limit(120s)
+  access = kit.Access.all[each(0..kit.Access.all.size)]
+  seen = Saved { ..with_finding(:soiled), kit: Kit { tools: [:wrench], access } }
+  tab = open_with_save("/", json.encode(seen))
+  expect chosen_access(tab) == [Text(access.label)]
+  open_sheets(tab)
+  for newest in [seen.kit, kits[0], kits[1]] {
+    fall_behind(tab, seen, Saved { ..seen, kit: newest })
+    tab.click("New audit")
+    expect tab.has_text(css("dialog"), "sets the access to “In service”. Your bag stays packed.")
+    tab.click("Clear them")
+    expect saved_in(tab) == Saved { kit: Kit { tools: newest.tools, access: :running } }
+  }
 }
