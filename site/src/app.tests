@@ -1,10 +1,10 @@
 import test_tabs { BrowserTab, css, open_tab }
-import ./helpers { open_with_save }
+import ./helpers { open_with_access, open_with_save }
 
 with test_tabs
 
 test "a card says what its spot takes, counting every part in the way" {
-  tab = open_tab("/")
+  tab = open_with_access("/", :off)
 
   // The pusher, carriage and sharpener take a minute each, the guard two, and the look one.
   expect tab.texts(css(".spot-card .words", showing: "Behind the blade guard"))
@@ -17,7 +17,7 @@ test "the page says that it's all invented" {
 
 test "nothing panics under random use, from any screen" {
   set_time_limit(5m)
-  tab = open_tab("/")
+  tab = open_with_access("/", :off)
   tab.click("Pick Behind the blade guard")
   tab.visit(each("/", "/?spot=ice-spray", "/?screen=sheets"))
   tab.run_random_steps(30)

@@ -8,7 +8,8 @@ import ./rules/machine { Machine, Spot }
 import ./rules/report { Finding }
 import ./rules/teardown { Sheet }
 
-// This has no claims, since a save that broke one would be unreadable as a whole.
+// This has no claims, since a save that broke one would be unreadable as a whole. The defaults say
+// how a save that lacks a field is read, and `new_audit` says how an audit starts.
 data Saved {
   kit: Kit = Kit { tools: Tool.all.list(), access: :off },
   picks: List<Text> = [],
@@ -18,18 +19,18 @@ data Saved {
 Saved is Json
 
 // Every audit starts here, on a first visit too.
-fn new_audit(last: Kit) -> Saved {
+fn new_audit(tools: [Tool]) -> Saved {
   // Nobody in this kitchen has yet agreed to stop anything.
   claim result.kit.access == :running
-  claim result.kit.tools == last.tools
+  claim result.kit.tools == tools
   claim result.picks.is_empty() and result.findings.size == 0
 
-  Saved { kit: copy last }
+  Saved { kit: Kit { tools: tools.list(), access: :running } }
 }
 
 // Only `:unsent` outlasts a killed browser. Earlier versions of the page saved in `:local`, and an
 // audit from there stands in until her next change is saved.
-live earlier = storage.slot("audit", new_audit(Saved {}.kit))
+live earlier = storage.slot("audit", new_audit(Tool.all))
 live store = storage.slot("audit", @earlier.value, area: :unsent)
 
 // Left there, the earlier audit would come back in another kitchen if the save were ever damaged.
@@ -82,4 +83,4 @@ pub fn record(spot: Spot, finding: Finding, is_ticked: Bool) {
   change_list(list => list.record(spot.id, finding, is_ticked))
 }
 
-pub fn start_over() { @store.change(saved => saved = new_audit(saved.kit)) }
+pub fn start_over() { @store.change(saved => saved = new_audit(saved.kit.tools)) }

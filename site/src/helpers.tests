@@ -1,5 +1,7 @@
 // Steps and questions that the page tests share.
+import json
 import test_tabs { BrowserTab, css, open_tab }
+import ./rules/kit { Access, Kit, Tool }
 
 pub fn choose(tab: BrowserTab, name: Str) { tab.click(css(".facet", showing: name)) }
 
@@ -22,4 +24,9 @@ pub fn open_with_save(address: Str, save: Str) -> BrowserTab {
   tab.store(:unsent, "audit", save, is_heard: false)
   tab.close()
   open_tab(address)
+}
+
+// A tab in which she has every tool, and this access.
+pub fn open_with_access(address: Str, access: Access) -> BrowserTab {
+  open_with_save(address, `{"kit":` + json.encode(Kit { tools: Tool.all.list(), access }) + `}`)
 }

@@ -22,9 +22,9 @@ await withSite(async (visit) => {
     await click(tab, ".pick");
     await sleep(7000);
 
-    // That pick now falls out of reach, so the sheets show her access too.
-    await click(tab, "[name=access]");
-    await click(tab, "main:not(:has([aria-pressed=true])) .pick");
+    // The next pick needs its machine switched off, so the sheets show her access too.
+    await click(tab, ".facet:nth-of-type(2) [name=access]");
+    await click(tab, "[aria-label='Pick Behind the blade guard']");
     await click(tab, "nav a:last-child");
     await click(tab, ".boxes input");
     before = await readSheets(tab);

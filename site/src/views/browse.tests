@@ -1,5 +1,5 @@
 import test_tabs { BrowserTab, css, open_tab }
-import ../helpers { choose, open_with_save, titles }
+import ../helpers { choose, open_with_access, open_with_save, titles }
 
 with test_tabs
 
@@ -20,14 +20,14 @@ test "leaving the screwdriver behind rules out all that's beneath a screwed pane
 }
 
 test "during service the slicer can't be opened at all" {
-  tab = open_tab("/")
+  tab = open_with_access("/", :off)
   choose(tab, "In service")
   choose(tab, "Meat slicer")
   expect titles(tab) == [] and tab.is_visible("Every spot that matches is out of reach today.")
 }
 
 test "soil and minutes narrow the list together" {
-  tab = open_tab("/")
+  tab = open_with_access("/", :off)
   choose(tab, "Mold")
   choose(tab, "Up to 2 min")
   expect titles(tab) == ["Along the bin door's hinge", "Behind the drip tray"]
@@ -42,7 +42,7 @@ fn expect_count_is_kept(tab: BrowserTab, name: Str) {
 
 test "every facet's count is the number of cards that choosing it shows" {
   set_time_limit(5m)
-  tab = open_tab("/")
+  tab = open_with_access("/", :off)
   tab.type("Search", each("", "door"))
   names = tab.texts(css(".facet .name"))
   expect names.size == 30
@@ -68,7 +68,7 @@ test "the facets that are ticked are the ones in force" {
 }
 
 test "clearing the filters clears the search too, and keeps the bag and the access" {
-  tab = open_tab("/")
+  tab = open_with_access("/", :off)
   choose(tab, "In service")
   choose(tab, "Wrench")
   before = titles(tab)
@@ -82,7 +82,7 @@ test "clearing the filters clears the search too, and keeps the bag and the acce
 }
 
 test "the bag outlasts a reload, and is the same in a second tab" {
-  tab = open_tab("/")
+  tab = open_with_access("/", :off)
   other = open_tab("/")
   choose(tab, "Screwdriver")
   choose(other, "In service")
@@ -99,7 +99,7 @@ test "a damaged save doesn't stop the page" {
 }
 
 test "on a phone the facets are in a drawer" {
-  tab = open_tab("/")
+  tab = open_with_access("/", :off)
   tab.resize(360, 740)
   tab.click("Bag and filters")
   choose(tab, "Dust")

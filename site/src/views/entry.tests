@@ -1,12 +1,12 @@
 import test_tabs { BrowserTab, css, open_tab, role, wait }
-import ../helpers { choose, titles }
+import ../helpers { choose, open_with_access, titles }
 
 with test_tabs
 
 fn balloons(tab: BrowserTab) -> Text { tab.texts(css("dialog .balloon")).join(" ") }
 
 test "an entry numbers the same parts in its drawing and its steps" {
-  tab = open_tab("/?spot=ice-trough")
+  tab = open_with_access("/?spot=ice-trough", :off)
   wait(3s)
   expect balloons(tab) == "3 4 7"
   expect tab.texts(css(".removal .part-number")) == ["3", "4", "7"]
@@ -16,7 +16,7 @@ test "an entry numbers the same parts in its drawing and its steps" {
 }
 
 test "closing an entry, in any way, comes back to the same list" {
-  tab = open_tab("/")
+  tab = open_with_access("/", :off)
   choose(tab, "Mold")
   before = titles(tab)
   tab.click("Above the water curtain")
@@ -61,7 +61,7 @@ test "the wording can be copied" {
 }
 
 test "a link to an unknown spot shows the catalog" {
-  tab = open_tab("/?spot=nowhere")
+  tab = open_with_access("/?spot=nowhere", :off)
   expect tab.count(role(:dialog)) == 0 and titles(tab).size == 32
 }
 
@@ -82,7 +82,7 @@ test "each passage is under its own heading" {
 }
 
 test "she isn't sent to the fryer's wiring while it's still plugged in" {
-  tab = open_tab("/?spot=fryer-controls")
+  tab = open_with_access("/?spot=fryer-controls", :off)
   expect tab.texts(css("dialog .caution b")) == ["First have the machine locked out."]
   expect tab.is_visible("Out of reach today. Needs the machine locked out.")
 }

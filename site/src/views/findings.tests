@@ -52,6 +52,7 @@ test "no finding carries over to a new audit, or outlasts its pick" {
   }
 
   tab.click("Browse the catalog")
+  choose(tab, "Locked out")
   tab.click("Pick Inside the flue")
   open_sheets(tab)
   expect not tab.is_checked("Soiled: Inside the flue")

@@ -1,5 +1,5 @@
 import test_tabs { css, open_tab }
-import ../helpers { choose, open_sheets }
+import ../helpers { choose, open_sheets, open_with_access }
 
 with test_tabs
 
@@ -16,7 +16,7 @@ test "the machine shuts as far as a missing tool makes it" {
 }
 
 test "the parts list says what covers each part and what it takes" {
-  tab = open_tab("/")
+  tab = open_with_access("/", :off)
   choose(tab, "Meat slicer")
   rows = tab.texts(css(".parts-list tbody tr"))
   expect rows.size == 7
@@ -25,7 +25,7 @@ test "the parts list says what covers each part and what it takes" {
 }
 
 test "picking the listed spots together takes the time that it promised" {
-  tab = open_tab("/")
+  tab = open_with_access("/", :off)
   choose(tab, "Deep fryer")
   tab.click("Pick Under the filter pan")
 
@@ -36,7 +36,7 @@ test "picking the listed spots together takes the time that it promised" {
 }
 
 test "a pin opens its entry" {
-  tab = open_tab("/")
+  tab = open_with_access("/", :off)
   choose(tab, "Meat slicer")
   tab.click(css(".overview .pin", text: "D"))
   expect tab.address() == "/?spot=slicer-stones"
@@ -44,7 +44,7 @@ test "a pin opens its entry" {
 
 test "on a phone, no column of a parts list is cut off" {
   set_time_limit(120s)
-  tab = open_tab("/")
+  tab = open_with_access("/", :off)
   tab.resize(375, 740)
   for name in ["Prep fridge", "Soft-serve freezer", "Extraction hood"] {
     choose(tab, name)

@@ -22,7 +22,7 @@ pub view Sheets() {
 }
 
 fn ask_to_start_over() {
-  detail = "This clears every pick and finding. Your bag stays packed."
+  detail = "This clears every pick and finding. It also sets the access to “In service”. Your bag stays packed."
   is_sure = await dialog.confirm(
     "Start a new audit?",
     detail: detail,
