@@ -157,3 +157,19 @@ test "the boxes of a spot that she has inspected follow every press, whatever he
     }
   }
 }
+
+test "a copied report and a copied wording both say that they're illustrative" {
+  mark = "Illustrative wording. Check it against what you saw."
+  tab = open_tab("/")
+  choose(tab, "Switched off")
+  tab.click("Pick Behind the blade guard")
+  open_sheets(tab)
+  tab.click("Clean: Behind the blade guard")
+  tab.click("Copy report")
+  expect tab.copied() == "{mark}\nBehind the blade guard (Meat slicer): Inspected and found clean."
+  expect tab.texts(css(".draft p")).count(text => text == mark) == 1
+  tab.click("Behind the blade guard")
+  tab.click("Copy wording")
+  copied = tab.copied() else panic("nothing was copied")
+  expect copied.starts_with("{mark}\nDried meat residue was found")
+}
