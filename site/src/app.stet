@@ -33,6 +33,11 @@ claim never uses Storage.set except [
   audit.forget_earlier,
 ]
 
+// Invented wording never reaches the clipboard without a first line that says so.
+claim before Clipboard.write(text) {
+  text.starts_with("Illustrative wording. Check it against what you saw.\n")
+}
+
 live shows_sheets = router.query("screen") == "sheets"
 live open_entry = browsing.entries.first_where(it => router.query("spot") == it.spot.id)
 
