@@ -56,8 +56,10 @@ test "a spot with nothing over it says so" {
 test "the wording can be copied" {
   tab = open_tab("/?spot=hood-cup")
   tab.click("Copy wording")
-  expect tab.copied()
-    == "The extraction hood's grease cup was full, and held dead insects. Empty and wash it daily."
+  expect tab.copied() == """
+    Illustrative wording. Check it against what you saw.
+    The extraction hood's grease cup was full, and held dead insects. Empty and wash it daily.
+    """
 }
 
 test "a link to an unknown spot shows the catalog" {

@@ -2,7 +2,7 @@
 import ../audit
 import ../rules/machine { Spot }
 import ../rules/report { Finding }
-import ./copy_button { CopyButton }
+import ./copy_button { CopyButton, illustrative_mark }
 
 // These are checkboxes so that a slip can be unticked, and so that they print as boxes.
 pub view FindingBoxes(spot: Spot) {
@@ -28,6 +28,7 @@ pub view DraftReport() {
       <CopyButton label="Copy report" text={audit.report_lines.join("\n")}/>
     </header>
     <p class="muted">"Tick Clean or Soiled on a sheet, and its wording appears here."</p>
+    <p><strong>{illustrative_mark}</strong></p>
     for line in audit.report_lines { <p class="wording">{line}</p> }
   </section>
 }

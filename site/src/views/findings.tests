@@ -12,6 +12,7 @@ test "the report has a spot's wording only if she found it soiled" {
   tab.reload()
   tab.click("Copy report")
   expect tab.copied() == """
+    Illustrative wording. Check it against what you saw.
     On top of the hood (Extraction hood): Inspected and found clean.
     Inside the grease cup (Extraction hood): The extraction hood's grease cup was full, and held dead insects. Empty and wash it daily.
     Inside the lamp (Extraction hood): Not inspected.
