@@ -1,8 +1,10 @@
 #!/usr/bin/env node
-// Prints the built page's sheets to PDF, and checks that each machine has one page to itself.
-// A page test can't, since it gets the print styles but is never split into sheets of paper.
+// Prints the built page to PDF, and checks that each machine's sheet has one page to itself, and
+// that every page is marked as illustrative. A page test can't, since it gets the print styles but
+// is never split into sheets of paper.
 import assert from "node:assert/strict";
 import { run, waitFor, withSite } from "./chromium.mjs";
+import { readPages } from "./pdf.mjs";
 
 const papers = {
   A4: { paperWidth: 8.27, paperHeight: 11.69 },
@@ -31,16 +33,13 @@ async function pick(tab, spotsPerMachine) {
   return picked.map((ids) => ids.sort());
 }
 
-// A PDF's words are compressed, but each spot's title is a link, whose address is in plain text.
-function spotsByPage(pdf) {
-  const found = pdf.matchAll(/^(\d+) 0 obj$(.*?)^endobj$/gms);
-  const objects = new Map([...found].map(([, number, body]) => [number, body]));
-  const pages = [...objects.values()].filter((body) => /\/Type \/Page\b/.test(body));
-  return pages.map((page) => {
-    const links = page.match(/\/Annots \[(.*?)\]/s)?.[1].match(/\d+(?= 0 R)/g) ?? [];
-    const ids = links.map((number) => objects.get(number).match(/spot=([\w-]+)/)[1]);
-    return [...new Set(ids)].sort();
-  });
+async function print(tab, paper) {
+  return readPages((await tab("Page.printToPDF", paper)).data);
+}
+
+// Each spot's title is a link to its entry.
+function spotsOn(page) {
+  return [...new Set(page.links.map((link) => new URL(link).searchParams.get("spot")))].sort();
 }
 
 async function printSheets(tab) {
@@ -51,10 +50,32 @@ async function printSheets(tab) {
     assert.equal(picked.flat().length, spotsPerMachine === 1 ? 8 : 49);
     for (const [name, paper] of Object.entries(papers)) {
       console.log(`Printing ${picked.flat().length} picks on ${name}`);
-      const { data } = await tab("Page.printToPDF", paper);
-      assert.deepEqual(spotsByPage(Buffer.from(data, "base64").toString("latin1")), picked);
+      assert.deepEqual((await print(tab, paper)).map(spotsOn), picked);
     }
   }
 }
 
-await withSite((visit) => visit(printSheets));
+// On paper this small, every screen runs on over several pages.
+async function printEachScreen(tab) {
+  const screens = [
+    ["nav a:last-child", ".teardown"],
+    ["nav a:first-child", ".spot-card"],
+    [".spot-card a", ".entry"],
+  ];
+  for (const [link, screen] of screens) {
+    await run(tab, (it) => document.querySelector(it).click(), link);
+    await waitFor(tab, screen);
+    const pages = await print(tab, { paperWidth: 8.27, paperHeight: 4 });
+    const unmarked = pages.filter((page) => !/illustrative/i.test(page.text));
+    console.log(`Printing ${screen}: ${unmarked.length} of ${pages.length} pages are unmarked`);
+    assert(pages.length > 1);
+    assert.equal(unmarked.length, 0);
+  }
+}
+
+await withSite((visit) =>
+  visit(async (tab) => {
+    await printSheets(tab);
+    await printEachScreen(tab);
+  }),
+);

@@ -1,0 +1,44 @@
+// Reads the pages of a PDF that Chromium has made, for the scripts in this folder.
+import { inflateSync } from "node:zlib";
+
+function streamOf(object) {
+  const packed = object.slice(object.indexOf("stream\n") + 7, object.lastIndexOf("\nendstream"));
+  return inflateSync(Buffer.from(packed, "latin1")).toString("latin1");
+}
+
+// A font's table has a line `<glyph> <letter>` or `<first glyph> <last glyph> <first letter>`.
+function lettersOf(table) {
+  const letters = [];
+  const lines = table.split("endcodespacerange")[1].matchAll(/^<(\w+)> (?:<(\w+)> )?<(\w{4})>$/gm);
+  for (const [, first, last = first, letter] of lines) {
+    const [from, to, code] = [first, last, letter].map((hex) => parseInt(hex, 16));
+    for (let at = from; at <= to; at++) letters[at] = String.fromCharCode(code + at - from);
+  }
+  return letters;
+}
+
+function textOf(page, follow) {
+  let letters, text = "";
+  const steps = streamOf(follow(page, "Contents")).matchAll(/\/(\w+) [\d.]+ Tf|<([\dA-F]+)> Tj/g);
+  for (const [, font, glyphs] of steps) {
+    if (font) letters = lettersOf(streamOf(follow(follow(page, font), "ToUnicode")));
+    else text += glyphs.match(/.{4}/g).map((glyph) => letters[parseInt(glyph, 16)]).join("");
+  }
+  return text;
+}
+
+// Each page's text, and the addresses of its links.
+export function readPages(base64) {
+  const pdf = Buffer.from(base64, "base64").toString("latin1");
+  const found = pdf.matchAll(/^(\d+) 0 obj$(.*?)^endobj$/gms);
+  const objects = new Map([...found].map(([, number, body]) => [number, body]));
+  const follow = (object, name) => objects.get(object.match(`/${name} (\\d+) 0 R`)[1]);
+  const pages = [...objects.values()].filter((body) => /\/Type \/Page\b/.test(body));
+  return pages.map((page) => {
+    const links = page.match(/\/Annots \[(.*?)\]/s)?.[1].match(/\d+(?= 0 R)/g) ?? [];
+    return {
+      text: textOf(page, follow),
+      links: links.map((number) => objects.get(number).match(/\/URI \((.*?)\)/)[1]),
+    };
+  });
+}
