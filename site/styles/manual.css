@@ -31,4 +31,8 @@
   html:root { --background: white; --paper: white }
 }
 
-@page { margin: 12mm }
+/* A printout's pages may be parted, so each has its own mark. */
+@page {
+  margin: 12mm;
+  @bottom-center { content: "Illustrative. Every machine, drawing and spot is invented."; font: 8pt sans-serif }
+}
