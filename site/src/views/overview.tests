@@ -51,3 +51,25 @@ test "on a phone, no column of a parts list is cut off" {
     expect not tab.overflows_horizontally(css(".parts-list"))
   }
 }
+
+test "a part under a screwed panel needs the screwdriver too, however far down it is" {
+  tab = open_with_access("/", :off)
+  choose(tab, "Ice machine")
+  choose(tab, "Screwdriver")
+  var rows: List<Text> = [
+    "1 Bin door In service 1",
+    "2 Bin baffle 1 Needs a screwdriver 3",
+    "3 Front panel Needs a screwdriver 2",
+    "4 Water curtain 3 Needs a screwdriver 1",
+    "5 Top cover 3 Needs a screwdriver 2",
+    "6 Spray bar 4, 5 Needs a screwdriver and the machine locked out 4",
+    "7 Water trough 4 Needs a screwdriver and the machine locked out 3",
+    "8 Air filter In service 1",
+  ]
+  expect tab.texts(css(".parts-list tbody tr")) == rows
+
+  choose(tab, "Step stool")
+  rows[4] = "5 Top cover 3 Needs a screwdriver and a step stool 2"
+  rows[5] = "6 Spray bar 4, 5 Needs a screwdriver, a step stool and the machine locked out 4"
+  expect tab.texts(css(".parts-list tbody tr")) == rows
+}
