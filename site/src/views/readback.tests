@@ -2,8 +2,9 @@
 // several bags, and compare it with a plain model that calls none of the rules.
 import json
 import test_tabs { BrowserTab, css }
+import ../atlas
 import ../catalog { machines }
-import ../helpers { open_with_save }
+import ../helpers { choose, open_with_save }
 import ../rules/kit { Access, Kit, Tool }
 import ../rules/machine { Machine, Part, Spot }
 
@@ -22,7 +23,10 @@ fn open_with_all_picked(address: Str, kit: Kit) -> BrowserTab {
 }
 
 fn parts_over(machine: Machine, spots: [Spot]) -> List<Part> {
-  var names = spots.flat_map(spot => spot.behind)
+  with_all_above(machine, spots.flat_map(spot => spot.behind))
+}
+
+fn with_all_above(machine: Machine, take names: List<Text>) -> List<Part> {
   for part in reverse machine.parts {
     if names.has(part.name) { names += part.beneath }
   }
@@ -38,25 +42,26 @@ fn access_for(parts: [Part]) -> Access {
   parts.max_by(part => Int(part.access))?.access else :running
 }
 
-// What she lacks for a spot, in the page's words.
-fn lacks(machine: Machine, spot: Spot, kit: Kit) -> List<Text> {
-  parts = parts_over(machine, [spot])
-  tools = tools_for(parts).filter(tool => not kit.tools.has(tool)).map(tool => Text(tool.phrase))
+// What she lacks for these parts, in the page's words.
+fn lacks(parts: [Part], kit: Kit) -> Text? {
+  var things =
+    tools_for(parts).filter(tool => not kit.tools.has(tool)).map(tool => Text(tool.phrase))
   access = access_for(parts)
-  if Int(access) > Int(kit.access) { tools + ["the machine {access.phrase}"] } else { tools }
+  if Int(access) > Int(kit.access) { things.push("the machine {access.phrase}") }
+  last = try things.pop()
+  others: Text = if things.is_empty() { "" } else { "{things.join(", ")} and " }
+  "Needs {others}{last}"
 }
 
 fn reached(machine: Machine, kit: Kit) -> List<Spot> {
-  machine.spots.filter(spot => lacks(machine, spot, kit).is_empty())
+  machine.spots.filter(spot => lacks(parts_over(machine, [spot]), kit) is none)
 }
 
 // Each spot that's out of reach, with its reason.
 fn refusals(machine: Machine, kit: Kit) -> List<Text> {
   machine.spots.filter_map(spot => {
-    var things = lacks(machine, spot, kit)
-    last = try things.pop()
-    others: Text = if things.is_empty() { "" } else { "{things.join(", ")} and " }
-    some("{spot.title} Needs {others}{last}")
+    reason = try lacks(parts_over(machine, [spot]), kit)
+    some("{spot.title} {reason}")
   })
 }
 
@@ -162,4 +167,33 @@ test "printing hides nothing that a sheet says on the screen" {
   on_screen = tab.texts(sections)
   tab.set_printing(true)
   expect on_screen.size > 8 and tab.texts(sections) == on_screen
+}
+
+// What each row of a parts list says that its part takes.
+fn takes(machine: Machine, kit: Kit) -> List<Text> {
+  machine.parts.map(part => {
+    tools = tools_for([part]).map(tool => " {tool.label}").join("")
+    lacks(with_all_above(machine, [part.name]), kit) else "{part.access.label}{tools}"
+  })
+}
+
+test "a part is listed and drawn as removable just if it and all above it can come off" {
+  set_time_limit(5m)
+  kit = kits[each(0..kits.size)]
+  tab = open_with_all_picked("/?spot=ice-spray", kit)
+  tab.click("All 8 parts")
+  column = css(".parts-list tbody tr > :nth-child(4)")
+  expect tab.texts(column) == takes(machines[1], kit)
+  tab.click("Close")
+  for machine in machines {
+    choose(tab, machine.name)
+    expect tab.texts(column) == takes(machine, kit)
+    for at, piece in atlas.draw(machine).pieces {
+      if piece.spot is none and piece.part is some(part) {
+        is_stuck = lacks(with_all_above(machine, [machine.parts[part].name]), kit) is not none
+        tinted = tab.count(css(".overview .stuck[href='#piece-{machine.id}-{at}']"))
+        expect (tinted == 1) == is_stuck
+      }
+    }
+  }
 }
