@@ -124,6 +124,35 @@ pub fn Machine.way_to(self, spot: Spot) -> List<Size> {
   marked(@way_marks(spot))
 }
 
+// Whether `part` is the target or lies over it, however far up.
+pub spec fn is_at_or_above(machine: Machine, target: Int, part: Int) -> Bool {
+  require 0 <= part < machine.parts.size
+  decreases machine.parts.size - part
+
+  part == target or any lower in part + 1..machine.parts.size {
+    machine.parts[lower].beneath.has(machine.parts[part].name)
+      and is_at_or_above(machine, target, lower)
+  }
+}
+
+// Every part above the target, and then the target itself.
+pub fn Machine.way_through(self, target: Size) -> List<Size> {
+  require target < @parts.size
+  claim every part in result { part < @parts.size }
+  claim every part in 0..@parts.size { result.has(part) == is_at_or_above(self, target, part) }
+
+  var marks = List.filled(@parts.size, false)
+  for part in reverse 0..@parts.size {
+    invariant every done in part + 1..@parts.size {
+      marks[done] == is_at_or_above(self, target, done)
+    }
+
+    marks[part] = part == target or @covers_any(part, marks)
+  }
+
+  marked(marks)
+}
+
 // The positions of the marks that are set, in rising order.
 pub fn marked(marks: [Bool]) -> List<Size> {
   claim result == range_list(0, marks.size).filter(position => marks[position])

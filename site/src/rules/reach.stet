@@ -1,6 +1,6 @@
 // Which spots the auditor can get to today, and what stops her at the others.
 import ./kit { Access, Kit, Tool, permits }
-import ./machine { Machine, Part, Spot, is_in_way }
+import ./machine { Machine, Part, Spot, is_at_or_above, is_in_way }
 
 // Whether the kit is enough for this one part, whatever lies over it.
 pub fn can_remove(kit: Kit, part: Part) -> Bool {
@@ -8,6 +8,41 @@ pub fn can_remove(kit: Kit, part: Part) -> Bool {
   claim result == (has_tools and Int(kit.access) >= Int(part.access))
 
   permits(kit.access, part.access) and part.tools.all(tool => kit.tools.has(tool))
+}
+
+// Whether she can get this part off today, and so everything above it too.
+pub fn is_removable(machine: Machine, target: Size, kit: Kit) -> Bool {
+  require target < machine.parts.size
+  claim result == every part in 0..machine.parts.size {
+    if is_at_or_above(machine, target, part) { can_remove(kit, machine.parts[part]) }
+  }
+
+  // She's refused exactly when there's a reason to give.
+  spec lacking = shortfall(machine, machine.way_through(target), kit)
+  claim result == (lacking.tools.is_empty() and lacking.access is none)
+
+  machine.way_through(target).all(part => can_remove(kit, machine.parts[part]))
+}
+
+// She's never offered a part while one that covers it is refused.
+pub proof fn a_stuck_cover_holds(machine: Machine, kit: Kit, cover: Size, inner: Size) {
+  require cover < machine.parts.size and inner < machine.parts.size
+  require machine.covers(cover, inner)
+  claim if is_removable(machine, inner, kit) { is_removable(machine, cover, kit) }
+
+  what_is_above_a_cover(machine, cover, inner, 0)
+}
+
+// What's above a cover is above the part that it covers.
+proof fn what_is_above_a_cover(machine: Machine, cover: Size, inner: Size, from: Int) {
+  require cover < machine.parts.size and inner < machine.parts.size and from >= 0
+  require machine.covers(cover, inner)
+  decreases machine.parts.size - from
+  claim every part in from..machine.parts.size {
+    if is_at_or_above(machine, cover, part) { is_at_or_above(machine, inner, part) }
+  }
+
+  if from < machine.parts.size { what_is_above_a_cover(machine, cover, inner, from + 1) }
 }
 
 pub fn is_reachable(machine: Machine, spot: Spot, kit: Kit) -> Bool {

@@ -34,6 +34,8 @@ test "she reaches what she'd find by pulling off all that she can" (
     if can_remove(kit, part) and part.beneath.all(name => off.has(name)) { off.push(part.name) }
   }
 
+  for at, part in machine.parts { expect is_removable(machine, at, kit) == off.has(part.name) }
+
   for spot in machine.spots {
     is_bare = spot.behind.all(name => off.has(name))
     expect is_reachable(machine, spot, kit) == is_bare

@@ -1,8 +1,8 @@
 // The chosen machine, opened up for all the spots in the list. Taking a tool out of the bag shuts
 // whatever it held open.
 import ../audit
-import ../rules/machine { Machine, Spot, marked }
-import ../rules/reach { can_remove }
+import ../rules/machine { Machine, Spot }
+import ../rules/reach { is_removable }
 import ../rules/teardown
 import ./figure { Balloons, Figure, Pin, Pose, plate_of }
 import ./links
@@ -11,7 +11,7 @@ import ./parts_list { PartsList }
 pub view Overview(machine: Machine, spots: List<Spot>) {
   live plan = teardown.plan(machine, spots, audit.todays_kit)
   live off = @plan.removals
-  live stuck = marked(machine.parts.map(part => not can_remove(audit.todays_kit, part)))
+  live stuck = machine.all_parts().filter(part => not is_removable(machine, part, audit.todays_kit))
   live pose = Pose { off: @off, lit: @off, stuck: @stuck, soiled: spots }
 
   // The frame has room for every part, so that the machine holds still while they move.

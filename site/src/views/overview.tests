@@ -12,7 +12,7 @@ test "the machine shuts as far as a missing tool makes it" {
   choose(tab, "Screwdriver")
   expect tab.texts(css(".overview .balloon")) == ["1", "8"]
   expect tab.texts(css(".overview .pin")) == ["B", "F"]
-  expect tab.count(css(".piece.stuck")) == 2
+  expect tab.count(css(".piece.stuck")) == 6
 }
 
 test "the parts list says what covers each part and what it takes" {

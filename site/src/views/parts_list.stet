@@ -3,7 +3,7 @@ import fields
 import extra/data_table
 import ../audit
 import ../rules/machine { Machine }
-import ../rules/reach { can_remove, kit_for, shortfall }
+import ../rules/reach { is_removable, kit_for, shortfall }
 import ../words
 import ./tags { KitTags }
 
@@ -49,9 +49,10 @@ pub view PartsList(machine: Machine) {
 }
 
 view Takes(machine: Machine, position: Size) {
-  if can_remove(audit.todays_kit, machine.parts[position]) {
+  if is_removable(machine, position, audit.todays_kit) {
     <ul class="tags"><KitTags needed={kit_for(machine, [position])}/></ul>
   } else {
-    <p class="lacking">{words.needs(shortfall(machine, [position], audit.todays_kit))}</p>
+    lacking = shortfall(machine, machine.way_through(position), audit.todays_kit)
+    <p class="lacking">{words.needs(lacking)}</p>
   }
 }
