@@ -1,7 +1,7 @@
 import json
 import test_tabs { css }
 import ../catalog
-import ../helpers { choose, open_sheets, open_with_save, sheets_for }
+import ../helpers { choose, open_sheets, open_with_access, open_with_save, sheets_for }
 import ../rules/kit { Tool }
 
 with test_tabs
@@ -100,4 +100,32 @@ test "a sheet asks for the machine to be stopped only as far as its own parts ne
   tab = sheets_for(["Inside the base", "Around the drain valve", "Inside the lamp"])
   expect tab.texts(css(".caution b"))
     == ["First have the machine locked out.", "First have the machine switched off."]
+}
+
+test "a step into hot or undrained work says what to do first, on its sheet and in its entry" {
+  (title, first, rest) = each(
+    (
+      "The tank under the scrap screen",
+      "Have the tank drained and cool.",
+      "Lift it out level, so that nothing falls into the tank.",
+    ),
+    (
+      "The plenum behind the filters",
+      "Let the filters and everything below cool.",
+      "Push each one up, swing its foot out and lower it.",
+    ),
+    (
+      "Under the draw valve's rings",
+      "Have the barrel drained.",
+      "Pull the pivot pin, lift the valve out and roll off its rings.",
+    ),
+  )
+
+  tab = open_with_access("/", :off)
+  expect tab.is_visible("32 spots within reach")
+  tab.click("Pick {title}")
+  open_sheets(tab)
+  expect tab.texts(css(".teardown .removal p")).last() == "{first} {rest}"
+  tab.click(title)
+  expect tab.texts(css(".entry .removal p")).last() == "{first} {rest}"
 }
