@@ -99,3 +99,37 @@ test "nothing lays wiring or a drive bare unless the machine is locked out" {
 
   expect unsafe == []
 }
+
+// Each of these comes off without her reaching into the heat or letting out what the machine holds.
+const safe_while_hot_or_full: List<Text> = [
+  "Deep fryer: Baskets",
+  "Deep fryer: Cabinet door",
+  "Dishwasher: Door",
+  "Dishwasher: Door seal",
+  "Dishwasher: Rack",
+  "Dishwasher: Wash arm",
+  "Dishwasher: Kick plate",
+  "Soft-serve freezer: Drip tray",
+  "Soft-serve freezer: Hopper lid",
+  "Soft-serve freezer: Feed tube",
+  "Extraction hood: Grease cup",
+  "Extraction hood: Gutter",  // The filters come off first, and have the warning.
+]
+
+// Only a machine that's locked out is drained and cold.
+test "where a machine may be hot or full, a step begins by making it safe, or is known to be safe" {
+  var unwarned = List<Text>()
+  for machine in machines {
+    if not ["hot", "burn", "drain"].any(sign => machine.caution.lower_ascii().contains(sign)) {
+      continue
+    }
+
+    for part in machine.parts {
+      (opening, _) = part.removal.cut('.')
+      is_warned = ["cool", "drained", "empty"].any(sign => opening.contains(sign))
+      if part.access != :isolated and not is_warned { unwarned.push("{machine.name}: {part.name}") }
+    }
+  }
+
+  expect unwarned.filter(name => not safe_while_hot_or_full.has(name)) == []
+}
