@@ -47,7 +47,7 @@ const parts: List<Part> = [
     tools: [:gloves],
     access: :off,
     minutes: 1,
-    removal: "Lift it out level, so that nothing falls into the tank.",
+    removal: "Have the tank drained and cool. Lift it out level, so that nothing falls into the tank.",
     refit: "Lay it flat, with no gap at the edges.",
   },
   Part {

@@ -21,7 +21,7 @@ const parts: List<Part> = [
     tools: [:gloves, :stool],
     access: :off,
     minutes: 3,
-    removal: "Push each one up, swing its foot out and lower it.",
+    removal: "Let the filters and everything below cool. Push each one up, swing its foot out and lower it.",
     refit: "Fit them with the slots upright, and leave no gaps.",
   },
   Part {

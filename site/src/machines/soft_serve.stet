@@ -37,7 +37,7 @@ const parts: List<Part> = [
     tools: [:pick],
     access: :off,
     minutes: 4,
-    removal: "Pull the pivot pin, lift the valve out and roll off its rings.",
+    removal: "Have the barrel drained. Pull the pivot pin, lift the valve out and roll off its rings.",
     refit: "Grease the rings, push the valve in and replace the pin.",
   },
   Part {
