@@ -1,4 +1,5 @@
 import test_tabs { BrowserTab, css, open_tab }
+import ../catalog { machines }
 import ../helpers { choose, open_with_access, open_with_save, titles }
 
 with test_tabs
@@ -105,4 +106,31 @@ test "on a phone the facets are in a drawer" {
   choose(tab, "Dust")
   tab.click("Show 3 spots")
   expect titles(tab).size == 3 and not tab.overflows_horizontally(css("html"))
+}
+
+fn found_by(tab: BrowserTab, query: Str) -> List<Text> {
+  tab.type("Search", query)
+  titles(tab)
+}
+
+fn titles_on(name: Str) -> List<Text> {
+  machine = machines.first_where(it => it.name == name) else panic("there's no such machine")
+  machine.spots.map(spot => spot.title)
+}
+
+test "a search finds the beginnings of words, in a spot's wording and tools too" {
+  set_time_limit(5m)
+  tab = open_with_access("/", :isolated)
+  expect found_by(tab, "ice") == titles_on("Ice machine")
+  expect found_by(tab, "slic") == titles_on("Meat slicer")
+  expect found_by(tab, "licer") == []
+  expect found_by(tab, "cockroach") == ["Behind the control panel"]
+  expect found_by(tab, "screwdriver").size == 13
+  expect found_by(tab, "screwdriver ice").size == 4
+  expect found_by(tab, "soft-serve") == titles_on("Soft-serve freezer")
+  expect found_by(tab, "SOFT serve") == titles_on("Soft-serve freezer")
+  expect found_by(tab, "?").size == 49
+  choose(tab, "In service")
+  expect found_by(tab, "screwdriver") == ["Behind the bin baffle", "Behind the kick plate"]
+  expect tab.is_visible("11 ruled out by today's bag and access")
 }
