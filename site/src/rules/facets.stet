@@ -1,8 +1,9 @@
 // The catalog's filters, what they show, and the count beside each choice.
 import text_search
+import unicode
 import ./kit { Access, Kit, Tool }
 import ./machine { Machine, Soil, Spot }
-import ./reach { is_reachable }
+import ./reach { is_reachable, kit_for }
 
 // What she's looking for. A facet that's none lets everything through.
 pub data Interest { machine: Text? = none, soil: Soil? = none, minutes: Int? = none }
@@ -119,18 +120,28 @@ pub fn count_for(entries: [Entry], filters: Filters, choice: Choice) -> Int {
   entries.count(entry => next.shows(entry))
 }
 
-// The entries that have every word in their title, machine, soil, signs or the parts in their way.
+// The entries in which each word of the query begins some word.
 pub fn search(entries: [Entry], query: Str) -> List<Entry> {
-  words = text_search.fold(query).words().list().map(word => Text(word))
-  if words.is_empty() { return entries.list() }
+  starts = words_in(query)
+  if starts.is_empty() { return entries.list() }
   entries.filter(entry => {
-    text = text_search.fold(searched_text(entry))
-    words.all(word => text.contains(word))
+    words = words_in(searched_text(entry))
+    starts.all(start => words.any(word => word.starts_with(start)))
   })
+}
+
+// The runs of letters and digits, in lower case and without their accents.
+fn words_in(text: Str) -> List<Text> {
+  folded = text_search.fold(text)
+  runs = unicode.split_where(folded, it => not (unicode.is_letter(it) or unicode.is_digit(it)))
+  runs.filter(run => not run.is_empty()).map(run => Text(run))
 }
 
 fn searched_text(entry: Entry) -> Text {
   (machine, spot) = (entry.machine, entry.spot)
-  parts = machine.way_to(spot).map(part => machine.parts[part].name).join(" ")
-  "{spot.title} {machine.name} {spot.soil.label} {spot.neglect} {parts}"
+  way = machine.way_to(spot)
+  parts = way.map(part => machine.parts[part].name).join(" ")
+  tools = kit_for(machine, way).tools.map(tool => tool.label).join(" ")
+  passages = "{spot.why} {spot.neglect} {spot.wording}"
+  "{spot.title} {machine.name} {spot.soil.label} {passages} {parts} {tools}"
 }
