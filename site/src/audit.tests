@@ -168,3 +168,17 @@ test "a saved audit keeps its access until New audit, which keeps only the newes
     expect saved_in(tab) == Saved { kit: Kit { tools: newest.tools, access: :running } }
   }
 }
+
+const notice = "Your saved audit couldn't be read, so this one starts empty."
+
+test "she's told that her save couldn't be read, until a change of hers is saved" {
+  expect not open_tab("/", browser: "first visit").is_visible(notice)
+  tab = open_with_save("/", `{"picks": [`)
+  expect tab.is_visible(notice) and tab.is_visible("13 spots within reach")
+  tab.reload()
+  expect tab.is_visible(notice) and tab.is_visible("13 spots within reach")
+  tab.click("Pick On top of the hood")
+  expect not tab.is_visible(notice)
+  tab.reload()
+  expect not tab.is_visible(notice) and tab.is_visible("Sheets 1 spot")
+}
