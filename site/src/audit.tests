@@ -1,4 +1,4 @@
-import test_tabs { BrowserTab, css, open_blank_tab, open_tab, role }
+import test_tabs { BrowserTab, TabStorageArea, css, open_blank_tab, open_tab, role }
 import ./helpers { choose, open_sheets, open_with_save, sheets_for, titles }
 
 with test_tabs
@@ -179,6 +179,82 @@ test "she's told that her save couldn't be read, until a change of hers is saved
   expect tab.is_visible(notice) and tab.is_visible("13 spots within reach")
   tab.click("Pick On top of the hood")
   expect not tab.is_visible(notice)
+  tab.reload()
+  expect not tab.is_visible(notice) and tab.is_visible("Sheets 1 spot")
+}
+
+// `:local` is where earlier versions of the page saved.
+fn open_with_damage(address: Str, area: TabStorageArea, save: Str = "not json") -> BrowserTab {
+  if area == :unsent { return open_with_save(address, save) }
+  tab = open_blank_tab()
+  tab.store(area, "audit", save)
+  tab.visit(address)
+  tab
+}
+
+test "any save that can't be read gets the notice, and is left as it was" {
+  set_time_limit(120s)
+  area = each(TabStorageArea.unsent, :local)
+  save = each("", "null", `{"picks":7}`, `{"kit":{"tools":["saw"],"access":"isolated"}}`)
+  tab = open_with_damage("/?screen=sheets", area, save: save)
+  expect tab.is_visible(notice) and tab.is_visible("No spots picked yet")
+  tab.click("Dismiss")
+  expect tab.stored(area, "audit") == save
+}
+
+test "every screen shows the notice once, where she can dismiss it, and doesn't print it" {
+  set_time_limit(5m)
+  (address, screen) =
+    each(("/", "main"), ("/?screen=sheets", "main"), ("/?spot=hood-top", "dialog"))
+  tab = open_with_damage(address, :unsent)
+  expect tab.has_text(css(screen), notice) and tab.count(css("p", text: notice)) == 1
+  tab.set_printing(true)
+  expect not tab.is_visible(notice)
+  tab.set_printing(false)
+  tab.click("Dismiss")
+  expect not tab.is_visible(notice)
+  tab.press("escape")
+  open_sheets(tab)
+  expect not tab.is_visible(notice)
+}
+
+test "the notice outlasts all but a saved change, and then doesn't come back" {
+  set_time_limit(120s)
+  tab = open_with_damage("/?spot=hood-top", each(TabStorageArea.unsent, :local))
+  tab.click("Close")
+  choose(tab, "Dust")
+  tab.set_storage_full(true)
+  tab.click("Pick On top of the hood")
+  open_sheets(tab)
+  expect tab.is_visible(notice)
+  tab.set_storage_full(false)
+  tab.click("Clean: On top of the hood")
+  expect not tab.is_visible(notice)
+  tab.set_storage_full(true)
+  tab.click("Soiled: On top of the hood")
+  expect not tab.is_visible(notice)
+  tab.reload()
+  expect not tab.is_visible(notice) and tab.is_checked("Clean: On top of the hood")
+}
+
+test "dismissing one notice doesn't hide the next" {
+  tab = open_with_damage("/", :unsent)
+  tab.click("Dismiss")
+  tab.click("Pick On top of the hood")
+  tab.store(:unsent, "audit", "damaged again")
+  expect tab.is_visible(notice)
+}
+
+test "an earlier version's audit doesn't take the place of a damaged one" {
+  tab = open_with_earlier_save()
+  tab.store(:unsent, "audit", "not json")
+  if each(false, true) { tab.reload() }
+  expect tab.is_visible(notice) and tab.is_visible("No spots picked yet")
+}
+
+test "an earlier version's damaged save doesn't matter once there's a newer one" {
+  tab = sheets_for(["On top of the hood"])
+  tab.store(:local, "audit", "not json", is_heard: false)
   tab.reload()
   expect not tab.is_visible(notice) and tab.is_visible("Sheets 1 spot")
 }
