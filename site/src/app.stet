@@ -10,6 +10,7 @@ import ./views/browse { Browse }
 import ./views/entry { EntryDialog }
 import ./views/figure { Stencils }
 import ./views/findings
+import ./views/save_notice { SaveNotice }
 import ./views/sheets { Sheets }
 
 const config = site.Config { base: "./" }
@@ -58,6 +59,8 @@ view Page() {
     </nav>
   </header>
   <main class.screen-only={@open_entry is not none}>
+    // An entry covers the page, so it shows the notice itself.
+    if @open_entry is none { <SaveNotice/> }
     if @shows_sheets { <Sheets/> } else { <Browse/> }
   </main>
   <footer class="screen-only">

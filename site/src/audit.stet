@@ -33,11 +33,27 @@ fn new_audit(tools: [Tool]) -> Saved {
 live earlier = storage.slot("audit", new_audit(Tool.all))
 live store = storage.slot("audit", @earlier.value, area: :unsent)
 
+live has_earlier = @earlier.found is not none or @earlier.is_unreadable
+live has_newer = @store.is_unreadable or (@store.found is not none and not @store.has_failed)
+
 // Left there, the earlier audit would come back in another kitchen if the save were ever damaged.
 task forget_earlier {
-  run while @earlier.found is not none and @store.found is not none and not @store.has_failed
+  run while @has_earlier and @has_newer
 
   _ = Storage.set(:local, "audit", none)
+}
+
+var is_dismissed = false
+live is_unreadable = if @has_newer { @store.is_unreadable } else { @earlier.is_unreadable }
+pub live shows_unreadable = @is_unreadable and not @is_dismissed
+
+pub fn dismiss_unreadable() { @is_dismissed = true }
+
+// If a later save is damaged too, she's told again.
+task forget_dismissal {
+  run while not @is_unreadable
+
+  @is_dismissed = false
 }
 
 pub live todays_kit = @store.value.kit

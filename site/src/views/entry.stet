@@ -10,6 +10,7 @@ import ./exploded { Exploded }
 import ./parts_list { PartsList }
 import ./pick_button { PickButton }
 import ./removal { Caution, Removal }
+import ./save_notice { SaveNotice }
 import ./tags { SpotTags }
 
 pub view EntryDialog(machine: Machine, spot: Spot, on.close) {
@@ -24,6 +25,7 @@ pub view EntryDialog(machine: Machine, spot: Spot, on.close) {
         <Icon name={icons.x}/>
       </button>
     </header>
+    <SaveNotice/>
     <div class="spread">
       <div>
         <Exploded machine={machine} spot={spot}/>
