@@ -6,7 +6,7 @@ section { display: grid; grid-template-columns: minmax(0, 1fr); gap: 1rem; align
 .toolbar { display: flex; flex-wrap: wrap; align-items: center; gap: 0.5rem }
 .toolbar h2 { flex: 1 1 auto; font-size: 1.6rem; outline: none }
 .toolbar input { width: 15rem }
-.drawer-button { display: none }
+.drawer-button, .kit-summary { display: none }
 .done { position: sticky; bottom: 0; width: 100%; margin-top: 1rem; box-shadow: 0 1rem 0 1.5rem var(--popover) }
 
 /* This keeps the keyboard's focus clear of that button. */
@@ -33,4 +33,12 @@ ul {
   .toolbar h2 { flex-basis: 60%; font-size: 1.4rem }
   .toolbar input { flex: 1 1 45%; width: 0 }
   .drawer-button { display: inline-flex }
+  .kit-summary { display: grid; justify-items: end; font-size: 0.82rem; line-height: 1.3 }
+
+  /* This appears as she types, so it mustn't push the search aside. */
+  .clear-filters { order: 1 }
+}
+
+@media screen and (max-width: 35rem) {
+  .cards { grid-template-columns: minmax(0, 1fr); gap: 0.5rem }
 }

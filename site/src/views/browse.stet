@@ -4,12 +4,14 @@ import widgets/dialog
 import ../audit
 import ../browsing
 import ../catalog
+import ../rules/kit { Tool }
 import ../words
 import ./card { Card }
 import ./filters { FilterForm }
 import ./lineup { Lineup }
 import ./links { SpotLink }
 import ./overview { Overview }
+import ./tags { AccessIcon }
 
 pub view Browse() {
   <p class="lede">
@@ -35,9 +37,10 @@ view Toolbar() {
     <h2 id="tally" tabindex="-1" aria-live="polite">
       "{browsing.shown.size.with_noun("spot", "spots")} within reach"
     </h2>
+    <KitSummary/>
     if browsing.is_narrowed {
       <button
-        class="ghost"
+        class="ghost clear-filters"
         on.click={
           browsing.clear()
           Window.focus("tally")
@@ -55,6 +58,17 @@ view Toolbar() {
     />
     <FilterDrawer/>
   </div>
+}
+
+// What the tally depends on, for a screen on which the facets are shut in the drawer.
+view KitSummary() {
+  access = audit.todays_kit.access
+  packed = Tool.all.count(tool => audit.todays_kit.tools.has(tool))
+
+  <p class="kit-summary screen-only">
+    <strong class="tag"><AccessIcon access={access}/>{access.label}</strong>
+    <span>" {packed.with_noun("tool", "tools")} packed"</span>
+  </p>
 }
 
 // A narrow screen has no room for the facets beside the list.

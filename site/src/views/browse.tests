@@ -1,4 +1,4 @@
-import test_tabs { BrowserTab, css, open_tab }
+import test_tabs { BrowserTab, css, open_blank_tab, open_tab }
 import ../catalog { machines }
 import ../helpers { choose, open_with_access, open_with_save, titles }
 
@@ -133,4 +133,72 @@ test "a search finds the beginnings of words, in a spot's wording and tools too"
   choose(tab, "In service")
   expect found_by(tab, "screwdriver") == ["Behind the bin baffle", "Behind the kick plate"]
   expect tab.is_visible("11 ruled out by today's bag and access")
+}
+
+// A touch screen has larger buttons.
+fn phone_with(choices: [Str]) -> BrowserTab {
+  tab = open_blank_tab()
+  tab.add_touch_screen()
+  tab.resize(390, 844)
+  tab.visit("/")
+  tab.click("Bag and filters")
+  for name in choices { choose(tab, name) }
+  tab.click(css(".done"))
+  tab
+}
+
+test "a phone's first screen gives her access and bag, and four cards fit below the masthead" {
+  set_time_limit(5m)
+  tab = phone_with(["Wrench", "Switched off"])
+  expect tab.count(css("dialog")) == 0
+  expect tab.texts(css(".kit-summary")) == ["Switched off 5 tools packed"]
+  (tally, summary) = (tab.bounding_box(css("#tally")), tab.bounding_box(css(".kit-summary")))
+  expect summary.y < tally.y + tally.height / 2.0 < summary.y + summary.height < 844.0
+
+  top = tab.bounding_box(css(".masthead")).height
+  tab.scroll_by(css("#tally"), 0.0, (tab.bounding_boxes(css(".spot-card"))[0].y - top).floor())
+  cards = tab.bounding_boxes(css(".spot-card"))
+  expect cards[0].y >= top and cards[3].y + cards[3].height <= 844.0
+  expect not tab.overflows_horizontally(css("html"))
+  tab.tap("Pick Behind the blade guard")
+  expect tab.is_visible("Sheets 1 spot") and tab.address() == "/"
+}
+
+test "any four cards fit a phone, each with its drawing, title, tags and button clear of the rest" {
+  set_time_limit(5m)
+  tab = phone_with(["Locked out"])
+  room = 844.0 - tab.bounding_box(css(".masthead")).height
+  cards = tab.bounding_boxes(css(".spot-card"))
+  (drawings, buttons) =
+    (tab.bounding_boxes(css(".spot-card .figure")), tab.bounding_boxes(css(".pick")))
+  (headings, tags) =
+    (tab.bounding_boxes(css(".spot-card h3")), tab.bounding_boxes(css(".spot-card .tags")))
+  expect cards.size == 49
+  for at, card in cards {
+    if cards.get(at + 3) is some(fourth) { expect fourth.y + fourth.height - card.y <= room }
+    drawing = drawings[at]
+    expect drawing.height >= 80.0 and drawing.y + drawing.height <= buttons[at].y
+    expect drawing.x + drawing.width <= min(headings[at].x, tags[at].x)
+    for box in [drawing, buttons[at], headings[at], tags[at]] {
+      expect card.x <= box.x < box.x + box.width <= card.x + card.width
+      expect card.y <= box.y < box.y + box.height <= card.y + card.height
+    }
+  }
+}
+
+test "on a phone the search holds still while she types" {
+  set_time_limit(120s)
+  tab = phone_with([])
+  before = tab.bounding_box("Search")
+  tab.type("Search", "ice")
+  expect tab.is_visible("Clear filters") and tab.bounding_box("Search") == before
+}
+
+test "the tally has her bag and access beside it only where the facets are in the drawer" {
+  set_time_limit(120s)
+  tab = open_with_save("/", `{"kit":{"access":"running","tools":["stool","stool"]}}`)
+  tab.resize(832, 900)
+  expect tab.texts(css(".kit-summary")) == ["In service 1 tool packed"]
+  tab.resize(833, 900)
+  expect tab.is_visible(css("aside")) and not tab.is_visible(css(".kit-summary"))
 }
