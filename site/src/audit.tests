@@ -212,7 +212,7 @@ test "every screen shows the notice once, where she can dismiss it, and doesn't 
   expect not tab.is_visible(notice)
   tab.set_printing(false)
   tab.click("Dismiss")
-  expect not tab.is_visible(notice)
+  expect not tab.is_visible(notice) and tab.count(css("{screen}:focus-within")) == 1
   tab.press("escape")
   open_sheets(tab)
   expect not tab.is_visible(notice)
