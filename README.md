@@ -41,8 +41,10 @@ These must always hold:
 picks and findings, sets the access to "In service", and leaves the bag as it is. An audit that's
 already saved keeps its access.
 
-**Copying.** Copy wording and Copy report begin with the line "Illustrative wording. Check it against
-what you saw." The draft on the screen shows it once too.
+**Copying and printing.** Copy wording and Copy report begin with the line "Illustrative wording.
+Check it against what you saw." The draft on the screen shows it once too. Every printed page has a
+mark in its bottom margin. Where a browser doesn't print that margin, the catalog, an entry and each
+sheet still have one at the top.
 
 **The search.** A spot matches when each word that you type begins a word of its text. A word is a
 run of letters and digits, case and accents don't matter, and a search with no words matches every
@@ -60,18 +62,24 @@ the other filters start afresh at a reload.
 - If the save can't be read, the audit starts empty, and a notice on every screen says so until you
   dismiss it or a change of yours is saved. It isn't printed. Dismissing it saves nothing, so a
   reload before any change shows it again.
+- An audit that an earlier version saved is forgotten once there's a newer save, even a damaged one.
 
 **On a phone,** the access and the number of tools packed are beside the tally, and four cards fit on
 a screen of 390 by 844.
 
 ### Proved
 
-These hold for any machine and any bag. They're about what the functions in site/src/rules return,
+These hold for any machine and any bag. They're about what the functions in the named files return,
 and stop short of what the page draws.
 
 - **A spot is reachable exactly when every part in its way can come off** with your tools and
   access. A part is in the way if it covers the spot, or covers another part that's in the way.
   Another tool or more access never loses you a spot. (machine.stet, reach.stet)
+- **A part is removable exactly when it and every part above it can come off.** It never is while
+  one that covers it isn't, and it's refused exactly when you lack something for those parts.
+  (machine.stet, reach.stet)
+- **`new_audit` gives "In service", the tools that it was passed, and no picks or findings.** That a
+  first visit, a damaged save and New audit all go through it is only tested. (audit.stet)
 - **Each spot that matches your machine, soil and time limit is in just one list:** within reach if
   you can reach it, and otherwise ruled out. No other spot is in either. The search narrows the
   spots before this, and is only tested. (facets.stet)
@@ -100,6 +108,8 @@ These cover every handler on the page, and rely on Stet's experimental model of 
   only after you've answered yes. That you were asked the right question is only tested.
 - Only the Clean and Soiled boxes call `audit.record`. That they pass it the right spot and finding
   is only tested.
+- Whatever the page writes to the clipboard begins with the illustrative line. What follows it is
+  only tested. Text that you select and copy yourself has no mark.
 - The save is written from just seven named places in audit.stet. What each writes is only tested.
 
 ### Checked as the code runs
@@ -113,15 +123,19 @@ These cover every handler on the page, and rely on Stet's experimental model of 
 - **The catalog's facts.** site/src/machines/facts.txt is a second record of each part's covers,
   tools, access and minutes, and of each spot's soil, way in and minutes. It catches a later slip,
   but not a fact that's wrong in both places. A part's tools also have to fit its instruction, so
-  "four screws" needs a screwdriver, and whatever speaks of wiring or a drive needs a lock-out.
+  "four screws" needs a screwdriver, and whatever speaks of wiring or a drive needs a lock-out. If a
+  machine's caution speaks of heat or draining, each step short of a lock-out begins with a warning,
+  or is listed in facts.tests as needing none.
 - **That the page passes the right values to the rules, and shows their answers.** With four
-  different bags, every card, reason and sheet is read back and compared with a plain model. Another
-  test presses every facet and counts the cards.
+  different bags, every card, reason, parts list and sheet is read back and compared with a plain
+  model. Another test presses every facet and counts the cards.
 - **Printing.** site/test/print.mjs prints to A4 and Letter in Chromium, with one pick on each
-  machine and then with all of them, and finds each machine alone on one page.
+  machine and then with all of them, and finds each machine alone on one page. It also finds the
+  mark on every page of each screen's printout.
 - **Saving.** site/test/crash.mjs kills Chromium during an audit, and finds it all there afterward.
   Each tool, access level and box is also pressed in a tab that has missed another's save.
-- The search, the drawings, the layout on a phone, and that no bar hides the keyboard's focus.
+- The search, the notice about a damaged save, the drawings, the layout on a phone, and that no bar
+  hides the keyboard's focus.
 
 Nothing checks that the invented machines are like real ones.
 
@@ -137,5 +151,7 @@ The page uses Stet's look, icons, dialog, toasts, data_table and zoomable. It le
 
 - tree_view, because a part can be under several others, so the parts aren't a tree.
 - combobox's MultiSelect, because each facet's count should be in sight without opening a list.
+- toasts for the notice about a damaged save, because that lasts until you act, and shouldn't cover
+  a card meanwhile.
 - tabs, because the catalog and the sheets are links with addresses of their own.
 - tooltips, because the page is meant for a phone in a kitchen, so its hints are written out.
