@@ -151,7 +151,7 @@ The page uses Stet's look, icons, dialog, toasts, data_table and zoomable. It le
 
 - tree_view, because a part can be under several others, so the parts aren't a tree.
 - combobox's MultiSelect, because each facet's count should be in sight without opening a list.
-- toasts for the notice about a damaged save, because that lasts until you act, and shouldn't cover
-  a card meanwhile.
+- toasts for the notice about a damaged save, because a toast that stays would cover part of a
+  phone's list, and `toasts.show` can't take one back once a change is saved.
 - tabs, because the catalog and the sheets are links with addresses of their own.
 - tooltips, because the page is meant for a phone in a kitchen, so its hints are written out.
