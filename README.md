@@ -14,13 +14,15 @@ been tried only in Chromium.
 
 ## Using it
 
-1. Say how far the equipment can be stopped, and untick the tools that you left behind.
-2. Narrow the list by machine, minutes, soil or a search. Choosing a machine shows it opened up for
-   the spots in the list. Those that you can't reach are under the list, with the reason.
+1. Say which machines are here and how far each can be stopped, and untick the tools that you left
+   behind.
+2. Narrow the list by machine, minutes, soil, risk or a search. Choosing a machine shows it opened up
+   for the spots in the list. Those that you can't reach are under the list, with the reason.
 3. Open a spot for its exploded drawing, its numbered parts, what neglect looks like, and wording
    for a report.
-4. Pick spots, and go to Sheets to print one teardown sheet for each machine. Ticking Clean or
-   Soiled there drafts your report.
+4. Pick spots, or press "Plan my visit" to have the page propose the best ones for your minutes.
+5. Go to Sheets to print one teardown sheet for each machine. Ticking Clean or Soiled there drafts
+   your report.
 
 A spot's minutes cover taking its parts off, looking, and putting them back. A pick that's out of
 reach stays on its sheet with the reason, and nothing comes off for it. It has Clean and Soiled boxes
@@ -36,10 +38,29 @@ These must always hold:
   access. Otherwise its row says all that you lack for those parts, and the machine's drawing tints
   it as needing more than you have.
 - Whatever the page copies or prints is marked as illustrative.
+- A plan adds only spots that you can reach, fits your minutes, and never loses a pick or finding.
+- No set of spots that fits ranks above the plan.
+- One machine's setting never changes what you can reach on another.
 
-**A new audit.** A first visit starts at "In service", with every tool packed. New audit clears the
-picks and findings, sets the access to "In service", and leaves the bag as it is. An audit that's
-already saved keeps its access.
+**This kitchen.** Each machine is "Not here", "In service", "Switched off" or "Locked out", and
+everything about it follows its own setting. Every spot and part of one that's not here is out of
+reach, and the only reason given is "Not in this kitchen". Its picks and findings stay. The three
+choices under "Equipment can be" set every machine that's here, and one shows as chosen only when
+some machine is here and all that are here have it.
+
+**Risk.** Each spot has an illustrative risk of High, Medium or Low, on its card, entry and sheet.
+It has a facet, and the search doesn't read it.
+
+**The plan** takes whole minutes from 1 to 480, which last until a reload. It proposes unpicked
+spots from the list as it stands, with your search and filters. All your picks stay and count against
+the time, which is the total that Sheets would show. Of the sets that fit, it takes the one with the
+most High spots, then the most Medium, then the most Low, then the fewest minutes. Of two that still
+tie, it takes the one that has the first spot, in catalog order, at which they differ. Nothing is
+picked until you press "Add these picks", which adds exactly the spots shown.
+
+**A new audit.** A first visit starts with all eight machines "In service", and every tool packed.
+New audit clears the picks and findings, puts all eight "In service", and leaves the bag as it is. An
+audit that's already saved keeps its settings, and an older save's one access applies to all eight.
 
 **Copying and printing.** Copy wording and Copy report begin with the line "Illustrative wording.
 Check it against what you saw." The draft on the screen shows it once too. Every printed page has a
@@ -51,8 +72,8 @@ run of letters and digits, case and accents don't matter, and a search with no w
 spot. The text is the spot's title, machine and soil, the parts in its way, the tools that those
 take, why it hides there, what neglect looks like, and its wording for the report.
 
-**Saving.** Your bag, access, picks and findings are kept in the browser, even if that's killed, and
-the other filters start afresh at a reload.
+**Saving.** Your bag, settings, picks and findings are kept in the browser, even if that's killed,
+and the other filters start afresh at a reload.
 
 - A saved finding that has no pick is ignored.
 - A tick on a spot that another tab has dropped is ignored.
@@ -65,7 +86,8 @@ the other filters start afresh at a reload.
 - An audit that an earlier version saved is forgotten once there's a newer save, even a damaged one.
 
 **On a phone,** the access and the number of tools packed are beside the tally, and four cards fit on
-a screen of 390 by 844.
+a screen of 390 by 844. If the machines that are here differ, the access reads "Mixed access", and if
+none is here, "No machines".
 
 ### Proved
 
