@@ -38,7 +38,7 @@ const parts: List<Part> = [
     beneath: ["Rack"],
     access: :off,
     minutes: 2,
-    removal: "Undo the thumb nut and lift the arm off its spindle.",
+    removal: "Let the arm drain and cool. Undo the thumb nut and lift the arm off its spindle.",
     refit: "Tighten the thumb nut and check that the arm spins.",
   },
   Part {

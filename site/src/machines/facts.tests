@@ -107,7 +107,6 @@ const safe_while_hot_or_full: List<Text> = [
   "Dishwasher: Door",
   "Dishwasher: Door seal",
   "Dishwasher: Rack",
-  "Dishwasher: Wash arm",
   "Dishwasher: Kick plate",
   "Soft-serve freezer: Drip tray",
   "Soft-serve freezer: Hopper lid",

@@ -110,6 +110,11 @@ test "a step into hot or undrained work says what to do first, on its sheet and 
       "Lift it out level, so that nothing falls into the tank.",
     ),
     (
+      "Inside the wash arm's jets",
+      "Let the arm drain and cool.",
+      "Undo the thumb nut and lift the arm off its spindle.",
+    ),
+    (
       "The plenum behind the filters",
       "Let the filters and everything below cool.",
       "Push each one up, swing its foot out and lower it.",
