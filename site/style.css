@@ -44,6 +44,7 @@ p { margin: 0 }
 
 .tags { display: flex; margin: 0; padding: 0; flex-wrap: wrap; gap: 0.2rem 0.8rem; font-size: 0.82rem }
 .tag { display: flex; margin: 0; align-items: center; gap: 0.3em; white-space: nowrap }
+.risk[data-risk="high"] { color: var(--alarm); font-weight: 700 }
 .swatch { flex: none; width: 0.8em; height: 0.8em; background: var(--soil); border-radius: 60% 40% 55% 45% }
 
 .own-icon {

@@ -8,7 +8,7 @@ test "a card says what its spot takes, counting every part in the way" {
 
   // The pusher, carriage and sharpener take a minute each, the guard two, and the look one.
   expect tab.texts(css(".spot-card .words", showing: "Behind the blade guard"))
-    == ["Meat slicer Behind the blade guard Food residue 6 min Switched off Cut gloves"]
+    == ["Meat slicer Behind the blade guard High risk Food residue 6 min Switched off Cut gloves"]
 }
 
 test "the page says that it's all invented" {

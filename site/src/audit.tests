@@ -57,7 +57,7 @@ test "each facet changes just its own part of the newest save" {
     expect saved_in(tab) == Saved { ..newest, kit: Kit { ..newest.kit, access } }
   }
 
-  for name in ["Deep fryer", "Grease", "Up to 5 min"] {
+  for name in ["Deep fryer", "Grease", "Low", "Up to 5 min"] {
     fall_behind(tab, seen, newest)
     choose(tab, name)
     expect saved_in(tab) == newest

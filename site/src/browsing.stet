@@ -19,7 +19,7 @@ pub fn count_for(choice: Choice) -> Int { facets.count_for(@found, @filters, cho
 
 pub fn choose(choice: Choice) {
   match choice {
-    :machine(_) | :soil(_) | :minutes(_) => @interest = @filters.after(choice).interest
+    :machine(_) | :soil(_) | :risk(_) | :minutes(_) => @interest = @filters.after(choice).interest
     :access(_) | :tool(_, _) => {
       audit.change_kit(kit => Filters { kit, interest: Interest {} }.after(choice).kit)
     }

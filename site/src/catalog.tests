@@ -1,4 +1,4 @@
-import ./rules/machine { Soil }
+import ./rules/machine { Risk, Soil }
 
 test "no two machines or spots share an id or a title" {
   spots = machines.flat_map(machine => machine.spots)
@@ -27,4 +27,15 @@ test "there are eight machines and 49 spots, with some of each soil" {
   spots = machines.flat_map(machine => machine.spots)
   expect machines.size == 8 and spots.size == 49
   for soil in Soil.all { expect spots.any(spot => spot.soil == soil) }
+}
+
+fn letters_with(risk: Risk) -> List<Text> {
+  machines.map(machine => {
+    machine.spots.filter(spot => spot.risk == risk).map(spot => machine.letter_of(spot)).join("")
+  })
+}
+
+test "each machine's High and Low spots are the ones that the owner listed" {
+  expect letters_with(:high) == ["ABDE", "ACDE", "D", "CDE", "BD", "", "BCDE", ""]
+  expect letters_with(:low) == ["C", "F", "AE", "", "E", "CEF", "AF", "AF"]
 }

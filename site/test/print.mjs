@@ -42,6 +42,10 @@ function spotsOn(page) {
   return [...new Set(page.links.map((link) => new URL(link).searchParams.get("spot")))].sort();
 }
 
+function countRisks(page) {
+  return page.text.match(/(High|Medium|Low) risk/g)?.length;
+}
+
 async function printSheets(tab) {
   // Short sheets could share a page, and full ones could spill onto a second.
   for (const spotsPerMachine of [1, 99]) {
@@ -50,7 +54,9 @@ async function printSheets(tab) {
     assert.equal(picked.flat().length, spotsPerMachine === 1 ? 8 : 49);
     for (const [name, paper] of Object.entries(papers)) {
       console.log(`Printing ${picked.flat().length} picks on ${name}`);
-      assert.deepEqual((await print(tab, paper)).map(spotsOn), picked);
+      const pages = await print(tab, paper);
+      assert.deepEqual(pages.map(spotsOn), picked);
+      assert.deepEqual(pages.map(countRisks), picked.map((ids) => ids.length));
     }
   }
 }

@@ -75,6 +75,7 @@ const spots: List<Spot> = [
     title: "In the door seal's channel",
     behind: ["Door seal"],
     soil: :mold,
+    risk: :medium,
     why: "The seal keeps the detergent out of its own channel, but not the steam.",
     neglect: "A black paste behind the rubber, which oozes out when the seal is pressed.",
     wording: "Mold filled the channel behind the dishwasher's door seal. Clean the channel, and replace the seal if it's stained or split.",
@@ -84,6 +85,7 @@ const spots: List<Spot> = [
     title: "Under the rack rails",
     behind: ["Rack"],
     soil: :grease,
+    risk: :medium,
     why: "The jets point up and down, so the fold of each rail is in their shadow.",
     neglect: "A soft gray wax that a fingernail can plow.",
     wording: "Greasy deposits were found along the dishwasher's rack rails. Brush them daily, and check the wash temperature and detergent dose.",
@@ -93,6 +95,7 @@ const spots: List<Spot> = [
     title: "Inside the wash arm's jets",
     behind: ["Wash arm"],
     soil: :scale,
+    risk: :high,
     why: "Seeds and scraps of label lodge in the jets, and hard water cements them in.",
     neglect: "Jets ringed with chalk or shut altogether, and grit on the glasses.",
     wording: "Several jets of the dishwasher's wash arm were blocked with scale, so items may not be fully washed. Descale the arm and check the softener.",
@@ -102,6 +105,7 @@ const spots: List<Spot> = [
     title: "The tank under the scrap screen",
     behind: ["Scrap screen"],
     soil: :food,
+    risk: :high,
     why: "The screen gets emptied, but what slips around its edges stays in the water for every load.",
     neglect: "Swollen rice, lemon seeds and toothpicks below a tidemark of fat.",
     wording: "Food debris had collected in the dishwasher's tank, below the scrap screen. Drain and rinse the tank after each service.",
@@ -111,6 +115,7 @@ const spots: List<Spot> = [
     title: "The pump intake",
     behind: ["Pump strainer"],
     soil: :slime,
+    risk: :high,
     look_minutes: 2,
     why: "A cupful of warm, rich water stays here after the tank has drained.",
     neglect: "An orange or gray jelly in the throat, and a smell of drains when the door opens.",
@@ -121,6 +126,7 @@ const spots: List<Spot> = [
     title: "Behind the kick plate",
     behind: ["Kick plate"],
     soil: :pests,
+    risk: :medium,
     why: "Small leaks keep it damp, and the mop pushes scraps under the plate.",
     neglect: "Tiny moth-like flies at rest on the hoses, and larvae in the wet sludge.",
     wording: "Drain flies were breeding in wet debris behind the dishwasher's kick plate. Clean and dry the space, and repair any leak.",

@@ -81,6 +81,7 @@ const spots: List<Spot> = [
     title: "Around the drain valve",
     behind: ["Cabinet door"],
     soil: :grease,
+    risk: :low,
     why: "The valve weeps a little after every filtering, and the door is shut on it.",
     neglect: "Amber icicles of old oil, hanging over the pan that the clean oil returns from.",
     wording: "Hardened oil had built up around the fryer's drain valve, above the filter pan. Degrease the valve and check it for leaks.",
@@ -90,6 +91,7 @@ const spots: List<Spot> = [
     title: "Under the filter pan",
     behind: ["Filter pan"],
     soil: :pests,
+    risk: :medium,
     why: "Warmth, darkness and a steady fall of crumbs make this the best address in the kitchen.",
     neglect: "Droppings stuck in the oil, tracks through it, or greasy rub marks along the wall.",
     wording: "Pest droppings and spilled oil were found beneath the fryer's filter pan. Clean the cabinet and call in the pest contractor.",
@@ -99,6 +101,7 @@ const spots: List<Spot> = [
     title: "Behind the basket hanger",
     behind: ["Basket hanger"],
     soil: :grease,
+    risk: :medium,
     why: "Oil is shaken off the baskets into a gap no wider than a coin, and bakes there.",
     neglect: "A stripe of brown varnish in the exact shape of the rail.",
     wording: "Baked-on grease was trapped behind the fryer's basket hanger, directly over the oil. Remove and soak the hanger at each boil-out.",
@@ -108,6 +111,7 @@ const spots: List<Spot> = [
     title: "The cold zone under the element",
     behind: ["Heating element"],
     soil: :food,
+    risk: :high,
     look_minutes: 2,
     why: "The well is built to collect crumbs here, and draining the oil leaves most of them behind.",
     neglect: "A black sludge like wet coffee grounds, and fresh oil that darkens in a day.",
@@ -118,6 +122,7 @@ const spots: List<Spot> = [
     title: "Inside the flue",
     behind: ["Flue cap"],
     soil: :grease,
+    risk: :low,
     why: "Oil mist and lint settle in the hottest part of the fryer, behind the splashback.",
     neglect: "A furry brown lining, charred at the rim.",
     wording: "Grease and lint lined the fryer's flue, which is a fire risk. Have the flue cleaned before the fryer is used again.",
@@ -127,6 +132,7 @@ const spots: List<Spot> = [
     title: "Behind the control panel",
     behind: ["Control panel"],
     soil: :pests,
+    risk: :medium,
     look_minutes: 2,
     why: "The circuit board is warm all night, and the cable holes let insects in.",
     neglect: "Dark spotting on the wires, a musty smell, or something moving behind the display.",

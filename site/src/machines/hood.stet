@@ -66,6 +66,7 @@ const spots: List<Spot> = [
     title: "On top of the hood",
     behind: [],
     soil: :dust,
+    risk: :low,
     why: "It's above everyone's eyes. A phone held up at arm's length will show it.",
     neglect: "A sticky gray carpet, with the odd lost utensil in it.",
     wording: "Greasy dust covered the top of the extraction hood, from where it can fall into food. Add it to the high-level cleaning schedule.",
@@ -75,6 +76,7 @@ const spots: List<Spot> = [
     title: "Inside the grease cup",
     behind: ["Grease cup"],
     soil: :pests,
+    risk: :medium,
     why: "It's out of sight at the end of the line, and nobody is sure whose job it is.",
     neglect: "Rancid oil up to the brim, with a raft of dead flies.",
     wording: "The extraction hood's grease cup was full, and held dead insects. Empty and wash it daily.",
@@ -84,6 +86,7 @@ const spots: List<Spot> = [
     title: "The plenum behind the filters",
     behind: ["Baffle filters"],
     soil: :grease,
+    risk: :medium,
     why: "The filters go through the dishwasher every week, and are hung back in front of this.",
     neglect: "A brown coat like toffee, deep enough to hold the mark of a comb.",
     wording: "Heavy grease coated the plenum behind the hood's filters, which is a fire risk. Have the extraction system professionally cleaned.",
@@ -93,6 +96,7 @@ const spots: List<Spot> = [
     title: "Along the gutter",
     behind: ["Gutter"],
     soil: :grease,
+    risk: :medium,
     why: "Once its drain hole clogs, the cup stays reassuringly empty while the gutter fills.",
     neglect: "A trough of set fat, with runs down the wall where it has spilled over.",
     wording: "The extraction hood's gutter was blocked, and grease was overflowing above the cook line. Clear the gutter and its drain.",
@@ -102,6 +106,7 @@ const spots: List<Spot> = [
     title: "Inside the lamp",
     behind: ["Lamp glass"],
     soil: :pests,
+    risk: :medium,
     why: "Insects follow the light past a perished gasket, and can't find the way out.",
     neglect: "A dim, amber light, with a drift of dry wings along the bottom of the glass.",
     wording: "Dead insects had collected in the extraction hood's lamp, above open food. Clean the fitting and replace its gasket.",
@@ -111,6 +116,7 @@ const spots: List<Spot> = [
     title: "The fan housing",
     behind: ["Fan wheel"],
     soil: :grease,
+    risk: :low,
     look_minutes: 3,
     why: "The wheel flings off whatever the filters let through, a long way from anyone's cloth.",
     neglect: "Tar pooled in the bottom of the housing, and a fan that rumbles out of balance.",

@@ -82,6 +82,7 @@ const spots: List<Spot> = [
     title: "Above the water curtain",
     behind: ["Water curtain"],
     soil: :mold,
+    risk: :high,
     why: "It's dark and always wet, and yeast drifts in from the kitchen. The cleaning cycle never splashes this high.",
     neglect: "Black or olive spots along the ledge, with drips hanging over the water that becomes ice.",
     wording: "Mold was growing above the ice machine's water curtain, where it can drip into the ice. Discard the ice, then clean and sanitize the machine.",
@@ -91,6 +92,7 @@ const spots: List<Spot> = [
     title: "Along the bin door's hinge",
     behind: ["Bin door"],
     soil: :mold,
+    risk: :medium,
     why: "Warm air condenses on the cold frame, and the door itself hides the wet strip.",
     neglect: "A dotted black line along the top of the opening, which smears on a white towel.",
     wording: "Mold was found along the hinge of the ice bin's door. Lift the door off at each weekly clean, and sanitize the frame.",
@@ -100,6 +102,7 @@ const spots: List<Spot> = [
     title: "Behind the bin baffle",
     behind: ["Bin baffle"],
     soil: :slime,
+    risk: :high,
     why: "Every cube slides past here on its way down, on the side of the baffle that can't be seen.",
     neglect: "A pink or peach film that feels like soap and comes away in strings.",
     wording: "Pink slime coated the drop zone behind the ice bin's baffle, in direct contact with ice. Empty the bin, then clean and sanitize it.",
@@ -109,6 +112,7 @@ const spots: List<Spot> = [
     title: "In the spray bar's holes",
     behind: ["Spray bar"],
     soil: :scale,
+    risk: :high,
     look_minutes: 2,
     why: "Pure water freezes first, so the minerals go around again until they settle in the narrowest place.",
     neglect: "White crusts that close off some holes, and thin or hollow cubes below them.",
@@ -119,6 +123,7 @@ const spots: List<Spot> = [
     title: "The bottom of the water trough",
     behind: ["Water trough"],
     soil: :slime,
+    risk: :high,
     why: "The trough never quite drains, so its corners hold yesterday's water.",
     neglect: "A clear or brown jelly in the corners, and flakes that drift when it's tipped.",
     wording: "Slime was present in the ice machine's water trough. Discard the ice, and scrub and sanitize the trough and pump.",
@@ -128,6 +133,7 @@ const spots: List<Spot> = [
     title: "The coil behind the air filter",
     behind: ["Air filter"],
     soil: :dust,
+    risk: :low,
     why: "The fan pulls flour and frying fumes through here all day, usually from a gap beside a wall.",
     neglect: "A gray felt across the fins, which a flashlight won't shine through.",
     wording: "The ice machine's condenser coil was matted with dust. Vacuum the fins, and add the filter to the cleaning schedule.",

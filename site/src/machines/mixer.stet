@@ -72,6 +72,7 @@ const spots: List<Spot> = [
     title: "The column behind the bowl",
     behind: ["Bowl"],
     soil: :food,
+    risk: :medium,
     why: "Batter is thrown at it all day, and the bowl is back in place before anyone wipes down.",
     neglect: "Layers of dried splashes like old paint, cracking off in flakes.",
     wording: "Dried batter had built up on the mixer's column, where flakes can fall into later batches and carry allergens. Clean it after each use.",
@@ -81,6 +82,7 @@ const spots: List<Spot> = [
     title: "The beater's shaft and pin",
     behind: ["Beater"],
     soil: :food,
+    risk: :high,
     why: "The beater goes through the dishwasher, but the shaft that it hangs on never does.",
     neglect: "A hard gray collar of dough around the pin, marbled with worn metal.",
     wording: "Hardened dough was found on the mixer's beater shaft, directly above the food. Clean and sanitize the shaft whenever the beater is changed.",
@@ -90,6 +92,7 @@ const spots: List<Spot> = [
     title: "Inside the drip cup",
     behind: ["Drip cup"],
     soil: :grease,
+    risk: :medium,
     why: "It's there to catch gearbox oil before the bowl does, which only works if it's emptied.",
     neglect: "Dark oil thickened with flour, standing level with the lip.",
     wording: "The mixer's drip cup was full of lubricant and close to overflowing into the bowl. Empty it, and have the gearbox seal checked.",
@@ -99,6 +102,7 @@ const spots: List<Spot> = [
     title: "The attachment hub",
     behind: ["Hub cap"],
     soil: :food,
+    risk: :high,
     why: "Juice from the mincer runs back along the drive, and then the cap goes on over it.",
     neglect: "A rust-brown crust in the square socket, with a smell of old meat.",
     wording: "Meat residue was found in the mixer's attachment hub, above the bowl. Clean and sanitize the hub after each use of an attachment.",
@@ -108,6 +112,7 @@ const spots: List<Spot> = [
     title: "Behind the switch plate",
     behind: ["Switch plate"],
     soil: :mold,
+    risk: :low,
     why: "Doughy fingers feed it, and the nightly hose-down waters it through a tired gasket.",
     neglect: "A gray-green fur along the lower edge, and a gasket that has gone soft.",
     wording: "Mold was growing behind the mixer's switch plate, which shows that water is getting in. Have the gasket replaced and the wiring checked.",
@@ -117,6 +122,7 @@ const spots: List<Spot> = [
     title: "Under the head cover",
     behind: ["Head cover"],
     soil: :pests,
+    risk: :medium,
     look_minutes: 2,
     why: "The motor's fan breathes in flour for years, and it lies there undisturbed.",
     neglect: "Drifts of flour with webbing or fine trails in them, and small red-brown beetles.",

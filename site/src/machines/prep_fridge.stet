@@ -82,6 +82,7 @@ const spots: List<Spot> = [
     title: "The lid's hinge channel",
     behind: ["Lid"],
     soil: :food,
+    risk: :medium,
     why: "Whatever lands on the lid slides into this channel each time that it's opened.",
     neglect: "Dried lettuce, grated cheese and crumbs, just behind the open pans.",
     wording: "Food debris filled the hinge channel of the prep fridge's lid, beside open food. Lift the lid off and clean the channel daily.",
@@ -91,6 +92,7 @@ const spots: List<Spot> = [
     title: "The ledges under the pans",
     behind: ["Food pans"],
     soil: :slime,
+    risk: :medium,
     why: "The pans are topped up and swapped one by one, so their ledges are never all bare.",
     neglect: "A wet, milky film that pulls into threads as a pan is lifted.",
     wording: "Slime and spilled food coated the ledges under the prep fridge's pans. Empty the well, and clean and sanitize it every night.",
@@ -100,6 +102,7 @@ const spots: List<Spot> = [
     title: "Behind the door gasket",
     behind: ["Door gasket"],
     soil: :mold,
+    risk: :low,
     why: "Condensation gathers where cold meets warm, and crumbs fall in from the worktop.",
     neglect: "Black speckling in the folds and the groove, worst along the bottom.",
     wording: "Mold was growing behind the prep fridge's door gasket. Clean the groove, and replace the gasket if it's split.",
@@ -109,6 +112,7 @@ const spots: List<Spot> = [
     title: "The evaporator fan",
     behind: ["Fan cover"],
     soil: :mold,
+    risk: :medium,
     look_minutes: 2,
     why: "It's wet after every defrost, and all of the air in the fridge passes through it.",
     neglect: "Gray fur on the leading edge of each blade, and a halo of specks around them.",
@@ -119,6 +123,7 @@ const spots: List<Spot> = [
     title: "The condenser coil",
     behind: ["Vent grille"],
     soil: :dust,
+    risk: :low,
     why: "It draws its air from ankle height, right beside the cook line.",
     neglect: "A blanket of greasy lint, and a fridge that runs warm by mid-service.",
     wording: "The prep fridge's condenser was blocked with lint, which can keep it from holding a safe temperature. Clean the coil and review the temperature log.",
@@ -128,6 +133,7 @@ const spots: List<Spot> = [
     title: "The condensate tray",
     behind: ["Condensate tray"],
     soil: :slime,
+    risk: :low,
     why: "Every spill in the fridge drains here, to be warmed until it evaporates.",
     neglect: "A brown, skinned-over soup, with fruit flies and a smell that nobody could trace.",
     wording: "Stagnant water and slime filled the prep fridge's condensate tray. Empty and sanitize the tray, and flush its drain tube.",

@@ -73,6 +73,7 @@ const spots: List<Spot> = [
     title: "Behind the blade guard",
     behind: ["Blade guard"],
     soil: :food,
+    risk: :high,
     why: "The spinning blade flings juice inward, under the guard, where a cloth never goes.",
     neglect: "A gray-pink ring of dried meat paste around the hub, tacky to a swab and sour to the nose.",
     wording: "Dried meat residue was found on the slicer blade behind its guard. This surface touches ready-to-eat food. Strip, clean and sanitize it before further use.",
@@ -82,6 +83,7 @@ const spots: List<Spot> = [
     title: "Between the pusher's teeth",
     behind: ["Food pusher"],
     soil: :food,
+    risk: :high,
     why: "The teeth grip every joint that's sliced, and they snag a cloth, so they get a rinse at best.",
     neglect: "Shreds of meat and rind packed around the root of each tooth, gone dark and hard.",
     wording: "Old food was lodged between the teeth of the slicer's food pusher. Brush and sanitize the pusher at each change of product.",
@@ -91,6 +93,7 @@ const spots: List<Spot> = [
     title: "Down the carriage slot",
     behind: ["Carriage"],
     soil: :grease,
+    risk: :low,
     why: "Trimmings drop through the slot and stick to the oiled rod that the carriage runs on.",
     neglect: "A black paste of oil and crumbs, pushed into a ridge at each end of the carriage's travel.",
     wording: "Grease and food debris had built up in the slicer's carriage slot. Degrease the slide rod and oil it with a food-grade lubricant.",
@@ -100,6 +103,7 @@ const spots: List<Spot> = [
     title: "Under the sharpener",
     behind: ["Sharpener"],
     soil: :grease,
+    risk: :high,
     why: "Sharpening a dirty blade loads the stones with fat, which they hand back to the clean one.",
     neglect: "Stones that are glazed and dark where they should be matte, over a seat of gritty fat.",
     wording: "The slicer's sharpening stones and their seat were coated with fat and metal dust. Clean or replace the stones, and sharpen only a clean blade.",
@@ -109,6 +113,7 @@ const spots: List<Spot> = [
     title: "Inside the ring guard",
     behind: ["Blade"],
     soil: :slime,
+    risk: :high,
     look_minutes: 2,
     why: "The gap between the blade and its ring is too narrow for a brush, and it stays damp all night.",
     neglect: "A slick, cloudy film all the way around the groove, thickest at the bottom.",
@@ -119,6 +124,7 @@ const spots: List<Spot> = [
     title: "Behind the thickness knob",
     behind: ["Thickness knob"],
     soil: :food,
+    risk: :medium,
     why: "It's turned by a hand that has just held the meat, and liquid wicks in along the spindle.",
     neglect: "A brown collar around the spindle, and a seal that has cracked or lifted.",
     wording: "Food residue had collected behind the slicer's thickness knob. Clean the spindle and replace its seal if it's damaged.",
@@ -128,6 +134,7 @@ const spots: List<Spot> = [
     title: "Inside the base",
     behind: ["Base panel"],
     soil: :pests,
+    risk: :medium,
     look_minutes: 2,
     why: "The motor keeps it warm, the slot above keeps it fed, and nobody ever looks.",
     neglect: "Specks like ground pepper in the corners, shed skins, or brown egg cases.",

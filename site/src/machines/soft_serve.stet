@@ -73,6 +73,7 @@ const spots: List<Spot> = [
     title: "Behind the drip tray",
     behind: ["Drip tray"],
     soil: :mold,
+    risk: :low,
     why: "Melted mix runs down the front of the machine, and slips behind the tray instead of into it.",
     neglect: "A yellow crust along the hooks, with blue-green spots.",
     wording: "Soured mix and mold were found behind the soft-serve freezer's drip tray. Take the tray off and clean behind it daily.",
@@ -82,6 +83,7 @@ const spots: List<Spot> = [
     title: "The bore of the feed tube",
     behind: ["Feed tube"],
     soil: :scale,
+    risk: :high,
     why: "It takes the one thin brush that went missing in the first month.",
     neglect: "Milkstone: a hard, ivory film that a rinse won't shift.",
     wording: "Milkstone lined the soft-serve freezer's feed tube, where it can shelter bacteria. Treat it with a milkstone remover, and replace the missing brushes.",
@@ -91,6 +93,7 @@ const spots: List<Spot> = [
     title: "Under the draw valve's rings",
     behind: ["Draw valve"],
     soil: :slime,
+    risk: :high,
     why: "The valve gets washed with its rings still on, and fresh grease seals the old mix in.",
     neglect: "Gray, cheesy curd in each groove, and rings that are flattened or nicked.",
     wording: "Old product and slime were trapped under the rings of the soft-serve freezer's draw valve. Stop serving until it's stripped and sanitized.",
@@ -100,6 +103,7 @@ const spots: List<Spot> = [
     title: "The groove around the barrel",
     behind: ["Dispensing head"],
     soil: :food,
+    risk: :high,
     why: "Mix is squeezed behind the gasket, just outside the part that's kept frozen.",
     neglect: "A ring of yellowed butterfat that smells of sour milk.",
     wording: "Soured dairy residue was found in the gasket groove of the soft-serve freezer's barrel. Discard the mix, and brush the groove at each strip-down.",
@@ -109,6 +113,7 @@ const spots: List<Spot> = [
     title: "The auger's rear seal",
     behind: ["Auger"],
     soil: :slime,
+    risk: :high,
     look_minutes: 2,
     why: "It's at the far end of the barrel, warmed by the gearbox and out of reach of a rinse.",
     neglect: "A stringy, tan deposit on the seal and the square end of the shaft.",
@@ -119,6 +124,7 @@ const spots: List<Spot> = [
     title: "Around the drive belt",
     behind: ["Side panel"],
     soil: :dust,
+    risk: :low,
     why: "A worn seal drips mix on the pulley, which sprays it where dust from the belt will stick.",
     neglect: "A black, sticky stripe thrown around the inside of the cabinet.",
     wording: "Dust and leaked mix coated the inside of the soft-serve freezer's cabinet. Clean it, and have the rear seal and the belt inspected.",

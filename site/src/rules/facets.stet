@@ -2,17 +2,23 @@
 import text_search
 import unicode
 import ./kit { Access, Kit, Tool }
-import ./machine { Machine, Soil, Spot }
+import ./machine { Machine, Risk, Soil, Spot }
 import ./reach { is_reachable, kit_for }
 
 // What she's looking for. A facet that's none lets everything through.
-pub data Interest { machine: Text? = none, soil: Soil? = none, minutes: Int? = none }
+pub data Interest {
+  machine: Text? = none,
+  soil: Soil? = none,
+  risk: Risk? = none,
+  minutes: Int? = none,
+}
 
 pub data Filters { kit: Kit, interest: Interest }
 
 pub type Choice =
   | machine(Text?)
   | soil(Soil?)
+  | risk(Risk?)
   | minutes(Int?)
   | access(Access)
   | tool(tool: Tool, is_packed: Bool)
@@ -22,6 +28,7 @@ pub fn Filters.after(self, choice: Choice) -> Filters {
   // A choice sets its own facet, and leaves each of the others alone.
   claim result.interest.machine == if choice is :machine(id) { id } else { @interest.machine }
   claim result.interest.soil == if choice is :soil(soil) { soil } else { @interest.soil }
+  claim result.interest.risk == if choice is :risk(risk) { risk } else { @interest.risk }
   claim result.interest.minutes == if choice is :minutes(limit) { limit } else { @interest.minutes }
   claim result.kit.access == if choice is :access(access) { access } else { @kit.access }
   claim every tool: Tool {
@@ -35,6 +42,7 @@ pub fn Filters.after(self, choice: Choice) -> Filters {
   match choice {
     :machine(id) => next.interest.machine = id
     :soil(soil) => next.interest.soil = soil
+    :risk(risk) => next.interest.risk = risk
     :minutes(limit) => next.interest.minutes = limit
     :access(access) => next.kit.access = access
     :tool(tool, is_packed) => next.kit = @kit.with_tool(tool, is_packed)
@@ -57,12 +65,13 @@ pub fn entries_of(machines: [Machine]) -> List<Entry> {
   })
 }
 
-// A spot matches if it's in the chosen machine, has the chosen soil, and fits the chosen time.
+// A spot matches if it's in the chosen machine, has the chosen soil and risk, and fits the time.
 spec fn is_match(entry: Entry, interest: Interest) -> Bool {
   is_in_machine = interest.machine is none or interest.machine == entry.machine.id
   has_soil = interest.soil is none or interest.soil == entry.spot.soil
+  has_risk = interest.risk is none or interest.risk == entry.spot.risk
   is_too_slow = interest.minutes is some(limit) and limit < entry.machine.minutes_for(entry.spot)
-  is_in_machine and has_soil and not is_too_slow
+  is_in_machine and has_soil and has_risk and not is_too_slow
 }
 
 fn Interest.includes(self, entry: Entry) -> Bool {
@@ -70,6 +79,7 @@ fn Interest.includes(self, entry: Entry) -> Bool {
 
   if @machine is some(id) and id != entry.machine.id { return false }
   if @soil is some(soil) and soil != entry.spot.soil { return false }
+  if @risk is some(risk) and risk != entry.spot.risk { return false }
   if @minutes is some(limit) and entry.machine.minutes_for(entry.spot) > limit { return false }
   true
 }

@@ -14,6 +14,12 @@ pub table Soil | label: Str {
 
 Soil is Json
 
+pub table Risk | label: Str {
+  high         | "High"
+  medium       | "Medium"
+  low          | "Low"
+}
+
 pub data Part {
   name: Text,
   beneath: List<Text> = [],  // The names of the parts that lie directly over this one.
@@ -29,6 +35,7 @@ pub data Spot {
   title: Text,
   behind: List<Text>,  // The names of the parts that lie directly over the spot.
   soil: Soil,
+  risk: Risk = :medium,
   look_minutes: Size = 1,
   why: Text = "",
   neglect: Text = "",

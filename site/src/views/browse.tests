@@ -35,6 +35,17 @@ test "soil and minutes narrow the list together" {
   expect tab.is_visible("2 spots within reach")
 }
 
+test "risk narrows the list as soil does, and starts afresh at a reload" {
+  tab = open_with_access("/", :off)
+  expect tab.texts(css("[name=risk] ~ .count")) == ["32", "11", "13", "8"]
+  choose(tab, "High")
+  choose(tab, "Slime")
+  expect titles(tab) == ["Behind the bin baffle", "Under the draw valve's rings"]
+  expect tab.is_visible("4 ruled out by today's bag and access")
+  tab.reload()
+  expect tab.is_visible("32 spots within reach")
+}
+
 fn expect_count_is_kept(tab: BrowserTab, name: Str) {
   promised = tab.texts(css(".facet", showing: name))[0]
   choose(tab, name)
@@ -46,7 +57,7 @@ test "every facet's count is the number of cards that choosing it shows" {
   tab = open_with_access("/", :off)
   tab.type("Search", each("", "door"))
   names = tab.texts(css(".facet .name"))
-  expect names.size == 30
+  expect names.size == 34
 
   // Going backward leaves each facet on "any", and going forward piles the choices up.
   for name in names.reversed() + names { expect_count_is_kept(tab, name) }
@@ -57,15 +68,18 @@ fn ticked(tab: BrowserTab) -> Text { tab.texts(css(".facet input:checked ~ .name
 test "the facets that are ticked are the ones in force" {
   set_time_limit(5m)
   tab = open_with_save("/", `{"kit":{"access":"off","tools":["wrench","stool"]}}`)
-  expect ticked(tab) == "All machines, Switched off, Wrench, Step stool, Any time, Any soil"
+  expect ticked(tab)
+    == "All machines, Switched off, Wrench, Step stool, Any time, Any soil, Any risk"
   for name in ["Deep fryer", "Locked out", "Wrench", "Screwdriver", "Up to 5 min", "Grease"] {
     choose(tab, name)
   }
 
-  expect ticked(tab) == "Deep fryer, Locked out, Screwdriver, Step stool, Up to 5 min, Grease"
   expect titles(tab) == ["Around the drain valve", "Inside the flue"]
+  choose(tab, "Low")
+  expect ticked(tab) == "Deep fryer, Locked out, Screwdriver, Step stool, Up to 5 min, Grease, Low"
   tab.click("Clear filters")
-  expect ticked(tab) == "All machines, Locked out, Screwdriver, Step stool, Any time, Any soil"
+  expect ticked(tab)
+    == "All machines, Locked out, Screwdriver, Step stool, Any time, Any soil, Any risk"
 }
 
 test "clearing the filters clears the search too, and keeps the bag and the access" {

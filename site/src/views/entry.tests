@@ -88,3 +88,11 @@ test "she isn't sent to the fryer's wiring while it's still plugged in" {
   expect tab.texts(css("dialog .caution b")) == ["First have the machine locked out."]
   expect tab.is_visible("Out of reach today. Needs the machine locked out.")
 }
+
+test "an entry gives its spot's risk" {
+  tab = open_with_access("/", :off)
+  tab.click("Inside the wash arm's jets")
+  expect tab.texts(css(".verdict .tags")) == ["High risk Scale 5 min Switched off"]
+  tab.visit("/?spot=slicer-slot")
+  expect tab.texts(css(".verdict .risk")) == ["Low risk"]
+}

@@ -3,8 +3,8 @@ import ../audit
 import ../browsing
 import ../rules/facets { Choice }
 import ../rules/kit { Access, Tool }
-import ../rules/machine { Soil }
-import ./tags { AccessIcon, ToolIcon }
+import ../rules/machine { Risk, Soil }
+import ./tags { AccessIcon, RiskIcon, ToolIcon }
 
 const time_limits = [2, 5, 10]
 
@@ -62,6 +62,25 @@ pub view FilterForm() {
           name="soil"
         >
           <span class="swatch" data-soil={soil}></span>
+        </Option>
+      }
+    </fieldset>
+    <fieldset>
+      <legend class="eyebrow">"Illustrative risk"</legend>
+      <Option
+        choice={:risk(none)}
+        label="Any risk"
+        is_chosen={browsing.interest.risk is none}
+        name="risk"
+      />
+      for risk in Risk.all {
+        <Option
+          choice={:risk(risk)}
+          label={risk.label}
+          is_chosen={browsing.interest.risk == risk}
+          name="risk"
+        >
+          <RiskIcon risk={risk}/>
         </Option>
       }
     </fieldset>

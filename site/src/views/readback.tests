@@ -57,11 +57,13 @@ fn reached(machine: Machine, kit: Kit) -> List<Spot> {
   machine.spots.filter(spot => lacks(parts_over(machine, [spot]), kit) is none)
 }
 
+fn with_risk(spot: Spot) -> Text { "{spot.title} {spot.risk.label} risk" }
+
 // Each spot that's out of reach, with its reason.
-fn refusals(machine: Machine, kit: Kit) -> List<Text> {
+fn refusals(machine: Machine, kit: Kit, heading: fn(Spot) -> Text) -> List<Text> {
   machine.spots.filter_map(spot => {
     reason = try lacks(parts_over(machine, [spot]), kit)
-    some("{spot.title} {reason}")
+    some("{heading(spot)} {reason}")
   })
 }
 
@@ -88,7 +90,7 @@ fn strip_down(machine: Machine, spots: [Spot]) -> List<Text> {
     off = parts[..count].map(part => part.name)
     for at, spot in machine.spots {
       if spots.has(spot) and spot.behind.all(name => off.has(name)) and seen.add(spot.id) {
-        steps.push("{"ABCDEFG"[at..at + 1]} {spot.title} {spot.neglect} Clean Soiled")
+        steps.push("{"ABCDEFG"[at..at + 1]} {with_risk(spot)} {spot.neglect} Clean Soiled")
       }
     }
 
@@ -119,10 +121,13 @@ test "every spot is either a card that says what it takes, or ruled out with its
   var cards = List<Text>(), refused = List<Text>()
   for machine in machines {
     for spot in reached(machine, kit) {
-      cards.push("{machine.name} {spot.title} {spot.soil.label} {tags(machine, [spot])}")
+      holds = "{spot.risk.label} risk {spot.soil.label}"
+      cards.push("{machine.name} {spot.title} {holds} {tags(machine, [spot])}")
     }
 
-    for refusal in refusals(machine, kit) { refused.push("{machine.name} {refusal}") }
+    for refusal in refusals(machine, kit, spot => spot.title) {
+      refused.push("{machine.name} {refusal}")
+    }
   }
 
   expect tab.texts(css(".spot-card .words")) == cards
@@ -145,7 +150,7 @@ test "every machine's sheet has the right warning, tools, steps and refits" {
     refits = parts_over(machine, spots).map(part => "{numbered(machine, part)} {part.refit}")
     expect on_sheet(tab, machine, ".strip-down li") == strip_down(machine, spots)
     expect on_sheet(tab, machine, ".build-up li") == refits.reversed()
-    expect on_sheet(tab, machine, ".missed li") == refusals(machine, kit)
+    expect on_sheet(tab, machine, ".missed li") == refusals(machine, kit, with_risk)
     if spots.is_empty() { continue }
     expect on_sheet(tab, machine, ".briefing .tags") == [tags(machine, spots)]
     expect on_sheet(tab, machine, ".caution") == [caution(machine, spots)]

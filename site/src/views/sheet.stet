@@ -10,7 +10,7 @@ import ./findings { FindingBoxes }
 import ./links { SpotLink }
 import ./pick_button { drop_pick }
 import ./removal { Caution, Removal }
-import ./tags { KitTags, MinutesTag }
+import ./tags { KitTags, MinutesTag, RiskTag }
 
 pub view TeardownSheet(machine: Machine) {
   plan = audit.sheet_for(machine)
@@ -86,6 +86,7 @@ view Inspection(machine: Machine, spot: Spot) {
 view SpotHeading(spot: Spot) {
   <div class="spot-heading">
     <strong><SpotLink class="quiet" id={spot.id}>{spot.title}</SpotLink></strong>
+    <RiskTag risk={spot.risk}/>
     <button
       class="ghost icon small screen-only"
       aria-label="Drop {spot.title}"

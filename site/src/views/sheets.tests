@@ -47,7 +47,7 @@ test "a pick that falls out of reach stays on its sheet, but nothing comes off f
   choose(tab, "Screwdriver")
   open_sheets(tab)
   expect tab.texts(css(".removal strong")) == ["Bin door"]
-  expect tab.texts(css(".missed li")) == ["Above the water curtain Needs a screwdriver"]
+  expect tab.texts(css(".missed li")) == ["Above the water curtain High risk Needs a screwdriver"]
   expect tab.is_visible("1 sheet, 2 min in all")
 }
 

@@ -1,7 +1,7 @@
 // The small labels that say what a spot holds and what it takes.
 import icons { Icon }
 import ../rules/kit { Access, Kit, Tool }
-import ../rules/machine { Machine, Soil, Spot }
+import ../rules/machine { Machine, Risk, Soil, Spot }
 import ../rules/reach { kit_for }
 
 // Lucide has no screwdriver, seal pick or step stool, so those are drawn in its style.
@@ -28,6 +28,18 @@ pub view AccessIcon(access: Access) {
   }
 }
 
+pub view RiskIcon(risk: Risk) {
+  match risk {
+    :high => <Icon name={icons.chevrons_up}/>
+    :medium => <Icon name={icons.equal}/>
+    :low => <Icon name={icons.chevron_down}/>
+  }
+}
+
+pub view RiskTag(risk: Risk) {
+  <span class="tag risk" data-risk={risk}><RiskIcon risk={risk}/>"{risk.label} risk"</span>
+}
+
 view SoilTag(soil: Soil) {
   <li class="tag"><span class="swatch" data-soil={soil}></span>{soil.label}</li>
 }
@@ -45,6 +57,7 @@ pub view KitTags(needed: Kit) {
 
 pub view SpotTags(machine: Machine, spot: Spot) {
   <ul class="tags">
+    <li class="tag"><RiskTag risk={spot.risk}/></li>
     <SoilTag soil={spot.soil}/>
     <MinutesTag minutes={machine.minutes_for(spot)}/>
     <KitTags needed={kit_for(machine, machine.way_to(spot))}/>
