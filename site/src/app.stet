@@ -25,7 +25,7 @@ claim never uses audit.record except [findings.FindingBoxes]
 
 // Nothing else writes the save, so no handler can go around those rules.
 claim never uses Storage.set except [
-  audit.change_kit,
+  audit.change_kitchen,
   audit.pick,
   audit.unpick,
   audit.drop,

@@ -4,6 +4,7 @@ import storage
 import ./catalog
 import ./rules/checklist { Checklist }
 import ./rules/kit { Kit, Tool }
+import ./rules/kitchen { Kitchen, Setting }
 import ./rules/machine { Machine, Spot }
 import ./rules/report { Finding }
 import ./rules/teardown { Sheet }
@@ -12,16 +13,19 @@ import ./rules/teardown { Sheet }
 // how a save that lacks a field is read, and `new_audit` says how an audit starts.
 data Saved {
   kit: Kit = Kit { tools: Tool.all.list(), access: :off },
+  settings: Map<Text, Setting> = Map(),  // A machine that isn't in here has the kit's access.
   picks: List<Text> = [],
   findings: Map<Text, Finding> = Map(),
 }
 
 Saved is Json
 
+fn Saved.kitchen(self) -> Kitchen { Kitchen { kit: @kit, settings: @settings } }
+
 // Every audit starts here, on a first visit too.
 fn new_audit(tools: [Tool]) -> Saved {
   // Nobody in this kitchen has yet agreed to stop anything.
-  claim result.kit.access == :running
+  claim every id: Text { result.kitchen().setting_of(id) == :here(:running) }
   claim result.kit.tools == tools
   claim result.picks.is_empty() and result.findings.size == 0
 
@@ -56,23 +60,30 @@ task forget_dismissal {
   @is_dismissed = false
 }
 
-pub live todays_kit = @store.value.kit
+pub live todays_kitchen = @store.value.kitchen()
+pub live overall_access = @todays_kitchen.overall(catalog.machines)
 live todays_list = Checklist(@store.value.picks, @store.value.findings)
 
 // These go through the catalog, so a saved pick that it no longer has is ignored.
 pub live picked_machines = catalog.machines.filter(machine => not picks_on(machine).is_empty())
 pub live pick_count = catalog.machines.sum(machine => Int(picks_on(machine).size))
-pub live report_lines = report.draft(catalog.machines, @todays_list, @todays_kit)
+pub live report_lines = report.draft(catalog.machines, @todays_list, @todays_kitchen)
 
-// This starts from the newest save, which another tab may have made since `todays_kit` was read.
-pub fn change_kit(next: pure fn(Kit) -> Kit) { @store.change(saved => saved.kit = next(saved.kit)) }
+// This starts from the newest save, which another tab may have made since `todays_kitchen` was
+// read.
+pub fn change_kitchen(next: pure fn(Kitchen) -> Kitchen) {
+  @store.change(saved => {
+    changed = next(saved.kitchen())
+    (saved.kit, saved.settings) = (changed.kit, changed.settings)
+  })
+}
 
 pub fn is_picked(spot: Spot) -> Bool { @todays_list.picks.has(spot.id) }
 
 fn picks_on(machine: Machine) -> List<Spot> { @todays_list.picks_on(machine) }
 
 pub fn sheet_for(machine: Machine) -> Sheet {
-  teardown.plan(machine, picks_on(machine), @todays_kit)
+  teardown.plan(machine, picks_on(machine), @todays_kitchen)
 }
 
 fn change_list<R: Owned>(make_change: pure fn(edit Checklist) -> R) -> R {

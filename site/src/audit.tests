@@ -258,3 +258,15 @@ test "an earlier version's damaged save doesn't matter once there's a newer one"
   tab.reload()
   expect not tab.is_visible(notice) and tab.is_visible("Sheets 1 spot")
 }
+
+test "an older save's access applies to all eight machines, and the rest of it is kept" {
+  set_time_limit(120s)
+  tools = `["screwdriver","hex_keys","wrench","pick","gloves","stool"]`
+  list = `"picks":["slicer-guard"],"findings":{"slicer-guard":"soiled"}`
+  tab = open_with_save("/", `{"kit":{"tools":` + tools + `,"access":"off"},` + list + `}`)
+  expect chosen_access(tab) == ["Switched off"] and tab.is_visible("32 spots within reach")
+  expect tab.texts(css("[name=risk] ~ .count")) == ["32", "11", "13", "8"]
+  expect not tab.is_visible(notice)
+  open_sheets(tab)
+  expect tab.is_visible("Sheets 1 spot") and tab.is_checked("Soiled: Behind the blade guard")
+}

@@ -8,7 +8,7 @@ pub live entries = facets.entries_of(catalog.machines)
 pub var query = ""
 pub var interest = Interest {}
 
-live filters = Filters { kit: audit.todays_kit, interest: @interest }
+live filters = Filters { kitchen: audit.todays_kitchen, interest: @interest }
 live found = facets.search(@entries, @query)
 
 pub live shown = facets.shown(@found, @filters)
@@ -20,8 +20,10 @@ pub fn count_for(choice: Choice) -> Int { facets.count_for(@found, @filters, cho
 pub fn choose(choice: Choice) {
   match choice {
     :machine(_) | :soil(_) | :risk(_) | :minutes(_) => @interest = @filters.after(choice).interest
-    :access(_) | :tool(_, _) => {
-      audit.change_kit(kit => Filters { kit, interest: Interest {} }.after(choice).kit)
+    :access(_) | :setting(_, _) | :tool(_, _) => {
+      audit.change_kitchen(
+        kitchen => Filters { kitchen, interest: Interest {} }.after(choice).kitchen
+      )
     }
   }
 }

@@ -1,9 +1,10 @@
 // The catalog's filters, what they show, and the count beside each choice.
 import text_search
 import unicode
-import ./kit { Access, Kit, Tool }
+import ./kit { Access, Tool }
+import ./kitchen { Kitchen, Setting }
 import ./machine { Machine, Risk, Soil, Spot }
-import ./reach { is_reachable, kit_for }
+import ./reach { is_reachable, is_removable, kit_for }
 
 // What she's looking for. A facet that's none lets everything through.
 pub data Interest {
@@ -13,14 +14,15 @@ pub data Interest {
   minutes: Int? = none,
 }
 
-pub data Filters { kit: Kit, interest: Interest }
+pub data Filters { kitchen: Kitchen, interest: Interest }
 
 pub type Choice =
   | machine(Text?)
   | soil(Soil?)
   | risk(Risk?)
   | minutes(Int?)
-  | access(Access)
+  | access(Access)  // This is for every machine that's here.
+  | setting(id: Text, setting: Setting)
   | tool(tool: Tool, is_packed: Bool)
 
 // Both a click and the count beside it go through here, which is why they can't disagree.
@@ -30,11 +32,18 @@ pub fn Filters.after(self, choice: Choice) -> Filters {
   claim result.interest.soil == if choice is :soil(soil) { soil } else { @interest.soil }
   claim result.interest.risk == if choice is :risk(risk) { risk } else { @interest.risk }
   claim result.interest.minutes == if choice is :minutes(limit) { limit } else { @interest.minutes }
-  claim result.kit.access == if choice is :access(access) { access } else { @kit.access }
+  claim every id: Text {
+    result.kitchen.setting_of(id) == match choice {
+      :setting(chosen, setting) if chosen == id => setting
+      :access(access) if @kitchen.setting_of(id) != :absent => :here(access)
+      else => @kitchen.setting_of(id)
+    }
+  }
+
   claim every tool: Tool {
-    result.kit.tools.has(tool) == match choice {
+    result.kitchen.kit.tools.has(tool) == match choice {
       :tool(chosen, is_packed) if chosen == tool => is_packed
-      else => @kit.tools.has(tool)
+      else => @kitchen.kit.tools.has(tool)
     }
   }
 
@@ -44,11 +53,31 @@ pub fn Filters.after(self, choice: Choice) -> Filters {
     :soil(soil) => next.interest.soil = soil
     :risk(risk) => next.interest.risk = risk
     :minutes(limit) => next.interest.minutes = limit
-    :access(access) => next.kit.access = access
-    :tool(tool, is_packed) => next.kit = @kit.with_tool(tool, is_packed)
+    :access(access) => next.kitchen.set_all(access)
+    :setting(id, setting) => next.kitchen.set(id, setting)
+    :tool(tool, is_packed) => next.kitchen.kit = @kitchen.kit.with_tool(tool, is_packed)
   }
 
   next
+}
+
+// One machine's setting never changes what she can reach on another.
+pub proof fn a_setting_stays_with_its_machine(
+  filters: Filters,
+  id: Text,
+  setting: Setting,
+  other: Machine,
+) {
+  require other.id != id
+
+  spec (before, after) = (filters.kitchen, filters.after(:setting(id, setting)).kitchen)
+  claim every spot in other.spots {
+    is_reachable(other, spot, after) == is_reachable(other, spot, before)
+  }
+
+  claim every part in 0..other.parts.size {
+    is_removable(other, part, after) == is_removable(other, part, before)
+  }
 }
 
 // A spot, with the machine that it's in.
@@ -85,17 +114,17 @@ fn Interest.includes(self, entry: Entry) -> Bool {
 }
 
 fn Filters.shows(self, entry: Entry) -> Bool {
-  @interest.includes(entry) and is_reachable(entry.machine, entry.spot, @kit)
+  @interest.includes(entry) and is_reachable(entry.machine, entry.spot, @kitchen)
 }
 
 pub fn shown(entries: [Entry], filters: Filters) -> List<Entry> {
   claim result == entries.filter(entry => {
-    is_match(entry, filters.interest) and is_reachable(entry.machine, entry.spot, filters.kit)
+    is_match(entry, filters.interest) and is_reachable(entry.machine, entry.spot, filters.kitchen)
   })
 
-  claim every entry in result { is_reachable(entry.machine, entry.spot, filters.kit) }
+  claim every entry in result { is_reachable(entry.machine, entry.spot, filters.kitchen) }
   claim if filters.interest == Interest {} {
-    result.size == entries.count(entry => is_reachable(entry.machine, entry.spot, filters.kit))
+    result.size == entries.count(entry => is_reachable(entry.machine, entry.spot, filters.kitchen))
   }
 
   entries.filter(entry => filters.shows(entry))
@@ -104,10 +133,11 @@ pub fn shown(entries: [Entry], filters: Filters) -> List<Entry> {
 // The entries that she'd be shown if only she could reach them.
 pub fn ruled_out(entries: [Entry], filters: Filters) -> List<Entry> {
   claim result == entries.filter(entry => {
-    is_match(entry, filters.interest) and not is_reachable(entry.machine, entry.spot, filters.kit)
+    is_match(entry, filters.interest)
+      and not is_reachable(entry.machine, entry.spot, filters.kitchen)
   })
 
-  claim every entry in result { not is_reachable(entry.machine, entry.spot, filters.kit) }
+  claim every entry in result { not is_reachable(entry.machine, entry.spot, filters.kitchen) }
 
   entries.filter(entry => filters.interest.includes(entry) and not filters.shows(entry))
 }

@@ -1,6 +1,6 @@
-import ./samples { full_kit, grown, oven }
+import ./samples { grown, locked_out, oven }
 
-const everything = Filters { kit: full_kit, interest: Interest {} }
+const everything = Filters { kitchen: locked_out, interest: Interest {} }
 
 fn sample_entries() -> List<Entry> { entries_of([oven, grown([], [0])]) }
 
@@ -19,6 +19,12 @@ test "each facet narrows the list, and they combine" {
   expect shown_after([:access(:off)]) == "runner spindle feet 0"
   expect shown_after([:tool(:screwdriver, false)]) == "spindle feet 0"
   expect shown_after([:soil(:food), :machine("oven")]) == "runner"
+}
+
+test "a machine's setting is its own, and one that's not here has no spot within reach" {
+  expect shown_after([:setting("oven", :here(:off))]) == "runner spindle feet 0"
+  expect shown_after([:setting("oven", :absent)]) == "0"
+  expect shown_after([:setting("grown", :absent), :access(:off)]) == "runner spindle feet"
 }
 
 test "a later choice in a facet replaces the earlier one" {

@@ -1,5 +1,6 @@
 // Which spots the auditor can get to today, and what stops her at the others.
 import ./kit { Access, Kit, Tool, permits }
+import ./kitchen { Kitchen }
 import ./machine { Machine, Part, Spot, is_at_or_above, is_in_way }
 
 // Whether the kit is enough for this one part, whatever lies over it.
@@ -11,24 +12,30 @@ pub fn can_remove(kit: Kit, part: Part) -> Bool {
 }
 
 // Whether she can get this part off today, and so everything above it too.
-pub fn is_removable(machine: Machine, target: Size, kit: Kit) -> Bool {
+pub fn is_removable(machine: Machine, target: Size, kitchen: Kitchen) -> Bool {
   require target < machine.parts.size
-  claim result == every part in 0..machine.parts.size {
-    if is_at_or_above(machine, target, part) { can_remove(kit, machine.parts[part]) }
+  claim if kitchen.setting_of(machine.id) == :absent { not result }
+  claim if kitchen.kit_at(machine) is some(kit) {
+    result == every part in 0..machine.parts.size {
+      if is_at_or_above(machine, target, part) { can_remove(kit, machine.parts[part]) }
+    }
   }
 
   // She's refused exactly when there's a reason to give.
-  spec lacking = shortfall(machine, machine.way_through(target), kit)
-  claim result == (lacking.tools.is_empty() and lacking.access is none)
+  claim if kitchen.kit_at(machine) is some(kit) {
+    lacking = shortfall(machine, machine.way_through(target), kit)
+    result == (lacking.tools.is_empty() and lacking.access is none)
+  }
 
+  kit = kitchen.kit_at(machine) else return false
   machine.way_through(target).all(part => can_remove(kit, machine.parts[part]))
 }
 
 // She's never offered a part while one that covers it is refused.
-pub proof fn a_stuck_cover_holds(machine: Machine, kit: Kit, cover: Size, inner: Size) {
+pub proof fn a_stuck_cover_holds(machine: Machine, kitchen: Kitchen, cover: Size, inner: Size) {
   require cover < machine.parts.size and inner < machine.parts.size
   require machine.covers(cover, inner)
-  claim if is_removable(machine, inner, kit) { is_removable(machine, cover, kit) }
+  claim if is_removable(machine, inner, kitchen) { is_removable(machine, cover, kitchen) }
 
   what_is_above_a_cover(machine, cover, inner, 0)
 }
@@ -45,11 +52,15 @@ proof fn what_is_above_a_cover(machine: Machine, cover: Size, inner: Size, from:
   if from < machine.parts.size { what_is_above_a_cover(machine, cover, inner, from + 1) }
 }
 
-pub fn is_reachable(machine: Machine, spot: Spot, kit: Kit) -> Bool {
-  claim result == every part in 0..machine.parts.size {
-    if is_in_way(machine, spot, part) { can_remove(kit, machine.parts[part]) }
+pub fn is_reachable(machine: Machine, spot: Spot, kitchen: Kitchen) -> Bool {
+  claim if kitchen.setting_of(machine.id) == :absent { not result }
+  claim if kitchen.kit_at(machine) is some(kit) {
+    result == every part in 0..machine.parts.size {
+      if is_in_way(machine, spot, part) { can_remove(kit, machine.parts[part]) }
+    }
   }
 
+  kit = kitchen.kit_at(machine) else return false
   machine.way_to(spot).all(part => can_remove(kit, machine.parts[part]))
 }
 
@@ -57,21 +68,24 @@ pub fn is_reachable(machine: Machine, spot: Spot, kit: Kit) -> Bool {
 pub proof fn a_fixed_panel_hides_all_beneath_it(
   machine: Machine,
   spot: Spot,
-  kit: Kit,
+  kitchen: Kitchen,
   panel: Size,
   inner: Size,
   tool: Tool,
 ) {
   require panel < machine.parts.size and inner < machine.parts.size
-  require machine.parts[panel].tools.has(tool) and not kit.tools.has(tool)
+  require machine.parts[panel].tools.has(tool) and not kitchen.kit.tools.has(tool)
   require machine.covers(panel, inner) and is_in_way(machine, spot, inner)
-  claim not is_reachable(machine, spot, kit)
+  claim not is_reachable(machine, spot, kitchen)
 }
 
 // Packing another tool, or being given more access, never costs her a spot.
-pub proof fn more_never_hurts(machine: Machine, spot: Spot, less: Kit, more: Kit) {
-  require every tool in less.tools { more.tools.has(tool) }
-  require permits(more.access, less.access)
+pub proof fn more_never_hurts(machine: Machine, spot: Spot, less: Kitchen, more: Kitchen) {
+  require every tool in less.kit.tools { more.kit.tools.has(tool) }
+  require if less.setting_of(machine.id) is :here(before) {
+    more.setting_of(machine.id) is :here(after) and permits(after, before)
+  }
+
   claim if is_reachable(machine, spot, less) { is_reachable(machine, spot, more) }
 }
 
@@ -127,12 +141,23 @@ pub fn shortfall(machine: Machine, parts: [Size], kit: Kit) -> Shortfall {
   }
 }
 
-// A spot is out of reach exactly when there's a reason to give, and that reason is all of it.
-pub proof fn a_shortfall_is_the_whole_reason(machine: Machine, spot: Spot, kit: Kit, more: Kit) {
-  spec lacking = shortfall(machine, machine.way_to(spot), kit)
-  claim is_reachable(machine, spot, kit) == (lacking.tools.is_empty() and lacking.access is none)
+// On a machine that's here, a spot is out of reach exactly when there's a shortfall to give as the
+// reason, and that reason is all of it.
+pub proof fn a_shortfall_is_the_whole_reason(
+  machine: Machine,
+  spot: Spot,
+  kitchen: Kitchen,
+  kit: Kit,
+  more: Kitchen,
+) {
+  require kitchen.kit_at(machine) == kit
 
-  spec has_tools = every tool in kit.tools + lacking.tools { more.tools.has(tool) }
-  spec has_access = permits(more.access, lacking.access else kit.access)
+  spec lacking = shortfall(machine, machine.way_to(spot), kit)
+  claim is_reachable(machine, spot, kitchen)
+    == (lacking.tools.is_empty() and lacking.access is none)
+
+  spec has_tools = every tool in kit.tools + lacking.tools { more.kit.tools.has(tool) }
+  spec has_access =
+    more.setting_of(machine.id) is :here(access) and permits(access, lacking.access else kit.access)
   claim if has_tools and has_access { is_reachable(machine, spot, more) }
 }

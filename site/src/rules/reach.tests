@@ -1,8 +1,8 @@
 import ./samples { PartSeed, full_kit, grown, oven, oven_spot }
 
 fn reached(take tools: List<Tool>, access: Access) -> List<Text> {
-  kit = Kit { tools, access }
-  oven.spots.filter(spot => is_reachable(oven, spot, kit)).map(spot => spot.id)
+  kitchen = Kitchen { kit: Kit { tools, access } }
+  oven.spots.filter(spot => is_reachable(oven, spot, kitchen)).map(spot => spot.id)
 }
 
 test "without a screwdriver, nothing beneath the screwed panel is reachable" {
@@ -28,22 +28,24 @@ test "she reaches what she'd find by pulling off all that she can" (
   spot_bits: List<u8>,
   kit: Kit,
 ) {
-  machine = grown(seeds, spot_bits)
+  (machine, kitchen) = (grown(seeds, spot_bits), Kitchen { kit })
   var off = List<Text>()
   for part in machine.parts {
     if can_remove(kit, part) and part.beneath.all(name => off.has(name)) { off.push(part.name) }
   }
 
-  for at, part in machine.parts { expect is_removable(machine, at, kit) == off.has(part.name) }
+  for at, part in machine.parts {
+    expect is_removable(machine, at, kitchen) == off.has(part.name)
+  }
 
   for spot in machine.spots {
     is_bare = spot.behind.all(name => off.has(name))
-    expect is_reachable(machine, spot, kit) == is_bare
+    expect is_reachable(machine, spot, kitchen) == is_bare
 
     // Making up the shortfall always gets her in.
     lacking = shortfall(machine, machine.way_to(spot), kit)
     expect (lacking == Shortfall { tools: [], access: none }) == is_bare
     enough = Kit { tools: kit.tools + lacking.tools, access: lacking.access else kit.access }
-    expect is_reachable(machine, spot, enough)
+    expect is_reachable(machine, spot, Kitchen { kit: enough })
   }
 }

@@ -2,7 +2,7 @@
 import json { Json }
 import ../words
 import ./checklist { Checklist }
-import ./kit { Kit }
+import ./kitchen { Kitchen }
 import ./machine { Machine, Spot }
 import ./reach { is_reachable }
 
@@ -14,35 +14,35 @@ pub table Finding | label: Str {
 Finding is Json
 
 // What she has seen stands, even if her access has been taken away since.
-fn line(machine: Machine, spot: Spot, finding: Finding?, kit: Kit) -> Text {
+fn line(machine: Machine, spot: Spot, finding: Finding?, kitchen: Kitchen) -> Text {
   spec heading = "{spot.title} ({machine.name})"
   claim if finding == :soiled { result == "{heading}: {spot.wording}" }
   claim if finding == :clean { result == "{heading}: Inspected and found clean." }
   claim if finding is none {
-    if is_reachable(machine, spot, kit) {
+    if is_reachable(machine, spot, kitchen) {
       result == "{heading}: Not inspected."
     } else {
-      result == "{heading}: Not inspected. {words.obstacle(machine, spot, kit)}."
+      result == "{heading}: Not inspected. {words.obstacle(machine, spot, kitchen)}."
     }
   }
 
   outcome: Text = match finding {
     some(:soiled) => spot.wording
     some(:clean) => "Inspected and found clean."
-    none if is_reachable(machine, spot, kit) => "Not inspected."
-    none => "Not inspected. {words.obstacle(machine, spot, kit)}."
+    none if is_reachable(machine, spot, kitchen) => "Not inspected."
+    none => "Not inspected. {words.obstacle(machine, spot, kitchen)}."
   }
 
   "{spot.title} ({machine.name}): {outcome}"
 }
 
-pub fn draft(machines: [Machine], list: Checklist, kit: Kit) -> List<Text> {
+pub fn draft(machines: [Machine], list: Checklist, kitchen: Kitchen) -> List<Text> {
   // Each pick has one line, which gives what she recorded for that very spot.
   claim result.size == machines.sum(machine => machine.spots.count(spot => list.picks.has(spot.id)))
   claim every machine in machines {
     every spot in machine.spots {
       if list.picks.has(spot.id) {
-        result.has(line(machine, spot, list.findings.get(spot.id), kit))
+        result.has(line(machine, spot, list.findings.get(spot.id), kitchen))
       }
     }
   }
@@ -51,12 +51,12 @@ pub fn draft(machines: [Machine], list: Checklist, kit: Kit) -> List<Text> {
   claim every text in result {
     any machine in machines {
       any spot in machine.spots {
-        list.picks.has(spot.id) and text == line(machine, spot, list.findings.get(spot.id), kit)
+        list.picks.has(spot.id) and text == line(machine, spot, list.findings.get(spot.id), kitchen)
       }
     }
   }
 
   machines.flat_map(machine => {
-    list.picks_on(machine).map(spot => line(machine, spot, list.findings.get(spot.id), kit))
+    list.picks_on(machine).map(spot => line(machine, spot, list.findings.get(spot.id), kitchen))
   })
 }

@@ -1,8 +1,10 @@
 // Small machines for the tests of the rules.
 import ./kit { Access, Kit, Tool }
+import ./kitchen { Kitchen }
 import ./machine { Machine, Part, Spot }
 
 pub const full_kit = Kit { tools: Tool.all.list(), access: :isolated }
+pub const locked_out = Kitchen { kit: full_kit }
 
 // The fan is beneath both the duct and the tray, which are both beneath the panel.
 pub const oven = Machine {

@@ -1,6 +1,6 @@
 // Turns the spots that were picked on one machine into a sheet: strip it once, look at each spot as
 // soon as it's bare, and build it up again.
-import ./kit { Kit }
+import ./kitchen { Kitchen }
 import ./machine { Machine, Spot, is_in_way, marked }
 import ./reach { can_remove, is_reachable }
 
@@ -11,15 +11,15 @@ pub data Sheet {
   removals: List<Size>,
   looks: List<Look>,
   refits: List<Size>,
-  missed: List<Spot>,  // These were picked, but the kit doesn't reach them.
+  missed: List<Spot>,  // These were picked, but she can't reach them.
 }
 
-pub fn plan(machine: Machine, picked: [Spot], kit: Kit) -> Sheet {
-  spec reached = picked.filter(spot => is_reachable(machine, spot, kit))
+pub fn plan(machine: Machine, picked: [Spot], kitchen: Kitchen) -> Sheet {
+  spec reached = picked.filter(spot => is_reachable(machine, spot, kitchen))
 
   // Each pick is either inspected or reported as missed.
   claim result.looks.map(look => look.spot) == reached
-  claim result.missed == picked.filter(spot => not is_reachable(machine, spot, kit))
+  claim result.missed == picked.filter(spot => not is_reachable(machine, spot, kitchen))
 
   // The parts that come off are just those in the way of a spot that's inspected.
   claim every part in result.removals { part < machine.parts.size }
@@ -35,7 +35,10 @@ pub fn plan(machine: Machine, picked: [Spot], kit: Kit) -> Sheet {
   claim result.refits == result.removals.reversed()
 
   // She's never told to remove a part that her kit can't, or one that's still covered.
-  claim every part in result.removals { can_remove(kit, machine.parts[part]) }
+  claim every part in result.removals {
+    kitchen.kit_at(machine) is some(kit) and can_remove(kit, machine.parts[part])
+  }
+
   claim every step in 0..result.removals.size {
     every cover in 0..machine.parts.size {
       if machine.covers(cover, result.removals[step]) { result.removals[..step].has(cover) }
@@ -54,13 +57,13 @@ pub fn plan(machine: Machine, picked: [Spot], kit: Kit) -> Sheet {
     look.after == 0 or is_in_way(machine, look.spot, result.removals[look.after - 1])
   }
 
-  spots = picked.filter(spot => is_reachable(machine, spot, kit))
+  spots = picked.filter(spot => is_reachable(machine, spot, kitchen))
   removals = way_to_all(machine, spots)
   Sheet {
     looks: spots.map(spot => Look { spot, after: steps_to_bare(machine, spot, removals) }),
     refits: removals.reversed(),
     removals,
-    missed: picked.filter(spot => not is_reachable(machine, spot, kit)),
+    missed: picked.filter(spot => not is_reachable(machine, spot, kitchen)),
   }
 }
 
@@ -131,9 +134,14 @@ pub fn Sheet.minutes(self, machine: Machine) -> Int {
 
 // The printed sheet asks for `spots_after` at the start and after each removal. Between them, those
 // give each reachable pick at just one step, and nothing else.
-pub proof fn each_pick_has_one_step(machine: Machine, picked: [Spot], kit: Kit, spot: Spot) {
-  spec sheet = plan(machine, picked, kit)
-  spec is_due = picked.has(spot) and is_reachable(machine, spot, kit)
+pub proof fn each_pick_has_one_step(
+  machine: Machine,
+  picked: [Spot],
+  kitchen: Kitchen,
+  spot: Spot,
+) {
+  spec sheet = plan(machine, picked, kitchen)
+  spec is_due = picked.has(spot) and is_reachable(machine, spot, kitchen)
   claim is_due == any step in 0..=sheet.removals.size { sheet.spots_after(step).has(spot) }
   claim every step in 0..=sheet.removals.size {
     every earlier in 0..step {
@@ -150,9 +158,9 @@ pub proof fn each_pick_has_one_step(machine: Machine, picked: [Spot], kit: Kit, 
 }
 
 // A sheet's time is each reachable pick's look, and each part that's in the way of any, once.
-pub proof fn a_shared_part_is_timed_once(machine: Machine, picked: [Spot], kit: Kit) {
-  spec reached = picked.filter(spot => is_reachable(machine, spot, kit))
+pub proof fn a_shared_part_is_timed_once(machine: Machine, picked: [Spot], kitchen: Kitchen) {
+  spec reached = picked.filter(spot => is_reachable(machine, spot, kitchen))
   spec looking = reached.sum(spot => spot.look_minutes)
   spec handling = parts_in_way(machine, reached).sum(part => machine.parts[part].minutes)
-  claim plan(machine, picked, kit).minutes(machine) == looking + handling
+  claim plan(machine, picked, kitchen).minutes(machine) == looking + handling
 }

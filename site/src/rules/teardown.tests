@@ -1,28 +1,29 @@
-import ./samples { PartSeed, full_kit, grown, oven }
+import ./kit { Kit }
+import ./samples { PartSeed, grown, locked_out, oven }
 
 fn ids(spots: [Spot]) -> List<Text> { spots.map(spot => spot.id) }
 
 test "spots that share parts share one teardown" {
-  sheet = plan(oven, oven.spots[..2], full_kit)
+  sheet = plan(oven, oven.spots[..2], locked_out)
   expect sheet.removals == [0, 2, 3, 4]
   expect sheet.refits == [4, 3, 2, 0]
   expect sheet.minutes(oven) == 31
 }
 
 test "each spot is inspected as soon as it's bare" {
-  sheet = plan(oven, oven.spots, full_kit)
+  sheet = plan(oven, oven.spots, locked_out)
   expect List.filled_by(6, steps => ids(sheet.spots_after(steps)).join(" "))
     == ["feet", "", "spindle", "", "runner", "shaft"]
 }
 
 test "nothing comes off for a pick that's out of reach" {
-  sheet = plan(oven, oven.spots[..2], Kit { tools: [:screwdriver], access: :off })
+  sheet = plan(oven, oven.spots[..2], Kitchen { kit: Kit { tools: [:screwdriver], access: :off } })
   expect sheet.removals == [0, 3]
   expect ids(sheet.spots()) == ["runner"] and ids(sheet.missed) == ["shaft"]
 }
 
 test "no picks make an empty sheet" {
-  expect plan(oven, [], full_kit) == Sheet { removals: [], looks: [], refits: [], missed: [] }
+  expect plan(oven, [], locked_out) == Sheet { removals: [], looks: [], refits: [], missed: [] }
 }
 
 test "following a sheet never traps a part, and leaves the machine whole" (
@@ -31,7 +32,7 @@ test "following a sheet never traps a part, and leaves the machine whole" (
   kit: Kit,
 ) {
   machine = grown(seeds, spot_bits)
-  sheet = plan(machine, machine.spots, kit)
+  sheet = plan(machine, machine.spots, Kitchen { kit })
   var off = Set<Text>(), seen = sheet.spots_after(0).size
   for step, position in sheet.removals {
     part = machine.parts[position]

@@ -62,11 +62,13 @@ view Toolbar() {
 
 // What the tally depends on, for a screen on which the facets are shut in the drawer.
 view KitSummary() {
-  access = audit.todays_kit.access
-  packed = Tool.all.count(tool => audit.todays_kit.tools.has(tool))
+  packed = Tool.all.count(tool => audit.todays_kitchen.kit.tools.has(tool))
 
   <p class="kit-summary screen-only">
-    <strong class="tag"><AccessIcon access={access}/>{access.label}</strong>
+    <strong class="tag">
+      if audit.overall_access is :same(access) { <AccessIcon access={access}/> }
+      {audit.overall_access.label()}
+    </strong>
     <span>" {packed.with_noun("tool", "tools")} packed"</span>
   </p>
 }
@@ -120,7 +122,7 @@ view RuledOut() {
         <li>
           <p class="eyebrow">{machine.name}</p>
           <p><SpotLink id={spot.id}>{spot.title}</SpotLink></p>
-          <p class="lacking">{words.obstacle(machine, spot, audit.todays_kit)}</p>
+          <p class="lacking">{words.obstacle(machine, spot, audit.todays_kitchen)}</p>
         </li>
       }
     </ul>

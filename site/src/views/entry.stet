@@ -49,14 +49,14 @@ pub view EntryDialog(machine: Machine, spot: Spot, on.close) {
 }
 
 view Verdict(machine: Machine, spot: Spot) {
-  can_reach = is_reachable(machine, spot, audit.todays_kit)
+  can_reach = is_reachable(machine, spot, audit.todays_kitchen)
 
   <section class="verdict" class.blocked={not can_reach}>
     <strong>
       if can_reach {
         "Within reach today."
       } else {
-        "Out of reach today. {words.obstacle(machine, spot, audit.todays_kit)}."
+        "Out of reach today. {words.obstacle(machine, spot, audit.todays_kitchen)}."
       }
     </strong>
     <SpotTags machine={machine} spot={spot}/>

@@ -3,6 +3,7 @@ import ../audit
 import ../browsing
 import ../rules/facets { Choice }
 import ../rules/kit { Access, Tool }
+import ../rules/kitchen { Overall }
 import ../rules/machine { Risk, Soil }
 import ./tags { AccessIcon, RiskIcon, ToolIcon }
 
@@ -17,13 +18,13 @@ pub view FilterForm() {
         <Option
           choice={:access(access)}
           label={access.label}
-          is_chosen={audit.todays_kit.access == access}
+          is_chosen={audit.overall_access == :same(access)}
           name="access"
         >
           <AccessIcon access={access}/>
         </Option>
       }
-      <p class="hint">{meaning(audit.todays_kit.access)}</p>
+      <p class="hint">{meaning(audit.overall_access)}</p>
     </fieldset>
     <fieldset>
       <legend class="eyebrow">"In my bag"</legend>
@@ -87,10 +88,12 @@ pub view FilterForm() {
   </form>
 }
 
-table meaning(access: Access) -> Str {
-  :running  => "Nothing may be stopped."
-  :off      => "Stopped, but still hot or plugged in."
-  :isolated => "Unplugged, drained and cold."
+table meaning(overall: Overall) -> Str {
+  :same(:running)  => "Nothing may be stopped."
+  :same(:off)      => "Stopped, but still hot or plugged in."
+  :same(:isolated) => "Unplugged, drained and cold."
+  :mixed           => "These set every machine that's here."
+  :no_machines     => "No machine is here."
 }
 
 view Option(choice: Choice, label: Str, is_chosen: Bool, name: HtmlName, children: view()) {
@@ -105,7 +108,7 @@ view Option(choice: Choice, label: Str, is_chosen: Bool, name: HtmlName, childre
 }
 
 view ToolOption(tool: Tool) {
-  is_packed = audit.todays_kit.tools.has(tool)
+  is_packed = audit.todays_kitchen.kit.tools.has(tool)
   choice = Choice.tool(tool, not is_packed)
 
   <label class="facet" class.left-behind={not is_packed}>

@@ -4,14 +4,17 @@ import ../audit
 import ../rules/machine { Machine, Spot }
 import ../rules/reach { is_removable }
 import ../rules/teardown
+import ../words
 import ./figure { Balloons, Figure, Pin, Pose, plate_of }
 import ./links
 import ./parts_list { PartsList }
 
 pub view Overview(machine: Machine, spots: List<Spot>) {
-  live plan = teardown.plan(machine, spots, audit.todays_kit)
+  live plan = teardown.plan(machine, spots, audit.todays_kitchen)
   live off = @plan.removals
-  live stuck = machine.all_parts().filter(part => not is_removable(machine, part, audit.todays_kit))
+  live stuck =
+    machine.all_parts().filter(part => not is_removable(machine, part, audit.todays_kitchen))
+  live is_here = audit.todays_kitchen.setting_of(machine.id) != :absent
   live pose = Pose { off: @off, lit: @off, stuck: @stuck, soiled: spots }
 
   // The frame has room for every part, so that the machine holds still while they move.
@@ -35,7 +38,10 @@ pub view Overview(machine: Machine, spots: List<Spot>) {
       </Figure>
       <figcaption class="tags">
         <span class="tag"><span class="key off"></span>"Off, for the spots below"</span>
-        <span class="tag"><span class="key stuck"></span>"Needs more than you have"</span>
+        <span class="tag">
+          <span class="key stuck"></span>
+          if @is_here { "Needs more than you have" } else { {words.not_here} }
+        </span>
         <span class="tag muted">"Illustrative"</span>
       </figcaption>
     </figure>

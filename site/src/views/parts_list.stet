@@ -3,7 +3,7 @@ import fields
 import extra/data_table
 import ../audit
 import ../rules/machine { Machine }
-import ../rules/reach { is_removable, kit_for, shortfall }
+import ../rules/reach { is_removable, kit_for }
 import ../words
 import ./tags { KitTags }
 
@@ -49,10 +49,11 @@ pub view PartsList(machine: Machine) {
 }
 
 view Takes(machine: Machine, position: Size) {
-  if is_removable(machine, position, audit.todays_kit) {
+  if is_removable(machine, position, audit.todays_kitchen) {
     <ul class="tags"><KitTags needed={kit_for(machine, [position])}/></ul>
   } else {
-    lacking = shortfall(machine, machine.way_through(position), audit.todays_kit)
-    <p class="lacking">{words.needs(lacking)}</p>
+    <p class="lacking">
+      {words.refusal(machine, machine.way_through(position), audit.todays_kitchen)}
+    </p>
   }
 }

@@ -1,25 +1,36 @@
 // No claim says what a view draws. So these tests read the whole catalog back from the page, with
-// several bags, and compare it with a plain model that calls none of the rules.
+// several kitchens, and compare it with a plain model that calls none of the rules.
 import json
 import test_tabs { BrowserTab, css }
 import ../atlas
 import ../catalog { machines }
 import ../helpers { choose, open_with_save }
 import ../rules/kit { Access, Kit, Tool }
+import ../rules/kitchen { Kitchen }
 import ../rules/machine { Machine, Part, Spot }
 
 with test_tabs
 
-const kits = [
-  Kit { tools: Tool.all.list(), access: :isolated },
-  Kit { tools: [:hex_keys, :wrench, :gloves], access: :isolated },
-  Kit { tools: [:screwdriver, :pick, :stool], access: :off },
-  Kit { tools: [], access: :running },
+const kitchens = [
+  Kitchen { kit: Kit { tools: Tool.all.list(), access: :isolated } },
+  Kitchen { kit: Kit { tools: [:hex_keys, :wrench, :gloves], access: :isolated } },
+  Kitchen { kit: Kit { tools: [:screwdriver, :pick, :stool], access: :off } },
+  Kitchen { kit: Kit { tools: [], access: :running } },
+  Kitchen {
+    kit: Kit { tools: [:screwdriver, :wrench, :gloves, :pick], access: :off },
+    settings: Map.of_pairs([
+      ("slicer", :here(:isolated)),
+      ("ice-machine", :absent),
+      ("fryer", :here(:running)),
+      ("hood", :absent),
+    ]),
+  },
 ]
 
-fn open_with_all_picked(address: Str, kit: Kit) -> BrowserTab {
+fn open_with_all_picked(address: Str, kitchen: Kitchen) -> BrowserTab {
   picks = json.encode(machines.flat_map(machine => machine.spots.map(spot => spot.id)))
-  open_with_save(address, `{"kit":` + json.encode(kit) + `,"picks":` + picks + `}`)
+  given = `"kit":` + json.encode(kitchen.kit) + `,"settings":` + json.encode(kitchen.settings)
+  open_with_save(address, `{` + given + `,"picks":` + picks + `}`)
 }
 
 fn parts_over(machine: Machine, spots: [Spot]) -> List<Part> {
@@ -43,26 +54,32 @@ fn access_for(parts: [Part]) -> Access {
 }
 
 // What she lacks for these parts, in the page's words.
-fn lacks(parts: [Part], kit: Kit) -> Text? {
+fn lacks(machine: Machine, parts: [Part], kitchen: Kitchen) -> Text? {
+  given = match kitchen.settings.get(machine.id) {
+    some(:absent) => return "Not in this kitchen"
+    some(:here(own)) => own
+    none => kitchen.kit.access
+  }
+
   var things =
-    tools_for(parts).filter(tool => not kit.tools.has(tool)).map(tool => Text(tool.phrase))
+    tools_for(parts).filter(tool => not kitchen.kit.tools.has(tool)).map(tool => Text(tool.phrase))
   access = access_for(parts)
-  if Int(access) > Int(kit.access) { things.push("the machine {access.phrase}") }
+  if Int(access) > Int(given) { things.push("the machine {access.phrase}") }
   last = try things.pop()
   others: Text = if things.is_empty() { "" } else { "{things.join(", ")} and " }
   "Needs {others}{last}"
 }
 
-fn reached(machine: Machine, kit: Kit) -> List<Spot> {
-  machine.spots.filter(spot => lacks(parts_over(machine, [spot]), kit) is none)
+fn reached(machine: Machine, kitchen: Kitchen) -> List<Spot> {
+  machine.spots.filter(spot => lacks(machine, parts_over(machine, [spot]), kitchen) is none)
 }
 
 fn with_risk(spot: Spot) -> Text { "{spot.title} {spot.risk.label} risk" }
 
 // Each spot that's out of reach, with its reason.
-fn refusals(machine: Machine, kit: Kit, heading: fn(Spot) -> Text) -> List<Text> {
+fn refusals(machine: Machine, kitchen: Kitchen, heading: fn(Spot) -> Text) -> List<Text> {
   machine.spots.filter_map(spot => {
-    reason = try lacks(parts_over(machine, [spot]), kit)
+    reason = try lacks(machine, parts_over(machine, [spot]), kitchen)
     some("{heading(spot)} {reason}")
   })
 }
@@ -116,16 +133,16 @@ fn on_sheet(tab: BrowserTab, machine: Machine, selector: Str) -> List<Text> {
 
 test "every spot is either a card that says what it takes, or ruled out with its reason" {
   set_time_limit(5m)
-  kit = kits[each(0..kits.size)]
-  tab = open_with_all_picked("/", kit)
+  kitchen = kitchens[each(0..kitchens.size)]
+  tab = open_with_all_picked("/", kitchen)
   var cards = List<Text>(), refused = List<Text>()
   for machine in machines {
-    for spot in reached(machine, kit) {
+    for spot in reached(machine, kitchen) {
       holds = "{spot.risk.label} risk {spot.soil.label}"
       cards.push("{machine.name} {spot.title} {holds} {tags(machine, [spot])}")
     }
 
-    for refusal in refusals(machine, kit, spot => spot.title) {
+    for refusal in refusals(machine, kitchen, spot => spot.title) {
       refused.push("{machine.name} {refusal}")
     }
   }
@@ -141,16 +158,16 @@ test "every spot is either a card that says what it takes, or ruled out with its
 
 test "every machine's sheet has the right warning, tools, steps and refits" {
   set_time_limit(5m)
-  kit = kits[each(0..kits.size)]
-  tab = open_with_all_picked("/?screen=sheets", kit)
-  total = machines.sum(machine => minutes(machine, reached(machine, kit)))
+  kitchen = kitchens[each(0..kitchens.size)]
+  tab = open_with_all_picked("/?screen=sheets", kitchen)
+  total = machines.sum(machine => minutes(machine, reached(machine, kitchen)))
   expect tab.is_visible("8 sheets, {total} min in all")
   for machine in machines {
-    spots = reached(machine, kit)
+    spots = reached(machine, kitchen)
     refits = parts_over(machine, spots).map(part => "{numbered(machine, part)} {part.refit}")
     expect on_sheet(tab, machine, ".strip-down li") == strip_down(machine, spots)
     expect on_sheet(tab, machine, ".build-up li") == refits.reversed()
-    expect on_sheet(tab, machine, ".missed li") == refusals(machine, kit, with_risk)
+    expect on_sheet(tab, machine, ".missed li") == refusals(machine, kitchen, with_risk)
     if spots.is_empty() { continue }
     expect on_sheet(tab, machine, ".briefing .tags") == [tags(machine, spots)]
     expect on_sheet(tab, machine, ".caution") == [caution(machine, spots)]
@@ -161,13 +178,13 @@ test "an entry warns of what its own parts need, whatever access she has" {
   set_time_limit(5m)
   fryer = machines[2]
   spot = fryer.spots[each(0..3)]  // These need it in service, switched off and locked out.
-  tab = open_with_all_picked("/?spot={spot.id}", kits[2])
+  tab = open_with_all_picked("/?spot={spot.id}", kitchens[2])
   expect tab.texts(css("dialog .caution")) == [caution(fryer, [spot])]
 }
 
 test "printing hides nothing that a sheet says on the screen" {
   set_time_limit(5m)
-  tab = open_with_all_picked("/?screen=sheets", kits[1])
+  tab = open_with_all_picked("/?screen=sheets", kitchens[1])
   sections = css(".teardown section, .teardown .balloon, .teardown .pin")
   on_screen = tab.texts(sections)
   tab.set_printing(true)
@@ -175,27 +192,28 @@ test "printing hides nothing that a sheet says on the screen" {
 }
 
 // What each row of a parts list says that its part takes.
-fn takes(machine: Machine, kit: Kit) -> List<Text> {
+fn takes(machine: Machine, kitchen: Kitchen) -> List<Text> {
   machine.parts.map(part => {
     tools = tools_for([part]).map(tool => " {tool.label}").join("")
-    lacks(with_all_above(machine, [part.name]), kit) else "{part.access.label}{tools}"
+    lacks(machine, with_all_above(machine, [part.name]), kitchen) else "{part.access.label}{tools}"
   })
 }
 
 test "a part is listed and drawn as removable just if it and all above it can come off" {
   set_time_limit(5m)
-  kit = kits[each(0..kits.size)]
-  tab = open_with_all_picked("/?spot=ice-spray", kit)
+  kitchen = kitchens[each(0..kitchens.size)]
+  tab = open_with_all_picked("/?spot=ice-spray", kitchen)
   tab.click("All 8 parts")
   column = css(".parts-list tbody tr > :nth-child(4)")
-  expect tab.texts(column) == takes(machines[1], kit)
+  expect tab.texts(column) == takes(machines[1], kitchen)
   tab.click("Close")
   for machine in machines {
     choose(tab, machine.name)
-    expect tab.texts(column) == takes(machine, kit)
+    expect tab.texts(column) == takes(machine, kitchen)
     for at, piece in atlas.draw(machine).pieces {
       if piece.spot is none and piece.part is some(part) {
-        is_stuck = lacks(with_all_above(machine, [machine.parts[part].name]), kit) is not none
+        is_stuck =
+          lacks(machine, with_all_above(machine, [machine.parts[part].name]), kitchen) is not none
         tinted = tab.count(css(".overview .stuck[href='#piece-{machine.id}-{at}']"))
         expect (tinted == 1) == is_stuck
       }

@@ -128,7 +128,7 @@ view MissedSpot(machine: Machine, spot: Spot) {
 
   <li>
     <SpotHeading spot={spot}/>
-    <p class="lacking">{words.obstacle(machine, spot, audit.todays_kit)}</p>
+    <p class="lacking">{words.obstacle(machine, spot, audit.todays_kitchen)}</p>
     if @had_finding or audit.finding_at(spot) is not none { <FindingBoxes spot={spot}/> }
   </li>
 }
