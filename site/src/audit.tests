@@ -1,5 +1,5 @@
 import test_tabs { BrowserTab, TabStorageArea, css, open_blank_tab, open_tab, role }
-import ./helpers { choose, open_sheets, open_with_save, sheets_for, titles }
+import ./helpers { choose, open_sheets, open_with_save, set_machine, sheets_for, titles }
 
 with test_tabs
 
@@ -267,6 +267,25 @@ test "an older save's access applies to all eight machines, and the rest of it i
   expect chosen_access(tab) == ["Switched off"] and tab.is_visible("32 spots within reach")
   expect tab.texts(css("[name=risk] ~ .count")) == ["32", "11", "13", "8"]
   expect not tab.is_visible(notice)
+
+  // Another tab locks out the slicer, and this one misses that save.
+  newest = Saved { ..saved_in(tab), settings: Map.of_pairs([("slicer", :here(:isolated))]) }
+  tab.store(:unsent, "audit", json.encode(newest), is_heard: false)
+  set_machine(tab, "Deep fryer", "Not here")
+  tab.reload()
+  expect tab.texts(css(".setting :checked ~ .sr-only"))[..3]
+    == ["Meat slicer: Locked out", "Ice machine: Switched off", "Deep fryer: Not here"]
+  expect tab.is_visible("32 spots within reach")
   open_sheets(tab)
   expect tab.is_visible("Sheets 1 spot") and tab.is_checked("Soiled: Behind the blade guard")
+}
+
+test "setting them all in a tab that's behind goes by the machines that the newest save has" {
+  tab = open_tab("/")
+  seen = Saved { settings: Map.of_pairs([("hood", :absent)]) }
+  newest = Saved { settings: Map.of_pairs([("fryer", :absent), ("hood", :here(:running))]) }
+  fall_behind(tab, seen, newest)
+  choose(tab, "Locked out")
+  expect saved_in(tab).kitchen().setting_of("fryer") == :absent
+  expect saved_in(tab).kitchen().setting_of("hood") == :here(:isolated)
 }

@@ -5,6 +5,19 @@ import ./rules/kit { Access, Kit, Tool }
 
 pub fn choose(tab: BrowserTab, name: Str) { tab.click(css(".facet", showing: name)) }
 
+pub fn set_machine(tab: BrowserTab, machine: Str, setting: Str) {
+  tab.click(css(".setting", showing: "{machine}: {setting}"))
+}
+
+pub fn open_lunch_kitchen() -> BrowserTab {
+  tab = open_tab("/")
+  set_machine(tab, "Meat slicer", "Locked out")
+  set_machine(tab, "Planetary mixer", "Locked out")
+  set_machine(tab, "Ice machine", "Switched off")
+  set_machine(tab, "Soft-serve freezer", "Not here")
+  tab
+}
+
 pub fn titles(tab: BrowserTab) -> List<Text> { tab.texts(css(".spot-card h3")) }
 
 pub fn open_sheets(tab: BrowserTab) { tab.click(css("nav a", showing: "Sheets")) }

@@ -25,6 +25,9 @@ await withSite(async (visit) => {
     // The next pick needs its machine switched off, so the sheets show her access too.
     await click(tab, ".facet:nth-of-type(2) [name=access]");
     await click(tab, "[aria-label='Pick Behind the blade guard']");
+
+    // The first pick's machine isn't here, so they show a machine's own setting as well.
+    await click(tab, "[name=setting-ice-machine]");
     await click(tab, "nav a:last-child");
     await click(tab, ".boxes input");
     before = await readSheets(tab);

@@ -7,6 +7,13 @@ pub type Setting = absent | here(Access)
 
 Setting is Json
 
+pub fn Setting.label(self) -> Str {
+  match self {
+    :absent => "Not here"
+    :here(access) => access.label
+  }
+}
+
 // `settings` goes by the machines' ids. One that isn't in it is here, with the kit's access.
 pub data Kitchen { kit: Kit, settings: Map<Text, Setting> = Map() }
 

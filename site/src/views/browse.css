@@ -1,5 +1,5 @@
 .lede { margin-bottom: 1rem; font-size: 1.02rem }
-.workbench { display: grid; grid-template-columns: 14.5rem minmax(0, 1fr); gap: 2rem; margin-top: 1.5rem }
+.workbench { display: grid; grid-template-columns: 16rem minmax(0, 1fr); gap: 1.25rem; margin-top: 1.5rem }
 aside { position: sticky; top: 4.5rem; align-self: start; max-height: calc(100dvh - 5rem); overflow-y: auto; scrollbar-width: thin }
 section { display: grid; grid-template-columns: minmax(0, 1fr); gap: 1rem; align-content: start }
 

@@ -5,6 +5,7 @@ import ../rules/facets { Choice }
 import ../rules/kit { Access, Tool }
 import ../rules/kitchen { Overall }
 import ../rules/machine { Risk, Soil }
+import ./settings { MachineSettings }
 import ./tags { AccessIcon, RiskIcon, ToolIcon }
 
 const time_limits = [2, 5, 10]
@@ -25,6 +26,10 @@ pub view FilterForm() {
         </Option>
       }
       <p class="hint">{meaning(audit.overall_access)}</p>
+    </fieldset>
+    <fieldset>
+      <legend class="eyebrow">"This kitchen"</legend>
+      <MachineSettings/>
     </fieldset>
     <fieldset>
       <legend class="eyebrow">"In my bag"</legend>
