@@ -1,0 +1,108 @@
+// Chooses one offer from each machine, so that together they rank best within her minutes. No part
+// is shared between machines, so their minutes just add up.
+
+pub data Score { high: Size = 0, medium: Size = 0, low: Size = 0, minutes: Size = 0 }
+
+fn Score.plus(self, other: Score) -> Score {
+  Score {
+    high: @high + other.high,
+    medium: @medium + other.medium,
+    low: @low + other.low,
+    minutes: @minutes + other.minutes,
+  }
+}
+
+fn Score.beats(self, other: Score) -> Bool {
+  if @high != other.high { return @high > other.high }
+  if @medium != other.medium { return @medium > other.medium }
+  if @low != other.low { return @low > other.low }
+  @minutes < other.minutes
+}
+
+// One way to spend time on a machine. `marks` says which of its spots to add, in catalog order.
+pub data Offer { marks: List<Bool>, score: Score }
+
+// An offer from each machine, and their total.
+pub data Selection { offers: List<Offer>, score: Score }
+
+// Whether `a` has the first spot at which the two differ.
+pub spec fn comes_first(a: [Bool], b: [Bool]) -> Bool {
+  a.size == b.size and any at in 0..a.size { a[at] and not b[at] and a[..at] == b[..at] }
+}
+
+pub spec fn is_in_order(offers: [Offer]) -> Bool {
+  every later in 0..offers.size {
+    every earlier in 0..later { not comes_first(offers[later].marks, offers[earlier].marks) }
+  }
+}
+
+spec fn highs(offers: [Offer]) -> Int { offers.sum(offer => offer.score.high) }
+spec fn mediums(offers: [Offer]) -> Int { offers.sum(offer => offer.score.medium) }
+spec fn lows(offers: [Offer]) -> Int { offers.sum(offer => offer.score.low) }
+spec fn time(offers: [Offer]) -> Int { offers.sum(offer => offer.score.minutes) }
+
+spec fn ranks_above(a: [Offer], b: [Offer]) -> Bool {
+  if highs(a) != highs(b) { return highs(a) > highs(b) }
+  if mediums(a) != mediums(b) { return mediums(a) > mediums(b) }
+  if lows(a) != lows(b) { return lows(a) > lows(b) }
+  if time(a) != time(b) { return time(a) < time(b) }
+  a.size == b.size
+    and any at in 0..a.size { comes_first(a[at].marks, b[at].marks) and a[..at] == b[..at] }
+}
+
+// Whether these are one offer from each menu, and take no more than the limit.
+pub spec fn fits(offers: [Offer], menus: [List<Offer>], limit: Int) -> Bool {
+  offers.size == menus.size
+    and time(offers) <= limit
+    and every at in 0..menus.size { menus[at].has(offers[at]) }
+}
+
+spec fn adds_up(chosen: Selection) -> Bool {
+  (offers, score) = (chosen.offers, chosen.score)
+  score.high == highs(offers)
+    and score.medium == mediums(offers)
+    and score.low == lows(offers)
+    and score.minutes == time(offers)
+}
+
+// What was found fits, and nothing that fits ranks above it. It's none only if nothing fits.
+pub spec fn is_best(found: Selection?, menus: [List<Offer>], limit: Int) -> Bool {
+  is_sound = if found is some(chosen) { fits(chosen.offers, menus, limit) and adds_up(chosen) }
+  is_sound and every rival: List<Offer> {
+    if fits(rival, menus, limit) {
+      found is some(chosen) and not ranks_above(rival, chosen.offers)
+    }
+  }
+}
+
+// For each number of minutes up to the limit, the best selection that fits in it.
+pub fn best_by_minutes(menus: [List<Offer>], limit: Size) -> List<Selection?> {
+  proved require every menu in menus { is_in_order(menu) }
+  claim result.size == limit + 1
+  claim every minutes in 0..=limit { is_best(result[minutes], menus, minutes) }
+
+  if menus.is_empty() {
+    return List.filled(limit + 1, some(Selection { offers: [], score: Score {} }))
+  }
+
+  later = best_by_minutes(menus[1..], limit)
+  List.filled_by(limit + 1, minutes => best_with(menus[0], later, minutes))
+}
+
+// Tries each offer with the best that the later machines can do in the time that it leaves. Of
+// those that tie, the earliest is kept.
+fn best_with(menu: [Offer], later: [Selection?], minutes: Size) -> Selection? {
+  require minutes < later.size
+
+  var winner: Size? = none, best = Score {}
+  for at, offer in menu {
+    if offer.score.minutes > minutes { continue }
+    rest = later[minutes - offer.score.minutes] else continue
+    score = offer.score.plus(rest.score)
+    if winner is none or score.beats(best) { (winner, best) = (at, score) }
+  }
+
+  offer = menu[try winner]
+  rest = try later[minutes - offer.score.minutes]
+  Selection { offers: [offer] + rest.offers, score: best }
+}
