@@ -3,6 +3,8 @@
 
 pub data Score { high: Size = 0, medium: Size = 0, low: Size = 0, minutes: Size = 0 }
 
+pub fn Score.spot_count(self) -> Int { @high + @medium + @low }
+
 fn Score.plus(self, other: Score) -> Score {
   Score {
     high: @high + other.high,
