@@ -62,7 +62,7 @@ task forget_dismissal {
 
 pub live todays_kitchen = @store.value.kitchen()
 pub live overall_access = @todays_kitchen.overall(catalog.machines)
-live todays_list = Checklist(@store.value.picks, @store.value.findings)
+pub live todays_list = Checklist(@store.value.picks, @store.value.findings)
 
 // These go through the catalog, so a saved pick that it no longer has is ignored.
 pub live picked_machines = catalog.machines.filter(machine => not picks_on(machine).is_empty())

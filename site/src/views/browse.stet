@@ -11,6 +11,7 @@ import ./filters { FilterForm }
 import ./lineup { Lineup }
 import ./links { SpotLink }
 import ./overview { Overview }
+import ./planner { PlanButton, Planner }
 import ./tags { AccessIcon }
 
 pub view Browse() {
@@ -23,6 +24,7 @@ pub view Browse() {
     <aside><FilterForm/></aside>
     <section aria-label="Spots">
       <Toolbar/>
+      <Planner/>
       for machine in catalog.machines if browsing.interest.machine == machine.id {
         <Overview machine={machine} spots={browsing.shown.map(entry => entry.spot)}/>
       }
@@ -57,6 +59,7 @@ view Toolbar() {
       on.input={browsing.search_for(value)}
     />
     <FilterDrawer/>
+    <PlanButton/>
   </div>
 }
 
