@@ -39,8 +39,7 @@ view Panel() {
 
   live proposal = @minutes.map(given => @situation.propose(catalog.machines, given))
 
-  // This takes the keyboard's focus when the button goes.
-  <section class="planner" aria-label="Plan for the visit" tabindex="-1">
+  <section id="planner" class="planner" aria-label="Plan for the visit" tabindex="-1">
     <label>
       "Minutes I have"
       <input
@@ -73,6 +72,13 @@ view Additions(chosen: Selection) {
     visit.spots_marked(catalog.machines[at], chosen.offers[at].marks)
   })
 
+  fn add_picks() {
+    audit.pick(@by_machine.flat_map(spots => spots))
+
+    // The button goes, and so does a list that may be longer than the screen.
+    Window.focus("planner")
+  }
+
   <div class="additions">
     for at, machine in catalog.machines if not @by_machine[at].is_empty() {
       <div class="addition">
@@ -85,7 +91,5 @@ view Additions(chosen: Selection) {
       </div>
     }
   </div>
-  <button class="primary screen-only" on.click={audit.pick(@by_machine.flat_map(spots => spots))}>
-    "Add these picks"
-  </button>
+  <button class="primary screen-only" on.click={add_picks()}>"Add these picks"</button>
 }

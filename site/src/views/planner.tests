@@ -153,11 +153,15 @@ test "she can plan by keyboard, and keeps her place when the button goes" {
   expect not tab.is_visible("Minutes I have")
 }
 
-test "the longest plan fits a phone's width" {
+test "the longest plan fits a phone's width, and adding it leaves her looking at the outcome" {
   set_time_limit(120s)
   tab = open_with_access("/", :isolated)
   tab.resize(each(320, 390), 844)
   _ = plan(tab, "480")
   expect proposed(tab).size == 49 and not tab.overflows_horizontally(css("html"))
   expect not tab.overflows_horizontally(css(".planner"))
+  tab.click("Add these picks")
+  expect tab.bounding_box(css(".masthead")).height
+    <= tab.bounding_box(css("#plan-outcome")).y
+    < 800.0
 }
