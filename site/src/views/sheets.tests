@@ -1,8 +1,8 @@
 import json
-import test_tabs { css }
+import test_tabs { css, open_tab }
 import ../catalog
 import ../helpers { choose, open_sheets, open_with_access, open_with_save, sheets_for }
-import ../rules/kit { Tool }
+import ../rules/kit { Access, Kit, Tool }
 
 with test_tabs
 
@@ -133,4 +133,24 @@ test "a step into hot or undrained work says what to do first, on its sheet and 
   expect tab.texts(css(".teardown .removal p")).last() == "{first} {rest}"
   tab.click(title)
   expect tab.texts(css(".entry .removal p")).last() == "{first} {rest}"
+}
+
+test "a sheet fits one page too when some of its picks are out of reach, and have findings" {
+  set_time_limit(5m)
+  ids = catalog.machines.flat_map(machine => machine.spots.map(spot => spot.id))
+  findings = json.encode(Map.of(ids, id => (id, Text("soiled"))))
+  list = `"picks":` + json.encode(ids) + `,"findings":` + findings
+  var kits =
+    Tool.all.map(tool => Kit { tools: Tool.all.filter(it => it != tool), access: :isolated })
+  for access in [Access.running, :off] { kits.push(Kit { tools: Tool.all.list(), access }) }
+
+  tab = open_tab("/?screen=sheets")
+  tab.resize(703, 965)
+  tab.set_printing(true)
+  for kit in kits {
+    tab.store(:unsent, "audit", `{"kit":` + json.encode(kit) + `,` + list + `}`)
+    boxes = tab.bounding_boxes(css(".teardown"))
+    expect boxes.size == 8 and tab.count(css(".missed")) > 0
+    for box in boxes { expect box.height < 965.0 }
+  }
 }
