@@ -68,7 +68,11 @@ pub fn Kitchen.overall(self, machines: [Machine]) -> Overall {
   }
 
   var found = Overall.no_machines
-  for machine in machines {
+  for at, machine in machines {
+    invariant every done in machines[..at] {
+      if @setting_of(done.id) is :here(access) { found == :same(access) }
+    }
+
     :here(access) = @setting_of(machine.id) else continue
     if found is :same(other) and other != access { return :mixed }
     found = :same(access)

@@ -38,16 +38,21 @@ pub spec fn is_in_order(offers: [Offer]) -> Bool {
   }
 }
 
-spec fn highs(offers: [Offer]) -> Int { offers.sum(offer => offer.score.high) }
-spec fn mediums(offers: [Offer]) -> Int { offers.sum(offer => offer.score.medium) }
-spec fn lows(offers: [Offer]) -> Int { offers.sum(offer => offer.score.low) }
-spec fn time(offers: [Offer]) -> Int { offers.sum(offer => offer.score.minutes) }
+pub spec fn highs(offers: [Offer]) -> Int { offers.sum(offer => offer.score.high) }
+pub spec fn mediums(offers: [Offer]) -> Int { offers.sum(offer => offer.score.medium) }
+pub spec fn lows(offers: [Offer]) -> Int { offers.sum(offer => offer.score.low) }
+pub spec fn time(offers: [Offer]) -> Int { offers.sum(offer => offer.score.minutes) }
 
-spec fn ranks_above(a: [Offer], b: [Offer]) -> Bool {
+pub spec fn ranks_above(a: [Offer], b: [Offer]) -> Bool {
   if highs(a) != highs(b) { return highs(a) > highs(b) }
   if mediums(a) != mediums(b) { return mediums(a) > mediums(b) }
   if lows(a) != lows(b) { return lows(a) > lows(b) }
   if time(a) != time(b) { return time(a) < time(b) }
+  wins_tie(a, b)
+}
+
+// Whether `a` comes first on the first machine at which the two differ.
+spec fn wins_tie(a: [Offer], b: [Offer]) -> Bool {
   a.size == b.size
     and any at in 0..a.size { comes_first(a[at].marks, b[at].marks) and a[..at] == b[..at] }
 }
@@ -59,7 +64,7 @@ pub spec fn fits(offers: [Offer], menus: [List<Offer>], limit: Int) -> Bool {
     and every at in 0..menus.size { menus[at].has(offers[at]) }
 }
 
-spec fn adds_up(chosen: Selection) -> Bool {
+pub spec fn adds_up(chosen: Selection) -> Bool {
   (offers, score) = (chosen.offers, chosen.score)
   score.high == highs(offers)
     and score.medium == mediums(offers)
@@ -88,23 +93,116 @@ pub fn best_by_minutes(menus: [List<Offer>], limit: Size) -> List<Selection?> {
   }
 
   later = best_by_minutes(menus[1..], limit)
-  List.filled_by(limit + 1, minutes => best_with(menus[0], later, minutes))
+  List.filled_by(limit + 1, minutes => best_with(menus, later, minutes))
 }
 
-// Tries each offer with the best that the later machines can do in the time that it leaves. Of
-// those that tie, the earliest is kept.
-fn best_with(menu: [Offer], later: [Selection?], minutes: Size) -> Selection? {
+// Joins the first machine's best offer to the best that the later ones can do in the time left.
+fn best_with(menus: [List<Offer>], later: [Selection?], minutes: Size) -> Selection? {
+  proved require menus.size > 0 and is_in_order(menus[0]) and minutes < later.size
+  proved require every left in 0..=minutes { is_best(later[left], menus[1..], left) }
+  claim is_best(result, menus, minutes)
+
+  winner = best_offer(menus[0], later, minutes)
+  prove every rival: List<Offer> {
+    if fits(rival, menus, minutes) {
+      rival[0].score.minutes <= minutes
+        and fits(rival[1..], menus[1..], minutes - rival[0].score.minutes)
+    }
+  } by {
+    splits(rival)
+  }
+
+  prove every rival: List<Offer> {
+    if fits(rival, menus, minutes) { winner is not none }
+  } by {
+    if menus[0].find(rival[0]) is some(at) {
+      prove later[minutes - rival[0].score.minutes] is not none
+      prove outlook(menus[0][at], later, minutes) is not none
+    }
+  }
+
+  offer = menus[0][try winner]
+  rest = try later[minutes - offer.score.minutes]
+  chosen = Selection { offers: [offer] + rest.offers, score: offer.score.plus(rest.score) }
+  prove adds_up(chosen)
+  prove fits(chosen.offers, menus, minutes)
+  prove every rival: List<Offer> {
+    if fits(rival, menus, minutes) { not ranks_above(rival, chosen.offers) }
+  } by {
+    splits(rival)
+    splits(chosen.offers)
+    if menus[0].find(rival[0]) is some(at)
+        and later[minutes - rival[0].score.minutes] is some(other) {
+      prove not ranks_above(rival[1..], other.offers)
+      prove adds_up(other)
+      prove outlook(menus[0][at], later, minutes) == rival[0].score.plus(other.score)
+      prove outlook(offer, later, minutes) == chosen.score
+      prove not rival[0].score.plus(other.score).beats(chosen.score)
+      prove if comes_first(rival[0].marks, offer.marks) {
+        chosen.score.beats(rival[0].score.plus(other.score))
+      }
+
+      prove chosen.offers[1..] == rest.offers
+      a_tie_is_broken_by_the_first_or_the_rest(rival, chosen.offers)
+    }
+  }
+
+  chosen
+}
+
+proof fn splits(offers: [Offer]) {
+  require offers.size > 0
+  claim highs(offers) == offers[0].score.high + highs(offers[1..])
+  claim mediums(offers) == offers[0].score.medium + mediums(offers[1..])
+  claim lows(offers) == offers[0].score.low + lows(offers[1..])
+  claim time(offers) == offers[0].score.minutes + time(offers[1..])
+}
+
+proof fn a_tie_is_broken_by_the_first_or_the_rest(a: [Offer], b: [Offer]) {
+  require a.size > 0 and b.size > 0
+  claim if wins_tie(a, b) {
+    comes_first(a[0].marks, b[0].marks) or (a[0] == b[0] and wins_tie(a[1..], b[1..]))
+  }
+}
+
+// The offer's score, with the best that the later machines can do in the time that it leaves.
+fn outlook(offer: Offer, later: [Selection?], minutes: Size) -> Score? {
   require minutes < later.size
+
+  if offer.score.minutes > minutes { return none }
+  rest = try later[minutes - offer.score.minutes]
+  offer.score.plus(rest.score)
+}
+
+// The position of the offer with the best outlook. Of those that tie, it's the earliest.
+fn best_offer(menu: [Offer], later: [Selection?], minutes: Size) -> Size? {
+  require minutes < later.size
+  claim if result is some(won) {
+    won < menu.size and outlook(menu[won], later, minutes) is not none
+  }
+
+  claim every at in 0..menu.size { outlook(menu[at], later, minutes) returns _ }
+  claim every at in 0..menu.size {
+    if outlook(menu[at], later, minutes) is some(score) {
+      result is some(won)
+        and outlook(menu[won], later, minutes) is some(top)
+        and if at < won { top.beats(score) } else { not score.beats(top) }
+    }
+  }
 
   var winner: Size? = none, best = Score {}
   for at, offer in menu {
-    if offer.score.minutes > minutes { continue }
-    rest = later[minutes - offer.score.minutes] else continue
-    score = offer.score.plus(rest.score)
+    invariant if winner is some(won) { won < at and outlook(menu[won], later, minutes) == best }
+    invariant every done in 0..at { outlook(menu[done], later, minutes) returns _ }
+    invariant every done in 0..at {
+      if outlook(menu[done], later, minutes) is some(other) {
+        winner is some(won) and if done < won { best.beats(other) } else { not other.beats(best) }
+      }
+    }
+
+    score = outlook(offer, later, minutes) else continue
     if winner is none or score.beats(best) { (winner, best) = (at, score) }
   }
 
-  offer = menu[try winner]
-  rest = try later[minutes - offer.score.minutes]
-  Selection { offers: [offer] + rest.offers, score: best }
+  winner
 }
