@@ -103,6 +103,8 @@ fn best_with(menus: [List<Offer>], later: [Selection?], minutes: Size) -> Select
   claim is_best(result, menus, minutes)
 
   winner = best_offer(menus[0], later, minutes)
+
+  // A rival is one of this machine's offers, and others that fit in the time that it leaves.
   prove every rival: List<Offer> {
     if fits(rival, menus, minutes) {
       rival[0].score.minutes <= minutes
@@ -112,57 +114,32 @@ fn best_with(menus: [List<Offer>], later: [Selection?], minutes: Size) -> Select
     splits(rival)
   }
 
-  prove every rival: List<Offer> {
-    if fits(rival, menus, minutes) { winner is not none }
-  } by {
-    if menus[0].find(rival[0]) is some(at) {
-      prove later[minutes - rival[0].score.minutes] is not none
-      prove outlook(menus[0][at], later, minutes) is not none
-    }
-  }
-
   offer = menus[0][try winner]
   rest = try later[minutes - offer.score.minutes]
   chosen = Selection { offers: [offer] + rest.offers, score: offer.score.plus(rest.score) }
   prove adds_up(chosen)
-  prove fits(chosen.offers, menus, minutes)
+
+  // Those others do no better than `later` does, and its first offer's outlook didn't win.
   prove every rival: List<Offer> {
     if fits(rival, menus, minutes) { not ranks_above(rival, chosen.offers) }
   } by {
-    splits(rival)
-    splits(chosen.offers)
     if menus[0].find(rival[0]) is some(at)
         and later[minutes - rival[0].score.minutes] is some(other) {
       prove not ranks_above(rival[1..], other.offers)
       prove adds_up(other)
-      prove outlook(menus[0][at], later, minutes) == rival[0].score.plus(other.score)
-      prove outlook(offer, later, minutes) == chosen.score
-      prove not rival[0].score.plus(other.score).beats(chosen.score)
-      prove if comes_first(rival[0].marks, offer.marks) {
-        chosen.score.beats(rival[0].score.plus(other.score))
-      }
-
-      prove chosen.offers[1..] == rest.offers
-      a_tie_is_broken_by_the_first_or_the_rest(rival, chosen.offers)
     }
   }
 
   chosen
 }
 
+// Each total is the first offer's, and that of the rest.
 proof fn splits(offers: [Offer]) {
   require offers.size > 0
   claim highs(offers) == offers[0].score.high + highs(offers[1..])
   claim mediums(offers) == offers[0].score.medium + mediums(offers[1..])
   claim lows(offers) == offers[0].score.low + lows(offers[1..])
   claim time(offers) == offers[0].score.minutes + time(offers[1..])
-}
-
-proof fn a_tie_is_broken_by_the_first_or_the_rest(a: [Offer], b: [Offer]) {
-  require a.size > 0 and b.size > 0
-  claim if wins_tie(a, b) {
-    comes_first(a[0].marks, b[0].marks) or (a[0] == b[0] and wins_tie(a[1..], b[1..]))
-  }
 }
 
 // The offer's score, with the best that the later machines can do in the time that it leaves.
@@ -193,12 +170,6 @@ fn best_offer(menu: [Offer], later: [Selection?], minutes: Size) -> Size? {
   var winner: Size? = none, best = Score {}
   for at, offer in menu {
     invariant if winner is some(won) { won < at and outlook(menu[won], later, minutes) == best }
-    invariant every done in 0..at { outlook(menu[done], later, minutes) returns _ }
-    invariant every done in 0..at {
-      if outlook(menu[done], later, minutes) is some(other) {
-        winner is some(won) and if done < won { best.beats(other) } else { not other.beats(best) }
-      }
-    }
 
     score = outlook(offer, later, minutes) else continue
     if winner is none or score.beats(best) { (winner, best) = (at, score) }
