@@ -35,8 +35,8 @@ These must always hold:
 
 - A new audit never starts with more access than "In service".
 - A part shows as removable exactly when it and every part above it can come off with your tools and
-  access. Otherwise its row says all that you lack for those parts, and the machine's drawing tints
-  it as needing more than you have.
+  access, on a machine that's here. Otherwise its row says all that you lack for those parts, or "Not
+  in this kitchen", and the machine's drawing tints it.
 - Whatever the page copies or prints is marked as illustrative.
 - A plan adds only spots that you can reach, fits your minutes, and never loses a pick or finding.
 - No set of spots that fits ranks above the plan.
@@ -79,7 +79,8 @@ and the other filters start afresh at a reload.
 - A tick on a spot that another tab has dropped is ignored.
 - Each press changes just its own part of the newest save. So in a tab that has missed another's
   save, a press brings that save in, even though the list may then differ from the count that was
-  showing.
+  showing. Likewise "Add these picks" adds the spots that were showing, though the newer save may
+  put one out of reach or the total over your minutes. Sheets then shows that.
 - If the save can't be read, the audit starts empty, and a notice on every screen says so until you
   dismiss it or a change of yours is saved. It isn't printed. Dismissing it saves nothing, so a
   reload before any change shows it again.
@@ -91,29 +92,43 @@ none is here, "No machines".
 
 ### Proved
 
-These hold for any machine and any bag. They're about what the functions in the named files return,
+These hold for any machine, bag and settings. They're about what the functions in the named files return,
 and stop short of what the page draws.
 
-- **A spot is reachable exactly when every part in its way can come off** with your tools and
-  access. A part is in the way if it covers the spot, or covers another part that's in the way.
-  Another tool or more access never loses you a spot. (machine.stet, reach.stet)
-- **A part is removable exactly when it and every part above it can come off.** It never is while
-  one that covers it isn't, and it's refused exactly when you lack something for those parts.
-  (machine.stet, reach.stet)
-- **`new_audit` gives "In service", the tools that it was passed, and no picks or findings.** That a
-  first visit, a damaged save and New audit all go through it is only tested. (audit.stet)
-- **Each spot that matches your machine, soil and time limit is in just one list:** within reach if
-  you can reach it, and otherwise ruled out. No other spot is in either. The search narrows the
-  spots before this, and is only tested. (facets.stet)
-- **Each facet's count is the length of the list that choosing it gives.** A choice sets its own
-  facet or tool, and leaves the others alone. (facets.stet)
+- **A spot is reachable exactly when its machine is here and every part in its way can come off**
+  with your tools and that machine's access. A part is in the way if it covers the spot, or covers
+  another part that's in the way. Another tool or more access never loses you a spot. (machine.stet,
+  reach.stet)
+- **A part is removable exactly when its machine is here, and it and every part above it can come
+  off.** It never is while one that covers it isn't. On a machine that's here, it's refused exactly
+  when you lack something for those parts. On one that isn't, `refusal` gives just "Not in this
+  kitchen". (machine.stet, reach.stet, words.stet)
+- **Setting one machine never changes which spots and parts you can reach on another.** Setting them
+  all leaves out just those that aren't here. An access counts as chosen for all exactly when some
+  machine is here and all that are here have it. (kitchen.stet, facets.stet)
+- **A plan adds only spots that are listed, unpicked and within reach, and fits your minutes.** Its
+  minutes are those of the sheets that have those spots and all your picks, and its counts of each
+  risk are right. (visit.stet)
+- **No set that fits ranks above the plan,** ties included. It says that your picks take too long
+  exactly when they do, and that nothing fits only if no spot could be added. That it always gives
+  one of those three answers is only tested, and so are reading your minutes and that the button
+  picks the spots shown. (visit.stet, ranking.stet)
+- **`new_audit` puts every machine "In service", with the tools that it was passed and no picks or
+  findings.** That a first visit, a damaged save and New audit all go through it is only tested.
+  (audit.stet)
+- **Each spot that matches your machine, soil, risk and time limit is in just one list:** within
+  reach if you can reach it, and otherwise ruled out. No other spot is in either. The search narrows
+  the spots before this, and is only tested. (facets.stet)
+- **Each facet's count is the length of the list that choosing it gives,** and so is each setting's.
+  A choice sets its own facet, tool or machines, and leaves the others alone. (facets.stet)
 - **A sheet removes each part once, and refits them in reverse order.** It removes just the parts in
   the way of your reachable picks, never one that you can't remove, and never one that's still
   covered. Each pick is either inspected at just one step, as soon as it's bare, or listed as out of
   reach. (teardown.stet)
-- **The tools and access worked out for some parts are enough for all of them, and no more.** What
-  you're said to lack for a spot is just what stops you, and making it up gets you in. Putting those
-  into words, as in "First have the machine locked out", is only tested. (reach.stet)
+- **The tools and access worked out for some parts are enough for all of them, and no more.** On a
+  machine that's here, what you're said to lack for a spot is just what stops you, and making it up
+  gets you in. Putting those into words, as in "First have the machine locked out", is only tested.
+  (reach.stet)
 - **A spot's or a sheet's minutes are its looks, and each part in the way once.** A pick that's out
   of reach adds nothing. (machine.stet, teardown.stet)
 - **No finding outlasts its pick,** whatever picks and findings were saved, so a new pick has none.
@@ -147,15 +162,18 @@ These cover every handler on the page, and rely on Stet's experimental model of 
   but not a fact that's wrong in both places. A part's tools also have to fit its instruction, so
   "four screws" needs a screwdriver, and whatever speaks of wiring or a drive needs a lock-out. If a
   machine's caution speaks of heat or draining, each step short of a lock-out begins with a warning,
-  or is listed in facts.tests as needing none.
-- **That the page passes the right values to the rules, and shows their answers.** With four
-  different bags, every card, reason, parts list and sheet is read back and compared with a plain
-  model. Another test presses every facet and counts the cards.
+  or is listed in facts.tests as needing none. catalog.tests has a second record of the risks.
+- **That the page passes the right values to the rules, and shows their answers.** With five
+  different bags and kitchens, every card, reason, parts list and sheet is read back and compared
+  with a plain model. Other tests press every facet and setting, and count the cards. The plan is
+  read back in worked cases, and its rule is compared with a model that tries every set of up to nine
+  spots.
 - **Printing.** site/test/print.mjs prints to A4 and Letter in Chromium, with one pick on each
-  machine and then with all of them, and finds each machine alone on one page. It also finds the
-  mark on every page of each screen's printout.
+  machine and then with all of them, and finds each machine alone on one page, with its risks. It
+  also finds the mark on every page of each screen's printout.
 - **Saving.** site/test/crash.mjs kills Chromium during an audit, and finds it all there afterward.
-  Each tool, access level and box is also pressed in a tab that has missed another's save.
+  Each tool, access level and box, a machine's setting and "Add these picks" are also pressed in a
+  tab that has missed another's save.
 - The search, the notice about a damaged save, the drawings, the layout on a phone, and that no bar
   hides the keyboard's focus.
 
@@ -167,12 +185,19 @@ Under site/src, rules/ has the rules, machines/ has each machine's parts and spo
 the screens. audit.stet and browsing.stet hold the state. There are no picture files for the
 machines: plates/ models each one from boxes, rods and recesses, and drawing/ projects those into
 SVG line art. To add a machine, write it in machines/ and plates/, list it in catalog.stet and
-atlas.stet, and record it in machines/facts.txt.
+atlas.stet, and record it in machines/facts.txt and catalog.tests.
+
+The plan tries every set of one machine's spots, and then combines the machines minute by minute. So
+each spot that's added to a machine doubles that machine's share of the work. With all 49 spots and
+480 minutes, it took about 20 ms in Chromium on a desktop processor.
 
 The page uses Stet's look, icons, dialog, toasts, data_table and zoomable. It leaves these out:
 
 - tree_view, because a part can be under several others, so the parts aren't a tree.
 - combobox's MultiSelect, because each facet's count should be in sight without opening a list.
+- data_table for the machines' settings, because those are eight groups of radio buttons, and not
+  records to read or sort.
+- dialog for the plan, because it follows the search and filters, which have to stay within reach.
 - toasts for the notice about a damaged save, because a toast that stays would cover part of a
   phone's list, and `toasts.show` can't take one back once a change is saved.
 - tabs, because the catalog and the sheets are links with addresses of their own.
