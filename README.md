@@ -12,6 +12,13 @@ been tried only in Chromium.
     stet prove
     stet release           # writes site/dist, which can be served from any folder
 
+## A question for the owner
+
+**Should a follow-up keep "Switched off" and "Locked out"?** Its ticket says that the machines keep
+their settings. But it also calls a follow-up a new audit, and a new audit must never start with more
+access than "In service". That rule stands, since last week's lock-out says nothing about today's. So
+a follow-up keeps "Not here" and "In service", and puts a stopped machine back "In service".
+
 ## Using it
 
 1. Say which machines are here and how far each can be stopped, and untick the tools that you left
@@ -23,17 +30,18 @@ been tried only in Chromium.
 4. Pick spots, or press "Plan my visit" to have the page propose the best ones for your minutes.
 5. Go to Sheets to print one teardown sheet for each machine. Ticking Clean or Soiled there drafts
    your report.
+6. If you found something soiled, copy your report, and press "Follow-up audit" for your next visit.
 
 A spot's minutes cover taking its parts off, looking, and putting them back. A pick that's out of
 reach stays on its sheet with the reason, and nothing comes off for it. It has Clean and Soiled boxes
-only if you've already recorded a finding there. Dropping a pick erases its finding, so it asks first
-if there is one.
+only if you've already recorded a finding there in this audit. Dropping a pick erases its finding, so
+it asks first if there is one.
 
 ## Its rules
 
 These must always hold:
 
-- A new audit never starts with more access than "In service".
+- A new audit never starts with more access than "In service". That includes a follow-up.
 - A part shows as removable exactly when it and every part above it can come off with your tools and
   access, on a machine that's here. Otherwise its row says all that you lack for those parts, or "Not
   in this kitchen", and the machine's drawing tints it.
@@ -41,6 +49,9 @@ These must always hold:
 - A plan adds only spots that you can reach, fits your minutes, and never loses a pick or finding.
 - No set of spots that fits ranks above the plan.
 - One machine's setting never changes what you can reach on another.
+- A follow-up's picks are exactly the earlier picks that weren't Clean.
+- No finding from the earlier visit reaches the follow-up's sheets or report.
+- Nothing is cleared unless you say yes.
 
 **This kitchen.** Each machine is "Not here", "In service", "Switched off" or "Locked out", and
 everything about it follows its own setting. Every spot and part of one that's not here is out of
@@ -62,6 +73,11 @@ picked until you press "Add these picks", which adds exactly the spots shown.
 New audit clears the picks and findings, puts all eight "In service", and leaves the bag as it is. An
 audit that's already saved keeps its settings, and an older save's one access applies to all eight.
 
+**A follow-up** is a new audit of the same kitchen. Sheets offers it only while a pick is ticked
+Soiled, and asks first. It keeps the picks that were Soiled or had no finding, even those out of
+reach, drops the Clean ones, and clears every finding. The bag stays as it is, a machine that's "Not
+here" stays so, and all the others start "In service", as its question says.
+
 **Copying and printing.** Copy wording and Copy report begin with the line "Illustrative wording.
 Check it against what you saw." The draft on the screen shows it once too. Every printed page has a
 mark in its bottom margin. Where a browser doesn't print that margin, the catalog, an entry and each
@@ -79,8 +95,10 @@ and the other filters start afresh at a reload.
 - A tick on a spot that another tab has dropped is ignored.
 - Each press changes just its own part of the newest save. So in a tab that has missed another's
   save, a press brings that save in, even though the list may then differ from the count that was
-  showing. Likewise "Add these picks" adds the spots that were showing, though the newer save may
-  put one out of reach or the total over your minutes. Sheets then shows that.
+  showing. Likewise "Add these picks" adds exactly the spots that were showing, though the newer save
+  may put one out of reach or the total over your minutes. Sheets then shows that.
+- A follow-up starts from the newest save, even if that no longer has a Soiled pick. A box that you
+  tick afterward is a finding of the follow-up, even in a tab that had missed its start.
 - If the save can't be read, the audit starts empty, and a notice on every screen says so until you
   dismiss it or a change of yours is saved. It isn't printed. Dismissing it saves nothing, so a
   reload before any change shows it again.
