@@ -17,6 +17,7 @@ const config = site.Config { base: "./" }
 
 // An audit is never cleared, nor a finding dropped with its pick, unless she has said yes.
 claim before audit.start_over() { dialog.confirm returned true }
+claim before audit.start_follow_up() { dialog.confirm returned true }
 claim before audit.drop(_) { dialog.confirm returned true }
 claim never uses Checklist.drop except [audit.drop]
 
@@ -31,6 +32,7 @@ claim never uses Storage.set except [
   audit.drop,
   audit.record,
   audit.start_over,
+  audit.start_follow_up,
   audit.forget_earlier,
 ]
 

@@ -32,6 +32,31 @@ fn new_audit(tools: [Tool]) -> Saved {
   Saved { kit: Kit { tools: tools.list(), access: :running } }
 }
 
+fn follow_up_to(last: Saved) -> Saved {
+  claim every id: Text {
+    result.picks.has(id) == (last.picks.has(id) and last.findings.get(id) != :clean)
+  }
+
+  claim result.findings.size == 0
+  claim result.kit.tools == last.kit.tools
+  claim every id: Text {
+    (result.kitchen().setting_of(id) == :absent) == (last.kitchen().setting_of(id) == :absent)
+  }
+
+  // She never loses track of a spot that she found soiled.
+  claim every id in last.picks { if last.findings.get(id) == :soiled { result.picks.has(id) } }
+
+  // A machine that was stopped for her last visit has been running since.
+  claim every id: Text {
+    if result.kitchen().setting_of(id) is :here(access) { access == :running }
+  }
+
+  var same_kitchen = last.kitchen()
+  same_kitchen.set_all(:running)
+  picks = Checklist(last.picks, last.findings).outstanding()
+  Saved { ..new_audit(last.kit.tools), settings: same_kitchen.settings, picks }
+}
+
 // Only `:unsent` outlasts a killed browser. Earlier versions of the page saved in `:local`, and an
 // audit from there stands in until her next change is saved.
 live earlier = storage.slot("audit", new_audit(Tool.all))
@@ -67,6 +92,7 @@ pub live todays_list = Checklist(@store.value.picks, @store.value.findings)
 // These go through the catalog, so a saved pick that it no longer has is ignored.
 pub live picked_machines = catalog.machines.filter(machine => not picks_on(machine).is_empty())
 pub live pick_count = catalog.machines.sum(machine => Int(picks_on(machine).size))
+pub live has_soiled = @todays_list.has_soiled(catalog.machines)
 pub live report_lines = report.draft(catalog.machines, @todays_list, @todays_kitchen)
 
 // This starts from the newest save, which another tab may have made since `todays_kitchen` was
@@ -111,3 +137,5 @@ pub fn record(spot: Spot, finding: Finding, is_ticked: Bool) {
 }
 
 pub fn start_over() { @store.change(saved => saved = new_audit(saved.kit.tools)) }
+
+pub fn start_follow_up() { @store.change(saved => saved = follow_up_to(saved)) }

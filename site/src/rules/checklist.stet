@@ -73,6 +73,22 @@ pub fn Checklist.record(edit self, id: Text, finding: Finding, is_ticked: Bool) 
   }
 }
 
+// The picks that she has to come back to: those that were soiled, and those that she didn't inspect.
+pub fn Checklist.outstanding(self) -> List<Text> {
+  claim every id: Text { result.has(id) == (@picks.has(id) and @findings.get(id) != :clean) }
+
+  @picks.filter(id => @findings.get(id) != :clean)
+}
+
+// This goes through the machines, so a finding at a spot that they don't have doesn't count.
+pub fn Checklist.has_soiled(self, machines: [Machine]) -> Bool {
+  claim result == any machine in machines {
+    any spot in machine.spots { @picks.has(spot.id) and @findings.get(spot.id) == :soiled }
+  }
+
+  machines.any(machine => machine.spots.any(spot => @findings.get(spot.id) == :soiled))
+}
+
 // This goes through the machine, so a saved pick that's unknown or repeated adds nothing.
 pub fn Checklist.picks_on(self, machine: Machine) -> List<Spot> {
   claim every spot: Spot {

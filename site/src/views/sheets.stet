@@ -32,11 +32,25 @@ fn ask_to_start_over() {
   if is_sure { audit.start_over() }
 }
 
+fn ask_to_follow_up() {
+  detail = "Every finding will be cleared, so copy your report first. Clean picks are dropped, and the rest stay. Machines that are here start “In service”. Your bag stays packed."
+  is_sure = await dialog.confirm(
+    "Start a follow-up audit?",
+    detail: detail,
+    accept: "Start follow-up",
+    is_destructive: true,
+  )
+  if is_sure { audit.start_follow_up() }
+}
+
 view Toolbar() {
   minutes = audit.picked_machines.sum(machine => audit.sheet_for(machine).minutes(machine))
 
   <div class="toolbar screen-only">
     <h2>"{audit.picked_machines.size.with_noun("sheet", "sheets")}, {minutes} min in all"</h2>
+    if audit.has_soiled {
+      <button class="ghost" on.click={await ask_to_follow_up()}>"Follow-up audit"</button>
+    }
     <button class="ghost" on.click={await ask_to_start_over()}>"New audit"</button>
     <button class="primary" on.click={Window.print()}><Icon name={icons.printer}/>"Print"</button>
   </div>

@@ -1,0 +1,175 @@
+import test_tabs { BrowserTab, css, open_tab }
+import ../helpers { choose, open_sheets, open_with_save, set_machine }
+
+with test_tabs
+
+const door_hinge = "Along the bin door's hinge"
+const baffle = "Behind the bin baffle"
+const lid_hinge = "The lid's hinge channel"
+const cup = "Inside the grease cup"
+
+// Both hinges are clean, the baffle is soiled, and the cup has no finding.
+fn open_lunch_audit() -> BrowserTab {
+  tab = open_tab("/")
+  for title in [door_hinge, baffle, lid_hinge, cup] { tab.click("Pick {title}") }
+  open_sheets(tab)
+  for box in ["Clean: {door_hinge}", "Clean: {lid_hinge}", "Soiled: {baffle}"] { tab.click(box) }
+  expect tab.is_visible("3 sheets, 10 min in all")
+  tab
+}
+
+fn follow_up(tab: BrowserTab) {
+  tab.click("Follow-up audit")
+  tab.click("Start follow-up")
+}
+
+fn picked(tab: BrowserTab) -> List<Text> { tab.texts(css(".spot-heading strong")) }
+fn tick_count(tab: BrowserTab) -> Int { tab.count(css(".boxes :checked")) }
+fn settings(tab: BrowserTab) -> List<Text> { tab.texts(css(".setting :checked ~ .sr-only")) }
+
+fn settings_out_of_service(tab: BrowserTab) -> List<Text> {
+  expect settings(tab).size == 8
+  settings(tab).filter(setting => not setting.ends_with(": In service"))
+}
+
+test "a follow-up keeps the picks that weren't clean, and none of the findings" {
+  set_time_limit(120s)
+  tab = open_lunch_audit()
+  follow_up(tab)
+  if each(false, true) { tab.reload() }
+  expect tab.is_visible("2 sheets, 7 min in all") and tick_count(tab) == 0
+  expect not tab.is_visible("Follow-up audit")
+  expect tab.texts(css(".wording")) == [
+    "Behind the bin baffle (Ice machine): Not inspected.",
+    "Inside the grease cup (Extraction hood): Not inspected.",
+  ]
+
+  tab.click("Catalog")
+  tab.click("Plan my visit")
+  tab.type("Minutes I have", "8")
+  expect tab.texts(css(".planner li a")) == [door_hinge]
+  tab.click("Add these picks")
+  open_sheets(tab)
+  expect picked(tab) == [door_hinge, baffle, cup] and tick_count(tab) == 0
+}
+
+test "she's warned before a follow-up, and declining changes nothing" {
+  set_time_limit(120s)
+  tab = open_lunch_audit()
+  before = tab.stored(:unsent, "audit")
+  tab.click("Follow-up audit")
+  expect tab.is_visible("Start a follow-up audit?")
+  expect tab.has_text(css("dialog"), "Every finding will be cleared, so copy your report first.")
+  expect tab.has_text(css("dialog"), "Machines that are here start “In service”.")
+  if each(false, true) { tab.press("escape") } else { tab.click("Cancel") }
+  expect picked(tab) == [door_hinge, baffle, lid_hinge, cup] and tick_count(tab) == 3
+  expect tab.stored(:unsent, "audit") == before
+}
+
+test "a follow-up is offered only while a pick is ticked Soiled" {
+  set_time_limit(120s)
+  tab = open_lunch_audit()
+  tab.click("Soiled: {baffle}")
+  expect not tab.is_visible("Follow-up audit")
+  tab.click("Soiled: {cup}")
+  expect tab.is_visible("Follow-up audit")
+}
+
+test "a saved Soiled that's on no sheet doesn't offer a follow-up" {
+  findings = `"findings":{"gone":"soiled","hood-cup":"soiled"}`
+  tab = open_with_save("/?screen=sheets", `{"picks":["gone","hood-top"],` + findings + `}`)
+  expect tab.is_visible("New audit") and not tab.is_visible("Follow-up audit")
+}
+
+test "a follow-up keeps her bag and the machines that aren't here, which New audit forgets" {
+  set_time_limit(120s)
+  tab = open_lunch_audit()
+  tab.click("Catalog")
+  set_machine(tab, "Deep fryer", "Not here")
+  set_machine(tab, "Soft-serve freezer", "Not here")
+  choose(tab, "Wrench")
+  open_sheets(tab)
+  follow_up(tab)
+  tab.click("Catalog")
+  expect settings_out_of_service(tab) == ["Deep fryer: Not here", "Soft-serve freezer: Not here"]
+  expect tab.texts(css(".left-behind .name")) == ["Wrench"]
+  expect tab.is_visible("10 spots within reach")
+
+  open_sheets(tab)
+  tab.click("New audit")
+  tab.click("Clear them")
+  expect tab.is_visible("No spots picked yet")
+  tab.click("Catalog")
+  expect settings_out_of_service(tab) == [] and tab.is_visible("12 spots within reach")
+}
+
+test "a follow-up never starts with a machine switched off or locked out" {
+  set_time_limit(120s)
+  tab = open_tab("/")
+  choose(tab, "Locked out")
+  set_machine(tab, "Meat slicer", "Switched off")
+  set_machine(tab, "Soft-serve freezer", "Not here")
+  tab.click("Pick Inside the flue")
+  open_sheets(tab)
+  tab.click("Soiled: Inside the flue")
+  follow_up(tab)
+  expect tab.texts(css(".wording"))
+    == ["Inside the flue (Deep fryer): Not inspected. Needs the machine locked out."]
+  tab.click("Catalog")
+  expect settings_out_of_service(tab) == ["Soft-serve freezer: Not here"]
+}
+
+test "in a tab that's behind, a follow-up starts from the newest save" {
+  set_time_limit(120s)
+  tab = open_lunch_audit()
+  seen = tab.stored(:unsent, "audit") else panic("nothing is saved")
+
+  // This makes the other tab's save here, and then takes this tab back to before it.
+  tab.click("Clean: {cup}")
+  tab.click("Catalog")
+  set_machine(tab, "Deep fryer", "Not here")
+  open_sheets(tab)
+  newest = tab.stored(:unsent, "audit") else panic("nothing is saved")
+  tab.store(:unsent, "audit", seen)
+  tab.store(:unsent, "audit", newest, is_heard: false)
+  expect not tab.is_checked("Clean: {cup}")
+
+  follow_up(tab)
+  expect picked(tab) == [baffle] and tab.is_visible("1 sheet, 5 min in all")
+  tab.click("Catalog")
+  expect tab.is_visible("12 spots within reach")
+}
+
+test "what another tab ticks while she's being asked counts, even if nothing is left soiled" {
+  set_time_limit(120s)
+  (tab, other) = (open_lunch_audit(), open_tab("/?screen=sheets"))
+  tab.click("Follow-up audit")
+  other.click("Clean: {baffle}")
+  tab.click("Start follow-up")
+  expect picked(tab) == [cup] and picked(other) == [cup]
+}
+
+test "a tick in a tab that slept through a follow-up brings back no earlier finding" {
+  set_time_limit(120s)
+  tab = open_lunch_audit()
+  seen = tab.stored(:unsent, "audit") else panic("nothing is saved")
+  follow_up(tab)
+  newest = tab.stored(:unsent, "audit") else panic("nothing is saved")
+  tab.store(:unsent, "audit", seen)
+  tab.store(:unsent, "audit", newest, is_heard: false)
+  tab.click("Clean: {cup}")
+  expect tab.texts(css(".wording")) == [
+    "Behind the bin baffle (Ice machine): Not inspected.",
+    "Inside the grease cup (Extraction hood): Inspected and found clean.",
+  ]
+}
+
+test "a follow-up can have a follow-up" {
+  set_time_limit(120s)
+  tab = open_lunch_audit()
+  follow_up(tab)
+  tab.click("Clean: {baffle}")
+  tab.click("Soiled: {cup}")
+  follow_up(tab)
+  expect picked(tab) == [cup] and tick_count(tab) == 0 and tab.is_visible("1 sheet, 2 min in all")
+}
