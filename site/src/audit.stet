@@ -16,6 +16,7 @@ data Saved {
   settings: Map<Text, Setting> = Map(),  // A machine that isn't in here has the kit's access.
   picks: List<Text> = [],
   findings: Map<Text, Finding> = Map(),
+  follow_ups: Int = 0,  // By this, every tab can tell a follow-up from a box that was unticked.
 }
 
 Saved is Json
@@ -54,7 +55,12 @@ fn follow_up_to(last: Saved) -> Saved {
   var same_kitchen = last.kitchen()
   same_kitchen.set_all(:running)
   picks = Checklist(last.picks, last.findings).outstanding()
-  Saved { ..new_audit(last.kit.tools), settings: same_kitchen.settings, picks }
+  Saved {
+    ..new_audit(last.kit.tools),
+    settings: same_kitchen.settings,
+    picks,
+    follow_ups: last.follow_ups + 1,
+  }
 }
 
 // Only `:unsent` outlasts a killed browser. Earlier versions of the page saved in `:local`, and an
@@ -88,6 +94,7 @@ task forget_dismissal {
 pub live todays_kitchen = @store.value.kitchen()
 pub live overall_access = @todays_kitchen.overall(catalog.machines)
 pub live todays_list = Checklist(@store.value.picks, @store.value.findings)
+pub live follow_ups = @store.value.follow_ups
 
 // These go through the catalog, so a saved pick that it no longer has is ignored.
 pub live picked_machines = catalog.machines.filter(machine => not picks_on(machine).is_empty())

@@ -173,3 +173,29 @@ test "a follow-up can have a follow-up" {
   follow_up(tab)
   expect picked(tab) == [cup] and tick_count(tab) == 0 and tab.is_visible("1 sheet, 2 min in all")
 }
+
+// The lunch audit, in which the cup was found soiled before the hood was set to "Not here".
+fn open_without_hood() -> BrowserTab {
+  tab = open_lunch_audit()
+  tab.click("Soiled: {cup}")
+  tab.click("Catalog")
+  set_machine(tab, "Extraction hood", "Not here")
+  open_sheets(tab)
+  tab
+}
+
+test "a pick that's out of reach stays in a follow-up, and loses its boxes in every tab" {
+  set_time_limit(120s)
+  (tab, other) = (open_without_hood(), open_tab("/?screen=sheets"))
+  if each(false, true) { tab.click("Soiled: {cup}") }
+  expect tab.count(css(".missed input")) == 2 and other.count(css(".missed input")) == 2
+  follow_up(tab)
+  for shown in [tab, other] {
+    expect shown.is_visible("2 sheets, 5 min in all")
+    expect shown.texts(css("[aria-label='Extraction hood'] .missed li"))
+      == ["Inside the grease cup Medium risk Not in this kitchen"]
+    expect shown.count(css(".missed input")) == 0
+    expect shown.texts(css(".wording")).last()
+      == "Inside the grease cup (Extraction hood): Not inspected. Not in this kitchen."
+  }
+}

@@ -117,13 +117,13 @@ view Missed(machine: Machine, plan: Sheet) {
   <section class="missed">
     <h4>"Picked, but out of reach today"</h4>
     <ul class="steps">
-      for spot in plan.missed { <MissedSpot machine={machine} spot={spot}/> }
+      for spot in plan.missed { <MissedSpot key={audit.follow_ups} machine={machine} spot={spot}/> }
     </ul>
   </section>
 }
 
 view MissedSpot(machine: Machine, spot: Spot) {
-  // The boxes stay after she unticks one, so that she can tick again.
+  // The boxes stay after she unticks one, so that she can tick again, but not into a follow-up.
   var had_finding = audit.finding_at(spot) is not none
 
   <li>
