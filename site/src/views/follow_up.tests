@@ -199,3 +199,34 @@ test "a pick that's out of reach stays in a follow-up, and loses its boxes in ev
       == "Inside the grease cup (Extraction hood): Not inspected. Not in this kitchen."
   }
 }
+
+test "she can start a follow-up by keyboard, and keeps her place on Sheets when the button goes" {
+  set_time_limit(120s)
+  tab = open_lunch_audit()
+  tab.press_in("Follow-up audit", "enter")
+  tab.press("escape")
+  expect tab.is_focused("Follow-up audit")
+  for key in ["space", "tab"] { tab.press(key) }
+  expect tab.is_focused("Start follow-up")
+  tab.press("enter")
+  expect tab.is_visible("2 sheets, 7 min in all") and tab.is_focused(css(".sheets"))
+  tab.press("tab")
+  expect tab.is_focused("New audit")
+}
+
+test "the button and its question fit a phone, and the button isn't printed" {
+  set_time_limit(120s)
+  save = `{"picks":["hood-top"],"findings":{"hood-top":"soiled"}}`
+  tab = open_with_save("/?screen=sheets", save)
+  width = each(320, 390)
+  tab.resize(width, 844)
+  expect not tab.overflows_horizontally(css("html"))
+  expect tab.bounding_box("Follow-up audit").y == tab.bounding_box("New audit").y
+  tab.click("Follow-up audit")
+  question = tab.bounding_box(css("dialog"))
+  expect question.x >= 0.0 and question.x + question.width <= F64(width)
+  expect not tab.overflows_horizontally(css("dialog"))
+  tab.click("Cancel")
+  tab.set_printing(true)
+  expect not tab.is_visible("Follow-up audit")
+}
