@@ -45,9 +45,11 @@ fn follow_up_to(last: Saved) -> Saved {
   }
 
   // She never loses track of a spot that she found soiled.
-  claim every id in last.picks { if last.findings.get(id) == :soiled { result.picks.has(id) } }
+  claim every id in last.picks {
+    if last.findings.get(id) == :soiled { result.picks.has(id) }
+  }
 
-  // A machine that was stopped for her last visit has been running since.
+  // Leave to stop a machine was for her last visit, and nobody has yet given it for this one.
   claim every id: Text {
     if result.kitchen().setting_of(id) is :here(access) { access == :running }
   }
@@ -145,4 +147,4 @@ pub fn record(spot: Spot, finding: Finding, is_ticked: Bool) {
 
 pub fn start_over() { @store.change(saved => saved = new_audit(saved.kit.tools)) }
 
-pub fn start_follow_up() { @store.change(saved => saved = follow_up_to(saved)) }
+pub fn start_follow_up() { @store.change(saved => saved = follow_up_to(copy saved)) }

@@ -73,9 +73,11 @@ pub fn Checklist.record(edit self, id: Text, finding: Finding, is_ticked: Bool) 
   }
 }
 
-// The picks that she has to come back to: those that were soiled, and those that she didn't inspect.
+// The picks that she has to come back to, because they were soiled or she didn't inspect them.
 pub fn Checklist.outstanding(self) -> List<Text> {
-  claim every id: Text { result.has(id) == (@picks.has(id) and @findings.get(id) != :clean) }
+  claim every id: Text {
+    result.has(id) == (@picks.has(id) and @findings.get(id) != :clean)
+  }
 
   @picks.filter(id => @findings.get(id) != :clean)
 }

@@ -117,7 +117,9 @@ view Missed(machine: Machine, plan: Sheet) {
   <section class="missed">
     <h4>"Picked, but out of reach today"</h4>
     <ul class="steps">
-      for spot in plan.missed { <MissedSpot key={audit.follow_ups} machine={machine} spot={spot}/> }
+      for spot in plan.missed {
+        <MissedSpot key={audit.follow_ups} machine={machine} spot={spot}/>
+      }
     </ul>
   </section>
 }
