@@ -1,4 +1,6 @@
+import json
 import test_tabs { BrowserTab, css, open_tab }
+import ../catalog
 import ../helpers { choose, open_sheets, open_with_save, set_machine }
 
 with test_tabs
@@ -229,4 +231,22 @@ test "the button and its question fit a phone, and the button isn't printed" {
   tab.click("Cancel")
   tab.set_printing(true)
   expect not tab.is_visible("Follow-up audit")
+}
+
+test "with the whole catalog picked in an older save, a follow-up drops just the clean spots" {
+  set_time_limit(120s)
+  spots = catalog.machines.flat_map(machine => machine.spots)
+  var findings = Map<Text, Text>(), owed = List<Text>()
+  for at, spot in spots {
+    if at % 3 == 0 { findings[spot.id] = "clean" } else { owed.push(spot.title) }
+    if at % 3 == 1 { findings[spot.id] = "soiled" }
+  }
+
+  picks = json.encode(spots.map(spot => spot.id))
+  save = `{"picks":` + picks + `,"findings":` + json.encode(findings) + `}`
+  tab = open_with_save("/?screen=sheets", save)
+  expect picked(tab).size == 49 and tick_count(tab) == 33
+  follow_up(tab)
+  expect picked(tab).sorted() == owed.sorted() and tick_count(tab) == 0
+  expect tab.texts(css(".wording")).count(line => line.contains("): Not inspected.")) == 32
 }
