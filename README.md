@@ -134,6 +134,11 @@ and stop short of what the page draws.
 - **`new_audit` puts every machine "In service", with the tools that it was passed and no picks or
   findings.** That a first visit, a damaged save and New audit all go through it is only tested.
   (audit.stet)
+- **A follow-up has exactly the earlier picks that weren't Clean, and no findings.** It has the same
+  tools and the same machines, and each that's here is "In service". That the button saves this, and
+  makes it from the newest save, is only tested. (audit.stet, checklist.stet)
+- **`has_soiled` is true exactly when a picked spot in the catalog is ticked Soiled.** That "Follow-up
+  audit" shows just then is only tested. (checklist.stet)
 - **Each spot that matches your machine, soil, risk and time limit is in just one list:** within
   reach if you can reach it, and otherwise ruled out. No other spot is in either. The search narrows
   the spots before this, and is only tested. (facets.stet)
@@ -159,13 +164,14 @@ and stop short of what the page draws.
 
 These cover every handler on the page, and rely on Stet's experimental model of pages (app.stet):
 
-- `audit.start_over`, which is New audit, and `audit.drop`, which erases a finding with its pick, run
-  only after you've answered yes. That you were asked the right question is only tested.
+- `audit.start_over`, which is New audit, `audit.start_follow_up`, and `audit.drop`, which erases a
+  finding with its pick, run only after you've answered yes. That you were asked the right question
+  is only tested.
 - Only the Clean and Soiled boxes call `audit.record`. That they pass it the right spot and finding
   is only tested.
 - Whatever the page writes to the clipboard begins with the illustrative line. What follows it is
   only tested. Text that you select and copy yourself has no mark.
-- The save is written from just seven named places in audit.stet. What each writes is only tested.
+- The save is written from just eight named places in audit.stet. What each writes is only tested.
 
 ### Checked as the code runs
 
@@ -190,8 +196,10 @@ These cover every handler on the page, and rely on Stet's experimental model of 
   machine and then with all of them, and finds each machine alone on one page, with its risks. It
   also finds the mark on every page of each screen's printout.
 - **Saving.** site/test/crash.mjs kills Chromium during an audit, and finds it all there afterward.
-  Each tool, access level and box, a machine's setting and "Add these picks" are also pressed in a
-  tab that has missed another's save.
+  Each tool, access level and box, a machine's setting, "Add these picks" and "Follow-up audit" are
+  also pressed in a tab that has missed another's save.
+- That a follow-up takes the boxes away from a pick that's out of reach, in every open tab, and that
+  its button works by keyboard and isn't printed.
 - The search, the notice about a damaged save, the drawings, the layout on a phone, and that no bar
   hides the keyboard's focus.
 
