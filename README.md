@@ -110,68 +110,61 @@ none is here, "No machines".
 
 ### Proved
 
-These hold for any machine, bag and settings. They're about what the functions in the named files return,
-and stop short of what the page draws.
+These rules are proved for any machine, bag and settings, in the files named. The proofs cover the
+answers that the page works out. **That it starts from the right values, shows those answers and
+saves them is only tested.**
 
 - **A spot is reachable exactly when its machine is here and every part in its way can come off**
   with your tools and that machine's access. A part is in the way if it covers the spot, or covers
   another part that's in the way. Another tool or more access never loses you a spot. (machine.stet,
   reach.stet)
 - **A part is removable exactly when its machine is here, and it and every part above it can come
-  off.** It never is while one that covers it isn't. On a machine that's here, it's refused exactly
-  when you lack something for those parts. On one that isn't, `refusal` gives just "Not in this
-  kitchen". (machine.stet, reach.stet, words.stet)
-- **Setting one machine never changes which spots and parts you can reach on another.** Setting them
-  all leaves out just those that aren't here. An access counts as chosen for all exactly when some
-  machine is here and all that are here have it. (kitchen.stet, facets.stet)
-- **A plan adds only spots that are listed, unpicked and within reach, and fits your minutes.** Its
-  minutes are those of the sheets that have those spots and all your picks, and its counts of each
-  risk are right. (visit.stet)
-- **No set that fits ranks above the plan,** ties included. It says that your picks take too long
-  exactly when they do, and that nothing fits only if no spot could be added. That it always gives
-  one of those three answers is only tested, and so are reading your minutes and that the button
-  picks the spots shown. (visit.stet, ranking.stet)
-- **`new_audit` puts every machine "In service", with the tools that it was passed and no picks or
-  findings.** That a first visit, a damaged save and New audit all go through it is only tested.
-  (audit.stet)
-- **A follow-up has exactly the earlier picks that weren't Clean, and no findings.** It has the same
-  tools and the same machines, and each that's here is "In service". That the button saves this, and
-  makes it from the newest save, is only tested. (audit.stet, checklist.stet)
-- **`has_soiled` is true exactly when a picked spot in the catalog is ticked Soiled.** That "Follow-up
-  audit" shows just then is only tested. (checklist.stet)
-- **Each spot that matches your machine, soil, risk and time limit is in just one list:** within
-  reach if you can reach it, and otherwise ruled out. No other spot is in either. The search narrows
-  the spots before this, and is only tested. (facets.stet)
-- **Each facet's count is the length of the list that choosing it gives,** and so is each setting's.
-  A choice sets its own facet, tool or machines, and leaves the others alone. (facets.stet)
+  off.** (machine.stet, reach.stet)
+- **What you lack for a spot or part is just what stops you.** If its machine isn't here, the only
+  reason is "Not in this kitchen". The wording of the other reasons is only tested. (reach.stet,
+  words.stet)
+- **The tools and access listed for a spot or sheet are enough, and no more than it needs.** Wording
+  such as "First have the machine locked out" is only tested. (reach.stet)
+- **Setting one machine never changes what you can reach on another.** A choice under "Equipment can
+  be" sets just the machines that are here. It counts as chosen exactly when some machine is here
+  and all that are here have it. (kitchen.stet, facets.stet)
+- **Each spot that matches your filters is listed as either within reach or ruled out,** whichever
+  it is, and no other spot is listed. Which spots match your search is only tested. (facets.stet)
+- **Each count is the number of spots that choosing it would list.** A choice changes only its own
+  filter, tool or machines. (facets.stet)
 - **A sheet removes each part once, and refits them in reverse order.** It removes just the parts in
   the way of your reachable picks, never one that you can't remove, and never one that's still
-  covered. Each pick is either inspected at just one step, as soon as it's bare, or listed as out of
-  reach. (teardown.stet)
-- **The tools and access worked out for some parts are enough for all of them, and no more.** On a
-  machine that's here, what you're said to lack for a spot is just what stops you, and making it up
-  gets you in. Putting those into words, as in "First have the machine locked out", is only tested.
-  (reach.stet)
-- **A spot's or a sheet's minutes are its looks, and each part in the way once.** A pick that's out
+  covered. Each pick is either inspected once, as soon as it's uncovered, or listed as out of reach.
+  (teardown.stet)
+- **A spot's or a sheet's minutes count each look, and each part in the way once.** A pick that's out
   of reach adds nothing. (machine.stet, teardown.stet)
-- **No finding outlasts its pick,** whatever picks and findings were saved, so a new pick has none.
-  Picking, dropping or ticking a spot does that, and changes no other. Unticking one box never clears
-  the other, and `unpick`, which takes a pick back without asking, erases no finding.
+- **A plan adds only spots that are listed, unpicked and within reach, and fits your minutes.** Its
+  minutes include all your picks, and its counts of each risk are right. (visit.stet)
+- **No set that fits ranks above the plan,** ties included. It says that your picks take too long
+  exactly when they do, and that nothing fits only if no spot could be added. That it always gives
+  an answer is only tested. (visit.stet, ranking.stet)
+- **No finding outlasts its pick,** whatever was saved, so a new pick has none. Picking, dropping or
+  ticking one spot changes no other, and unticking Clean never clears Soiled, or the reverse.
   (checklist.stet)
-- **The report has a line for each pick, and no others.** That gives the spot's wording if its
-  finding is Soiled, says that it's clean if it's Clean, and otherwise says "Not inspected".
-  (report.stet)
+- **The report has one line for each pick, and no others.** The line gives the spot's wording if it's
+  Soiled, says that it's clean if it's Clean, and otherwise says "Not inspected". (report.stet)
+- **A new audit has every machine "In service", and no picks or findings.** (audit.stet)
+- **A follow-up has exactly the earlier picks that weren't Clean, and no findings.** It has the same
+  bag and the same machines, and each that's here is "In service". (audit.stet, checklist.stet)
+- **A follow-up is offered exactly when a pick is ticked Soiled.** (checklist.stet)
 
-These cover every handler on the page, and rely on Stet's experimental model of pages (app.stet):
+These are proved of every control on the page, and rely on Stet's experimental model of pages
+(app.stet):
 
-- `audit.start_over`, which is New audit, `audit.start_follow_up`, and `audit.drop`, which erases a
-  finding with its pick, run only after you've answered yes. That you were asked the right question
-  is only tested.
-- Only the Clean and Soiled boxes call `audit.record`. That they pass it the right spot and finding
-  is only tested.
-- Whatever the page writes to the clipboard begins with the illustrative line. What follows it is
-  only tested. Text that you select and copy yourself has no mark.
-- The save is written from just eight named places in audit.stet. What each writes is only tested.
+- **New audit, a follow-up, and dropping a pick that has a finding each wait for your yes.** That you
+  were asked the right question is only tested. Changing a Clean or Soiled box, or dropping a pick
+  that has no finding, doesn't ask.
+- **Whatever the page's Copy buttons copy begins with the illustrative line.** Text that you select
+  and copy yourself has no mark.
+- **Only eight named functions in audit.stet write the save,** and only the Clean and Soiled boxes
+  use the one that records a finding. What each writes is only tested. So it's tested, and not
+  proved, that picking a spot, adding a plan or changing a setting leaves the rest of your saved
+  audit alone.
 
 ### Checked as the code runs
 
