@@ -64,3 +64,70 @@ All of it was on the built page in Chromium. I tried no other browser, and no re
 - Odd searches and minutes, all 49 spots in 480 minutes, each entry's drawing for numbers that are
   cut off or overlap, and printing in dark mode and of an entry over two pages.
 - "Add these picks" in a tab that's behind, which does what the ticket settled.
+
+## 2027-01-08, second review, of commit 127d8cc
+
+The code is the same as above, so I looked where that review didn't. I found three small bugs, each
+in an uncommon situation, and no wrong answer about reach, counts or a sheet's steps.
+
+### Bugs
+
+1. **It takes another page's saved data for an old audit, and then deletes it.** This needs a second
+   page on the same host that saves under the name "audit". I staged that with a page of my own.
+   - Input: serve this page from /grime/. From a page outside that folder, run
+     `localStorage.audit = '{"site":"Cafe","notes":["a week of notes"]}'`. Make a first visit to
+     /grime/, and pick a spot.
+   - Right answer: "In service", 13 spots within reach, and the other page's data left alone.
+     README.md says that the page can be served from any folder, and that a new audit never starts
+     with more access than "In service".
+   - What it did: it started at "Switched off", with 32 spots within reach and no notice. The pick
+     deleted the other page's data. With a JSON list there instead, a first visit said "Your saved
+     audit couldn't be read", and the pick deleted that too.
+2. **In high-contrast mode, the row of machines doesn't show which one is chosen.**
+   - Input: turn on forced colors (I used Chromium's emulation), and click "Ice machine".
+   - Right answer: its tile stands out, as the chosen option of every other facet does in that mode.
+   - What it did: all nine tiles looked alike. Under the machine's drawing, the keys for "Off, for
+     the spots below" and "Needs more than you have" were also two identical empty boxes, though the
+     drawing kept both tints. The list was right, and the heading beside the drawing named the machine.
+3. **Printing at once gives drawings without their part numbers.** It takes a quick hand.
+   - Input: in the lunch audit, go from Catalog to Sheets, and print a fifth of a second later.
+   - Right answer: numbered parts, as SPEC.md asks, since the steps refer to those numbers.
+   - What it did: the ice machine's drawing had no numbers or guide lines. They finish fading in
+     after about two thirds of a second. An entry takes longer: "Inside the ring guard", printed a
+     second after it opened, had only two of its five parts numbered, and the spot still covered.
+
+The earlier review's second bug is wider than it says. With the browser's text at 20 px and four
+picks, the title is cut off at 390 wide too, and Sheets scrolls sideways at 360. At 24 px it does so
+at 390.
+
+### For the owner to decide
+
+1. **A slip on an out-of-reach pick can't be undone on Sheets after a reload.** In the lunch audit,
+   set the ice machine to "Not here", untick the baffle's Soiled, and reload. Its boxes are gone, so
+   she has to say that the machine is here in order to tick it again.
+2. **With no signal, a reload locks her out of her sheets.** An open page works offline and saves
+   her ticks. A reload gives the browser's error page until the signal is back. Nothing is lost. My
+   server sent no caching headers.
+3. **Dropping a pick by keyboard loses her place.** After Enter on an × on the second of five sheets,
+   the next Tab goes to "Follow-up audit", at the top of the page.
+4. **A full sheet takes two pages in landscape or on A5.** All 49 picks gave 16 pages. README.md
+   speaks only of A4 and Letter, and doesn't say that they have to be upright.
+
+### What I tried
+
+All of it was on the built page in Chromium. I tried no other browser, and no real phone or printer.
+
+- Serving from a subfolder and from an address that isn't secure, with both Copy buttons pasted back.
+- Links straight to an entry, bad addresses, Forward, reloading an entry, and opening and closing 70
+  entries, which is more than the browser's history holds. At a script's pace of 70 ms a press, Close
+  sometimes ended on Sheets instead of the catalog. I didn't find why, and at 400 ms it never did.
+- The drawing of every set of picks on every machine, for numbers and pins that are missing, cut off
+  or overlapping. Each card's pin at six screen sizes, each machine's numbers against its parts
+  list, and an entry's slider, "Whole machine" and zoom.
+- All 49 picks ticked Soiled, printed on Letter with 24 bags and access levels, from a desktop and a
+  phone. Each gave eight pages. Also printing with larger text, with a toast showing, and the catalog.
+- Holding Enter on × and New audit, double clicks on Close, and a double tap on an × that lay just
+  where "Drop both" appears. None lost a finding, or a pick that she hadn't dropped.
+- Every machine "Not here" and then one brought back, searching by an input method, and typing with
+  the plan open on a processor slowed four times. Keys took under a quarter of a second, but going
+  from no cards back to all 49 took 1.4 s.
