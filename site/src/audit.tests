@@ -289,3 +289,43 @@ test "setting them all in a tab that's behind goes by the machines that the newe
   expect saved_in(tab).kitchen().setting_of("fryer") == :absent
   expect saved_in(tab).kitchen().setting_of("hood") == :here(:isolated)
 }
+
+const notes = `{"site":"Cafe","notes":["a week of notes"]}`
+
+test "another page's data isn't taken for an audit, and outlasts all that she does" {
+  set_time_limit(5m)
+  other = each(notes, "[1,2]", `{}`, `{"picks":["ice-baffle"]}`, "not json")
+  is_there_first = each(true, false)
+  tab = open_blank_tab()
+  if is_there_first { tab.store(:local, "audit", other) }
+  tab.visit("/")
+  expect tab.count(css(".setting :checked ~ .sr-only"), showing: ": In service") == 8
+  expect tab.is_visible("13 spots within reach") and not tab.is_visible(notice)
+  if is_there_first { expect tab.stored(:local, "audit") == other }
+
+  tab.click("Pick Behind the bin baffle")
+  if not is_there_first { tab.store(:local, "audit", other) }
+  expect tab.stored(:local, "audit") == other
+  tab.reload()
+  expect tab.attribute("Pick Behind the bin baffle", "aria-pressed") == "true"
+  expect tab.stored(:local, "audit") == other
+
+  open_sheets(tab)
+  tab.click("New audit")
+  tab.click("Clear them")
+  expect tab.is_visible("No spots picked yet") and tab.stored(:local, "audit") == other
+}
+
+test "an earlier version's audit opens with its access, and is gone after her next change" {
+  set_time_limit(120s)
+  tab = open_blank_tab()
+  bag = json.encode(Kit { tools: Tool.all.list(), access: :off })
+  list = `"picks":["slicer-guard"],"findings":{"slicer-guard":"soiled"}`
+  tab.store(:local, "audit", `{"kit":` + bag + `,` + list + `}`)
+  tab.visit("/")
+  expect tab.is_visible("32 spots within reach")
+  tab.click("Pick Behind the bin baffle")
+  tab.reload()
+  open_sheets(tab)
+  expect tab.is_checked("Soiled: Behind the blade guard") and tab.stored(:local, "audit") is none
+}
