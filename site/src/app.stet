@@ -33,7 +33,7 @@ claim never uses Storage.set except [
   audit.record,
   audit.start_over,
   audit.start_follow_up,
-  audit.forget_earlier,
+  audit.delete_earlier,
 ]
 
 // Invented wording never reaches the clipboard without a first line that says so.

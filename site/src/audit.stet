@@ -65,6 +65,13 @@ fn follow_up_to(last: Saved) -> Saved {
   }
 }
 
+data Bagged { kit: Kit }
+Bagged is Json
+
+fn is_audit(text: Str) -> Bool {
+  json.try_decode<Saved>(text) is not none and json.try_decode<Bagged>(text) is not none
+}
+
 // Only `:unsent` outlasts a killed browser. Earlier versions of the page saved in `:local`, and an
 // audit from there stands in until her next change is saved.
 live earlier = storage.slot("audit", new_audit(Tool.all))
@@ -76,6 +83,15 @@ live has_newer = @store.is_unreadable or (@store.found is not none and not @stor
 // Left there, the earlier audit would come back in another kitchen if the save were ever damaged.
 task forget_earlier {
   run while @has_earlier and @has_newer
+
+  delete_earlier()
+}
+
+fn delete_earlier() {
+  // Every page on this host shares `:local`, so only an audit that has just been seen there may go.
+  claim before Storage.set(area, key, _) {
+    last Storage.get(area, key) returned some(text) and is_audit(text)
+  }
 
   _ = Storage.set(:local, "audit", none)
 }

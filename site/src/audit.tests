@@ -329,3 +329,93 @@ test "an earlier version's audit opens with its access, and is gone after her ne
   open_sheets(tab)
   expect tab.is_checked("Soiled: Behind the blade guard") and tab.stored(:local, "audit") is none
 }
+
+table Bag  | member: Str {
+  whole    | `"kit":{"tools":["stool"],"access":"isolated"}`
+  empty    | `"kit":{"tools":[],"access":"isolated"}`
+  missing  | `"site":"Cafe"`
+  null     | `"kit":null`
+  word     | `"kit":"first aid"`
+  toolless | `"kit":{"access":"isolated"}`
+  unknown  | `"kit":{"tools":["saw"],"access":"isolated"}`
+  partial  | `"kit":{"tools":["stool"]}`
+}
+
+table Rest | members: Str {
+  nothing  | ""
+  picks    | `,"picks":["hood-cup"]`
+  notes    | `,"notes":["a week of notes"]`
+  damaged  | `,"picks":7`
+}
+
+type Shape = record | in_a_list | cut_short
+
+// Something that's kept where earlier versions saved.
+data Kept { bag: Bag, rest: Rest, shape: Shape }
+
+fn Kept.text(self) -> Text {
+  record = `{` + @bag.member + @rest.members + `}`
+  match @shape {
+    :record => record
+    :in_a_list => "[{record}]"
+    :cut_short => record[..record.size - 1]
+  }
+}
+
+fn Kept.is_audit(self) -> Bool {
+  @bag is :whole | :empty and @rest != :damaged and @shape == :record
+}
+
+fn all_kept() -> List<Kept> {
+  Bag.all.flat_map(bag => Rest.all.flat_map(rest => Shape.all.map(shape => Kept {
+    bag,
+    rest,
+    shape,
+  })))
+}
+
+test "what's where earlier versions saved is used, and later deleted, just if it's an audit" {
+  set_time_limit(5m)
+  tab = open_tab("/?screen=sheets")
+  for kept in all_kept() {
+    tab.store(:unsent, "audit", none)
+    tab.store(:local, "audit", kept.text())
+    is_used = kept.is_audit() and kept.rest == :picks
+    expect tab.is_visible("Sheets 1 spot") == is_used and not tab.is_visible(notice)
+
+    tab.store(:unsent, "audit", json.encode(Saved {}))
+    expect tab.stored(:local, "audit") == if kept.is_audit() { none } else { kept.text() }
+  }
+}
+
+type Step =
+  | other_page_saves(Kept, is_heard: Bool)
+  | she_presses_pick
+  | other_tab_saves
+  | she_reloads
+  | newer_save_is_lost
+
+test "whenever another page saves, heard or not, its data stays as it left it" (steps: [Step; 6]) {
+  set_time_limit(5m)
+  tab = open_with_earlier_save()
+  tab.visit("/?screen=sheets&spot=hood-cup")
+  var theirs: Text? = none
+  for step in steps {
+    match step {
+      :other_page_saves(kept, is_heard) => {
+        tab.store(:local, "audit", kept.text(), is_heard: is_heard)
+        theirs = if kept.is_audit() { none } else { kept.text() }
+      }
+      :she_presses_pick => tab.click(css("dialog .pick"))
+      :other_tab_saves => tab.store(:unsent, "audit", json.encode(with_finding(:soiled)))
+      :she_reloads => tab.reload()
+      :newer_save_is_lost => tab.store(:unsent, "audit", none)
+    }
+
+    if theirs is some(text) {
+      expect tab.stored(:local, "audit") == text and tab.stored_keys(:local) == ["audit"]
+    }
+
+    expect not tab.is_visible(notice)
+  }
+}
