@@ -52,6 +52,7 @@ These must always hold:
 - A follow-up's picks are exactly the earlier picks that weren't Clean.
 - No finding from the earlier visit reaches the follow-up's sheets or report.
 - Nothing is cleared unless you say yes.
+- The page never changes or deletes saved data that isn't an audit of its own.
 
 **This kitchen.** Each machine is "Not here", "In service", "Switched off" or "Locked out", and
 everything about it follows its own setting. Every spot and part of one that's not here is out of
@@ -99,10 +100,14 @@ and the other filters start afresh at a reload.
   may put one out of reach or the total over your minutes. Sheets then shows that.
 - A follow-up starts from the newest save, even if that no longer has a Soiled pick. A box that you
   tick afterward is a finding of the follow-up, even in a tab that had missed its start.
-- If the save can't be read, the audit starts empty, and a notice on every screen says so until you
-  dismiss it or a change of yours is saved. It isn't printed. Dismissing it saves nothing, so a
-  reload before any change shows it again.
-- An audit that an earlier version saved is forgotten once there's a newer save, even a damaged one.
+- If this version's save can't be read, the audit starts empty, and a notice on every screen says so
+  until you dismiss it or a change of yours is saved. It isn't printed. Dismissing it saves nothing,
+  so a reload before any change shows it again.
+- Earlier versions saved under the name "audit", which any page on the same host may use. What's
+  there is an earlier audit only if it can be read as one and has a bag, with its tools and access.
+  Anything else is ignored, raises no notice, and is never changed or deleted. **Data that looks just
+  like an earlier audit is taken for one.**
+- An earlier audit is deleted once there's a newer save, even a damaged one.
 
 **On a phone,** the access and the number of tools packed are beside the tally, and four cards fit on
 a screen of 390 by 844. If the machines that are here differ, the access reads "Mixed access", and if
@@ -152,6 +157,8 @@ saves them is only tested.**
 - **A follow-up has exactly the earlier picks that weren't Clean, and no findings.** It has the same
   bag and the same machines, and each that's here is "In service". (audit.stet, checklist.stet)
 - **A follow-up is offered exactly when a pick is ticked Soiled.** (checklist.stet)
+- **What's under the earlier versions' name is deleted only if it has just been read and taken for an
+  audit.** Telling an audit from other data is only tested. (audit.stet)
 
 These are proved of every control on the page, and rely on Stet's experimental model of pages
 (app.stet):
@@ -190,7 +197,8 @@ These are proved of every control on the page, and rely on Stet's experimental m
   also finds the mark on every page of each screen's printout.
 - **Saving.** site/test/crash.mjs kills Chromium during an audit, and finds it all there afterward.
   Each tool, access level and box, a machine's setting, "Add these picks" and "Follow-up audit" are
-  also pressed in a tab that has missed another's save.
+  also pressed in a tab that has missed another's save. About a hundred texts, more or less like an
+  audit, are put under the earlier versions' name, before and during a visit.
 - That a follow-up takes the boxes away from a pick that's out of reach, in every open tab, and that
   its button works by keyboard and isn't printed.
 - The search, the notice about a damaged save, the drawings, the layout on a phone, and that no bar

@@ -68,21 +68,25 @@ fn follow_up_to(last: Saved) -> Saved {
 data Bagged { kit: Kit }
 Bagged is Json
 
+// Any record can be read as a Saved, whose fields all have defaults. But every version saved a bag.
 fn is_audit(text: Str) -> Bool {
   json.try_decode<Saved>(text) is not none and json.try_decode<Bagged>(text) is not none
 }
 
+fn read_earlier(text: Str) -> Saved? {
+  if is_audit(text) { json.try_decode<Saved>(text) } else { none }
+}
+
 // Only `:unsent` outlasts a killed browser. Earlier versions of the page saved in `:local`, and an
 // audit from there stands in until her next change is saved.
-live earlier = storage.slot("audit", new_audit(Tool.all))
+live earlier = storage.slot("audit", new_audit(Tool.all), from_text: read_earlier)
 live store = storage.slot("audit", @earlier.value, area: :unsent)
 
-live has_earlier = @earlier.found is not none or @earlier.is_unreadable
 live has_newer = @store.is_unreadable or (@store.found is not none and not @store.has_failed)
 
 // Left there, the earlier audit would come back in another kitchen if the save were ever damaged.
 task forget_earlier {
-  run while @has_earlier and @has_newer
+  run while @earlier.found is not none and @has_newer
 
   delete_earlier()
 }
@@ -93,18 +97,19 @@ fn delete_earlier() {
     last Storage.get(area, key) returned some(text) and is_audit(text)
   }
 
-  _ = Storage.set(:local, "audit", none)
+  if Storage.get(:local, "audit") is some(text) and is_audit(text) {
+    _ = Storage.set(:local, "audit", none)
+  }
 }
 
 var is_dismissed = false
-live is_unreadable = if @has_newer { @store.is_unreadable } else { @earlier.is_unreadable }
-pub live shows_unreadable = @is_unreadable and not @is_dismissed
+pub live shows_unreadable = @store.is_unreadable and not @is_dismissed
 
 pub fn dismiss_unreadable() { @is_dismissed = true }
 
 // If a later save is damaged too, she's told again.
 task forget_dismissal {
-  run while not @is_unreadable
+  run while not @store.is_unreadable
 
   @is_dismissed = false
 }

@@ -1,4 +1,5 @@
-import test_tabs { BrowserTab, TabStorageArea, css, open_blank_tab, open_tab, role }
+import random
+import test_tabs { BrowserTab, css, open_blank_tab, open_tab, role }
 import ./helpers { choose, open_sheets, open_with_save, set_machine, sheets_for, titles }
 
 with test_tabs
@@ -183,30 +184,27 @@ test "she's told that her save couldn't be read, until a change of hers is saved
   expect not tab.is_visible(notice) and tab.is_visible("Sheets 1 spot")
 }
 
-// `:local` is where earlier versions of the page saved.
-fn open_with_damage(address: Str, area: TabStorageArea, save: Str = "not json") -> BrowserTab {
-  if area == :unsent { return open_with_save(address, save) }
-  tab = open_blank_tab()
-  tab.store(area, "audit", save)
-  tab.visit(address)
-  tab
-}
-
-test "any save that can't be read gets the notice, and is left as it was" {
+test "a save that can't be read is left as it was, and gets the notice if it's this version's" {
   set_time_limit(120s)
-  area = each(TabStorageArea.unsent, :local)
   save = each("", "null", `{"picks":7}`, `{"kit":{"tools":["saw"],"access":"isolated"}}`)
-  tab = open_with_damage("/?screen=sheets", area, save: save)
+  tab = open_with_save("/?screen=sheets", save)
   expect tab.is_visible(notice) and tab.is_visible("No spots picked yet")
   tab.click("Dismiss")
-  expect tab.stored(area, "audit") == save
+  expect tab.stored(:unsent, "audit") == save
+
+  // `:local` is where earlier versions of the page saved.
+  other = open_blank_tab(browser: "other")
+  other.store(:local, "audit", save)
+  other.visit("/?screen=sheets")
+  expect not other.is_visible(notice) and other.is_visible("No spots picked yet")
+  expect other.stored(:local, "audit") == save
 }
 
 test "every screen shows the notice once, where she can dismiss it, and doesn't print it" {
   set_time_limit(5m)
   (address, screen) =
     each(("/", "main"), ("/?screen=sheets", "main"), ("/?spot=hood-top", "dialog"))
-  tab = open_with_damage(address, :unsent)
+  tab = open_with_save(address, "not json")
   expect tab.has_text(css(screen), notice) and tab.count(css("p", text: notice)) == 1
   tab.set_printing(true)
   expect not tab.is_visible(notice)
@@ -220,7 +218,7 @@ test "every screen shows the notice once, where she can dismiss it, and doesn't 
 
 test "the notice outlasts all but a saved change, and then doesn't come back" {
   set_time_limit(120s)
-  tab = open_with_damage("/?spot=hood-top", each(TabStorageArea.unsent, :local))
+  tab = open_with_save("/?spot=hood-top", "not json")
   tab.click("Close")
   choose(tab, "Dust")
   tab.set_storage_full(true)
@@ -238,7 +236,7 @@ test "the notice outlasts all but a saved change, and then doesn't come back" {
 }
 
 test "dismissing one notice doesn't hide the next" {
-  tab = open_with_damage("/", :unsent)
+  tab = open_with_save("/", "not json")
   tab.click("Dismiss")
   tab.click("Pick On top of the hood")
   tab.store(:unsent, "audit", "damaged again")
@@ -389,22 +387,29 @@ test "what's where earlier versions saved is used, and later deleted, just if it
 }
 
 type Step =
-  | other_page_saves(Kept, is_heard: Bool)
+  | other_page_saves
+  | earlier_version_saves
   | she_presses_pick
   | other_tab_saves
   | she_reloads
   | newer_save_is_lost
 
-test "whenever another page saves, heard or not, its data stays as it left it" (steps: [Step; 6]) {
+// This is one long walk, since opening a tab for each of many short ones is slow.
+test "whenever another page saves, heard or not, its data stays as it left it" {
   set_time_limit(5m)
-  tab = open_with_earlier_save()
-  tab.visit("/?screen=sheets&spot=hood-cup")
-  var theirs: Text? = none
-  for step in steps {
-    match step {
-      :other_page_saves(kept, is_heard) => {
-        tab.store(:local, "audit", kept.text(), is_heard: is_heard)
-        theirs = if kept.is_audit() { none } else { kept.text() }
+  audits = all_kept().filter(kept => kept.is_audit())
+  others = all_kept().filter(kept => not kept.is_audit())
+  tab = open_tab("/?screen=sheets&spot=hood-cup")
+  var rng = random.new(1), theirs: Text? = none
+  for _ in 0..300 {
+    match Step.all[rng.below(Step.all.size)] {
+      :other_page_saves => {
+        theirs = others[rng.below(others.size)].text()
+        tab.store(:local, "audit", theirs, is_heard: rng.below(2) == 0)
+      }
+      :earlier_version_saves => {
+        theirs = none
+        tab.store(:local, "audit", audits[rng.below(audits.size)].text())
       }
       :she_presses_pick => tab.click(css("dialog .pick"))
       :other_tab_saves => tab.store(:unsent, "audit", json.encode(with_finding(:soiled)))
@@ -418,4 +423,11 @@ test "whenever another page saves, heard or not, its data stays as it left it" (
 
     expect not tab.is_visible(notice)
   }
+}
+
+test "data that replaced an earlier audit, unheard by this tab, isn't deleted in its place" {
+  tab = open_with_earlier_save()
+  tab.store(:local, "audit", notes, is_heard: false)
+  tab.click("Clean: Inside the grease cup")
+  expect tab.stored(:local, "audit") == notes and tab.is_checked("Soiled: On top of the hood")
 }
