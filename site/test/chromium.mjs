@@ -70,6 +70,29 @@ export async function waitFor(tab, selector) {
   assert.fail(`${selector} never appeared`);
 }
 
+export async function click(tab, selector) {
+  await waitFor(tab, selector);
+  await run(tab, (it) => document.querySelector(it).click(), selector);
+}
+
+// Waits until nothing has moved for longer than an entry pauses between two parts.
+export async function waitUntilStill(tab) {
+  // A button spins for as long as its question is open.
+  const isMoving = () =>
+    document.getAnimations().some((it) => it.effect.getComputedTiming().endTime < Infinity);
+  for (let tries = 0, stillFor = 0; stillFor < 5; tries++) {
+    assert(tries < 600, "the page never stopped moving");
+    await sleep(100);
+    stillFor = (await run(tab, isMoving)) ? 0 : stillFor + 1;
+  }
+}
+
+// Loads an address such as "?screen=sheets" afresh.
+export async function load(tab, address) {
+  await run(tab, (it) => (document.querySelector("nav").remove(), location.assign(it)), address);
+  await waitFor(tab, "nav");
+}
+
 // Opens the page in a new Chromium, takes the steps, and then ends that Chromium with the signal.
 async function visit(url, profile, steps, signal = "SIGTERM") {
   const flags = ["--headless", "--remote-debugging-pipe", "--disable-background-networking"];

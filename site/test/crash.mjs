@@ -3,12 +3,7 @@
 // there when it starts again. A page test can't, since it has no way to kill its browser.
 import assert from "node:assert/strict";
 import { setTimeout as sleep } from "node:timers/promises";
-import { run, waitFor, withSite } from "./chromium.mjs";
-
-async function click(tab, selector) {
-  await waitFor(tab, selector);
-  await run(tab, (it) => document.querySelector(it).click(), selector);
-}
+import { click, run, waitFor, withSite } from "./chromium.mjs";
 
 async function readSheets(tab) {
   await waitFor(tab, ".boxes :checked");

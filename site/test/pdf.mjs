@@ -1,4 +1,5 @@
-// Reads the pages of a PDF that Chromium has made, for the scripts in this folder.
+// Reads and compares the PDFs that Chromium makes, for the scripts in this folder.
+import { createHash } from "node:crypto";
 import { inflateSync } from "node:zlib";
 
 function streamOf(object) {
@@ -41,4 +42,12 @@ export function readPages(base64) {
       links: links.map((number) => objects.get(number).match(/\/URI \((.*?)\)/)[1]),
     };
   });
+}
+
+// Prints the page, and returns a hash that's the same only if every stroke and letter is. Comparing
+// the text wouldn't do, since a PDF has it even where it's covered or too faint to see.
+export async function printout(tab) {
+  const { data } = await tab("Page.printToPDF", { generateTaggedPDF: false });
+  const undated = Buffer.from(data, "base64").toString("latin1").replace(/Date \(D:.*?\)/g, "");
+  return createHash("sha256").update(undated).digest("hex");
 }

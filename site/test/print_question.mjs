@@ -1,0 +1,47 @@
+#!/usr/bin/env node
+// Prints with a question open, and checks that the printout is the one that she'd get without it.
+import assert from "node:assert/strict";
+import { click, load, run, waitFor, waitUntilStill, withSite } from "./chromium.mjs";
+import { makeLunchAudit } from "./lunch.mjs";
+import { printout } from "./pdf.mjs";
+
+const question = "[role=alertdialog]";
+
+// The question has to be waiting afterward, with the focus still on Cancel.
+async function printAndCancel(tab) {
+  await waitUntilStill(tab);
+  const asking = await printout(tab);
+  await waitUntilStill(tab);
+  assert(await run(tab, (it) => document.querySelector(it).checkVisibility(), question));
+  assert.equal(await run(tab, () => document.activeElement.textContent), "Cancel");
+  await click(tab, `${question} :focus`);
+  await waitFor(tab, `body:not(:has(${question}))`);
+  await waitUntilStill(tab);
+  assert.equal(asking, await printout(tab));
+}
+
+async function printLunchQuestions(tab) {
+  const askers = [
+    ["?screen=sheets", ".toolbar button:nth-of-type(1)"],
+    ["?screen=sheets", ".toolbar button:nth-of-type(2)"],
+    ["?screen=sheets", "[aria-label='Drop Behind the bin baffle']"],
+    ["?screen=sheets&spot=ice-baffle", "dialog .pick"],
+  ];
+  for (const [address, button] of askers) {
+    console.log(`Printing ${address} after ${button}`);
+    await load(tab, address);
+    await click(tab, button);
+    await waitFor(tab, question);
+    await printAndCancel(tab);
+    const count = (selector) => document.querySelectorAll(selector).length;
+    assert.equal(await run(tab, count, ".inspection"), 4);
+    assert.equal(await run(tab, count, ".boxes :checked"), 3);
+  }
+}
+
+await withSite((visit) =>
+  visit(async (tab) => {
+    await makeLunchAudit(tab);
+    await printLunchQuestions(tab);
+  }),
+);
