@@ -1,6 +1,7 @@
 #!/usr/bin/env node
 // Prints with a question open, and checks that the printout is the one that she'd get without it.
 import assert from "node:assert/strict";
+import { setTimeout as sleep } from "node:timers/promises";
 import { click, load, run, waitFor, waitUntilStill, withSite } from "./chromium.mjs";
 import { makeLunchAudit } from "./lunch.mjs";
 import { printout } from "./pdf.mjs";
@@ -39,9 +40,44 @@ async function printLunchQuestions(tab) {
   }
 }
 
+// Presses a button of the screen's nth kind, and returns that kind, or null if there are no more.
+function pressKindOfButton(nth) {
+  const buttons = [...(document.querySelector(":modal") ?? document).querySelectorAll("button")];
+  const kinds = Map.groupBy(
+    buttons.filter((button) => button.checkVisibility()),
+    (button) => `${button.className} ${button.textContent}`,
+  );
+  const [kind, [button]] = [...kinds][nth] ?? [null, []];
+  button?.scrollIntoView({ block: "center" });
+  button?.click();
+  return kind;
+}
+
+// This finds the questions by pressing buttons, so it also meets any that's added later.
+async function printEveryQuestion(tab) {
+  let questions = 0;
+  for (const address of ["?", "?screen=sheets", "?spot=ice-baffle"]) {
+    for (let at = 0; ; at++) {
+      await load(tab, address);
+      const kind = await run(tab, pressKindOfButton, at);
+      if (kind === null) break;
+      await sleep(200);
+      if (!(await run(tab, (it) => document.querySelector(it) !== null, question))) continue;
+      console.log(`Printing ${address} after ${kind}`);
+      await printAndCancel(tab);
+      questions++;
+    }
+  }
+  assert(questions >= 5);
+}
+
 await withSite((visit) =>
   visit(async (tab) => {
     await makeLunchAudit(tab);
     await printLunchQuestions(tab);
+
+    const phone = { width: 390, height: 844, deviceScaleFactor: 1, mobile: true };
+    await tab("Emulation.setDeviceMetricsOverride", phone);
+    await printEveryQuestion(tab);
   }),
 );
