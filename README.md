@@ -53,6 +53,7 @@ These must always hold:
 - No finding from the earlier visit reaches the follow-up's sheets or report.
 - Nothing is cleared unless you say yes.
 - The page never changes or deletes saved data that isn't an audit of its own.
+- What you print doesn't depend on an open question. That isn't printed, and still waits afterward.
 
 **This kitchen.** Each machine is "Not here", "In service", "Switched off" or "Locked out", and
 everything about it follows its own setting. Every spot and part of one that's not here is out of
@@ -194,7 +195,8 @@ These are proved of every control on the page, and rely on Stet's experimental m
   spots.
 - **Printing.** site/test/print.mjs prints to A4 and Letter in Chromium, with one pick on each
   machine and then with all of them, and finds each machine alone on one page, with its risks. It
-  also finds the mark on every page of each screen's printout.
+  also finds the mark on every page of each screen's printout. print_question.mjs prints with each
+  question open, and again without it, and finds the two PDFs the same.
 - **Saving.** site/test/crash.mjs kills Chromium during an audit, and finds it all there afterward.
   Each tool, access level and box, a machine's setting, "Add these picks" and "Follow-up audit" are
   also pressed in a tab that has missed another's save. About a hundred texts, more or less like an

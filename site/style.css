@@ -30,7 +30,9 @@
 /* This keeps the keyboard's focus clear of the masthead. */
 :root { scroll-padding-top: 4.5rem }
 
-:root:has(:modal) { overflow: hidden }
+@media screen {
+  :root:has(:modal) { overflow: hidden }
+}
 
 h1, h2, h3 { margin: 0; font-family: var(--font-heading); font-weight: 700; letter-spacing: 0 }
 p { margin: 0 }

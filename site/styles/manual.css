@@ -28,6 +28,10 @@
 
 @media print {
   .screen-only { display: none !important }
+
+  /* The look prints an open dialog in place of the page, which suits an entry but not a question. */
+  dialog[role="alertdialog"] { display: none !important }
+
   html:root { --background: white; --paper: white }
 }
 
