@@ -1,6 +1,7 @@
 #!/usr/bin/env node
 // Prints while the drawings are moving, and checks that the printout is the one that she'd get later.
 import assert from "node:assert/strict";
+import { setTimeout as sleep } from "node:timers/promises";
 import { click, load, run, waitFor, waitUntilStill, withSite } from "./chromium.mjs";
 import { makeLunchAudit } from "./lunch.mjs";
 import { printout } from "./pdf.mjs";
@@ -38,9 +39,49 @@ async function printSheetsAndRingGuard(tab) {
   assert.equal(await printNowAndLater(tab, "dialog .figure"), "1 2");
 }
 
+// Every kind of press that changes a drawing or opens something. Each follows on from the last.
+const presses = {
+  "?": [
+    ".lineup .facet:nth-child(3) input",
+    ".facet:nth-of-type(3) [name=access]",
+    "aside [type=checkbox]",
+    ".facet:nth-of-type(1) [name=access]",
+    ".drawer-button",
+  ],
+  "?screen=sheets": [
+    "a[href*=ice-baffle]",
+    "dialog [role=switch]",
+    "dialog [role=switch]",
+    "[aria-label='Zoom in']",
+    "[aria-label='Zoom out']",
+    "dialog summary",
+    "[aria-label=Close]",
+    "[aria-label='Soiled: Behind the bin baffle']",
+    "[aria-label='Drop Behind the bin baffle']",
+    "nav a:first-child",
+  ],
+};
+
+async function printAfterEveryPress(tab) {
+  const differing = [];
+  for (const [address, controls] of Object.entries(presses)) {
+    await load(tab, address);
+    await waitUntilStill(tab);
+    for (const control of controls) {
+      await click(tab, control);
+      await sleep(50);
+      const now = await printout(tab);
+      await waitUntilStill(tab);
+      if (now !== (await printout(tab))) differing.push(control);
+    }
+  }
+  assert.deepEqual(differing, []);
+}
+
 await withSite((visit) =>
   visit(async (tab) => {
     await makeLunchAudit(tab);
     await printSheetsAndRingGuard(tab);
+    await printAfterEveryPress(tab);
   }),
 );
