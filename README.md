@@ -53,7 +53,7 @@ These must always hold:
 - No finding from the earlier visit reaches the follow-up's sheets or report.
 - Nothing is cleared unless you say yes.
 - The page never changes or deletes saved data that isn't an audit of its own.
-- What you print doesn't depend on an open question. That isn't printed, and still waits afterward.
+- What you print doesn't depend on an open question, or on how soon you print.
 
 **This kitchen.** Each machine is "Not here", "In service", "Switched off" or "Locked out", and
 everything about it follows its own setting. Every spot and part of one that's not here is out of
@@ -83,7 +83,9 @@ here" stays so, and all the others start "In service", as its question says.
 **Copying and printing.** Copy wording and Copy report begin with the line "Illustrative wording.
 Check it against what you saw." The draft on the screen shows it once too. Every printed page has a
 mark in its bottom margin. Where a browser doesn't print that margin, the catalog, an entry and each
-sheet still have one at the top.
+sheet still have one at the top. An open question isn't printed, and is still waiting afterward. A
+drawing is printed as it will be once it has stopped moving, which in an entry is where you left the
+slider if you've moved it.
 
 **The search.** A spot matches when each word that you type begins a word of its text. A word is a
 run of letters and digits, case and accents don't matter, and a search with no words matches every
@@ -196,7 +198,8 @@ These are proved of every control on the page, and rely on Stet's experimental m
 - **Printing.** site/test/print.mjs prints to A4 and Letter in Chromium, with one pick on each
   machine and then with all of them, and finds each machine alone on one page, with its risks. It
   also finds the mark on every page of each screen's printout. print_question.mjs prints with each
-  question open, and again without it, and finds the two PDFs the same.
+  question open, and again without it, and finds the two PDFs the same. print_early.mjs does
+  likewise just after each kind of press that changes a drawing, and again once all is still.
 - **Saving.** site/test/crash.mjs kills Chromium during an audit, and finds it all there afterward.
   Each tool, access level and box, a machine's setting, "Add these picks" and "Follow-up audit" are
   also pressed in a tab that has missed another's save. About a hundred texts, more or less like an

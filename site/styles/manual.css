@@ -26,8 +26,15 @@
   border-left: 3px solid var(--yellow);
 }
 
+@media screen {
+  .print-only { display: none !important }
+}
+
 @media print {
   .screen-only { display: none !important }
+
+  /* However soon she prints, everything is where it will come to rest. */
+  *, ::before, ::after, ::backdrop { transition: none !important; animation: none !important }
 
   /* The look prints an open dialog in place of the page, which suits an entry but not a question. */
   dialog[role="alertdialog"] { display: none !important }

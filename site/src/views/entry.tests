@@ -96,3 +96,19 @@ test "an entry gives its spot's risk" {
   tab.visit("/?spot=slicer-slot")
   expect tab.texts(css(".verdict .risk")) == ["Low risk"]
 }
+
+test "an entry prints as it will end up, while on the screen its parts come off one by one" {
+  set_time_limit(120s)
+  tab = open_tab("/?spot=slicer-ring")
+  wait(700ms)
+  tab.set_printing(true)
+  expect balloons(tab) == "1 2 3 4 5" and tab.is_visible(css("dialog use[data-soil]"))
+  tab.set_printing(false)
+  expect balloons(tab) == "1 2" and not tab.is_visible(css("dialog use[data-soil]"))
+  wait(300ms)
+  expect balloons(tab) == "1 2 3"
+
+  tab.type("Parts off", "2")
+  tab.set_printing(true)
+  expect balloons(tab) == "1 2" and not tab.is_visible(css("dialog use[data-soil]"))
+}

@@ -10,9 +10,7 @@ pub view Exploded(machine: Machine, spot: Spot) {
 
   live way = machine.way_to(spot)
   live all_off = if @shows_all { machine.all_parts() } else { @way }
-  live off = @all_off.first_items(@parts_off).list()
-  live is_bare = @way.all(part => @off.has(part))
-  live pose = Pose { off: @off, lit: @way, soiled: if @is_bare { [spot] } else { [] } }
+  live is_coming_apart = @is_playing and @parts_off < @way.size
 
   task play {
     run while @is_playing
@@ -26,19 +24,25 @@ pub view Exploded(machine: Machine, spot: Spot) {
 
   fn take_off(count: Int) { (@is_playing, @parts_off) = (false, count) }
 
-  drawn = plate_of(machine.id)
-
   <figure>
     <Zoomable label="Drawing" most={4.0}>
-      <Figure
-        drawn={drawn}
-        pose={@pose}
-        frame={drawn.frame(@all_off)}
-        label="{machine.name}, with {@off.size.with_noun("part", "parts")} off"
-      >
-        <Balloons drawn={drawn} off={@off}/>
-        <Pin machine={machine} spot={spot} off={@off}/>
-      </Figure>
+      <Drawing
+        class.screen-only={@is_coming_apart}
+        machine={machine}
+        spot={spot}
+        all_off={@all_off}
+        parts_off={@parts_off}
+      />
+      // A printout can't wait for the rest of the parts.
+      if @is_coming_apart {
+        <Drawing
+          class="print-only"
+          machine={machine}
+          spot={spot}
+          all_off={@way}
+          parts_off={@way.size}
+        />
+      }
     </Zoomable>
     <div class="controls screen-only">
       <label class="slider">
@@ -69,4 +73,22 @@ pub view Exploded(machine: Machine, spot: Spot) {
       "Illustrative, and not to scale. Tinted parts are in the way, and the pin marks the spot."
     </figcaption>
   </figure>
+}
+
+// The machine with the first few of `all_off` taken off, in a frame that has room for them all.
+view Drawing(machine: Machine, spot: Spot, all_off: [Size], parts_off: Int, ...svg) {
+  (drawn, way) = (plate_of(machine.id), machine.way_to(spot))
+  off = all_off.first_items(parts_off).list()
+  is_bare = way.all(part => off.has(part))
+
+  <Figure
+    drawn={drawn}
+    pose={Pose { off, lit: way, soiled: if is_bare { [spot] } else { [] } }}
+    frame={drawn.frame(all_off)}
+    label="{machine.name}, with {off.size.with_noun("part", "parts")} off"
+    ...
+  >
+    <Balloons drawn={drawn} off={off}/>
+    <Pin machine={machine} spot={spot} off={off}/>
+  </Figure>
 }

@@ -36,12 +36,13 @@ pub data Pose {
   soiled: List<Spot> = [],
 }
 
-pub view Figure(drawn: Plate, pose: Pose, frame: Frame, label: Str, children: view()) {
+pub view Figure(drawn: Plate, pose: Pose, frame: Frame, label: Str, children: view(), ...svg) {
   <svg
     class="figure"
     role="img"
     aria-label={label}
     viewBox="{frame.left} {frame.top} {frame.width} {frame.height}"
+    ...
   >
     for at, piece in drawn.pieces key at {
       soil = pose.soiled.first_where(spot => piece.spot == spot.id)?.soil
