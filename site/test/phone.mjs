@@ -4,8 +4,23 @@ import assert from "node:assert/strict";
 import { click, load, run, waitFor, withSite } from "./chromium.mjs";
 import { makeLunchAudit } from "./lunch.mjs";
 
-async function usePhone(tab, [width, height, textSize]) {
-  await tab("Emulation.setDeviceMetricsOverride", { width, height, deviceScaleFactor: 1, mobile: true });
+// Each is a width, a height and the size of the browser's text.
+const phones = [
+  [320, 568, 16],
+  [360, 800, 20],
+  [360, 800, 24],
+  [390, 844, 24],
+];
+
+const widths = [360, 375, 390, 412, 440, 480, 540, 600, 720, 850, 1000, 1260];
+const allSizes = [
+  ...[320, 340].map((width) => [width, 568, 16]),
+  ...[16, 18, 20, 24].flatMap((textSize) => widths.map((width) => [width, 700, textSize])),
+];
+
+async function useSize(tab, [width, height, textSize]) {
+  const metrics = { width, height, deviceScaleFactor: 1, mobile: true };
+  await tab("Emulation.setDeviceMetricsOverride", metrics);
   await tab("Page.setFontSizes", { fontSizes: { standard: textSize } });
   const rootSize = () => getComputedStyle(document.documentElement).fontSize;
   assert.equal(await run(tab, rootSize), `${textSize}px`);
@@ -13,10 +28,10 @@ async function usePhone(tab, [width, height, textSize]) {
 
 // This runs in the page.
 function findMisfits(width) {
-  const misfits = [];
-  if (document.documentElement.scrollWidth > width) misfits.push("the page scrolls sideways");
-  for (const dialog of document.querySelectorAll("dialog")) {
-    if (dialog.scrollWidth > dialog.clientWidth) misfits.push("a dialog scrolls sideways");
+  const misfits = new Set();
+  if (document.documentElement.scrollWidth > width) misfits.add("the page is too wide");
+  for (const box of document.querySelectorAll("dialog, .spot-card, .planner, .teardown")) {
+    if (box.scrollWidth > box.clientWidth) misfits.add(`what's in .${box.className} is too wide`);
   }
 
   const bar = document.querySelector(".masthead").getBoundingClientRect();
@@ -25,32 +40,70 @@ function findMisfits(width) {
     words.selectNode(item);
     const { left, right, top, bottom } = words.getBoundingClientRect();
     const isInside = left >= 0 && right <= width && top >= bar.top && bottom <= bar.bottom;
-    if (!isInside) misfits.push(`"${item.textContent}" isn't inside the bar`);
+    if (!isInside) misfits.add(`"${item.textContent}" isn't inside the bar`);
   }
-  return misfits;
+
+  // A control is scrolled to just under the edge of the bar that's over it, and given the focus.
+  const entry = document.querySelector(".entry");
+  const cover = document.querySelector(entry ? ".entry header" : ".masthead");
+  const control = document.querySelector(entry ? ".entry [role=switch]" : ".cover, .boxes input");
+  if (control && !document.querySelector(":modal:not(.entry)")) {
+    const edge = () => cover.getBoundingClientRect().bottom;
+    control.blur();
+    (entry ?? window).scrollBy(0, control.getBoundingClientRect().bottom - edge());
+    control.focus();
+    if (control.getBoundingClientRect().top < edge()) misfits.add("a bar hides the focus");
+  }
+  return [...misfits];
 }
 
-async function checkFit(tab, screen, phones) {
-  const misfits = [];
-  for (const phone of phones) {
-    await usePhone(tab, phone);
-    const found = await run(tab, findMisfits, phone[0]);
-    misfits.push(...found.map((misfit) => `${screen} at ${phone}: ${misfit}`));
+async function checkFit(tab, screen, sizes) {
+  for (const size of sizes) {
+    await useSize(tab, size);
+    for (const misfit of await run(tab, findMisfits, size[0])) {
+      console.log(`${screen} at ${size}: ${misfit}`);
+      process.exitCode = 1;
+    }
   }
-  assert.deepEqual(misfits, []);
 }
-
-const phones = [
-  [320, 568, 16],
-  [360, 800, 20],
-  [360, 800, 24],
-  [390, 844, 24],
-];
 
 async function checkEachScreen(tab) {
   for (const address of ["?", "?screen=sheets", "?spot=ice-baffle"]) {
     await load(tab, address);
-    await checkFit(tab, address, phones);
+    await checkFit(tab, address, [...phones, ...allSizes]);
+  }
+}
+
+async function checkWhatOpens(tab) {
+  await load(tab, "?");
+  await click(tab, ".ruled-out summary");
+  await click(tab, ".plan-button");
+  await waitFor(tab, "#plan-minutes:focus");
+  await tab("Input.insertText", { text: "480" });
+  await waitFor(tab, ".addition");
+  await checkFit(tab, "the plan and the spots ruled out", phones);
+  for (let tile = 2; tile <= 9; tile++) {
+    await click(tab, `.lineup .facet:nth-child(${tile}) input`);
+    await checkFit(tab, `tile ${tile}`, phones);
+  }
+
+  await click(tab, ".drawer-button");
+  await checkFit(tab, "the drawer", phones);
+  await load(tab, "?screen=sheets");
+  await click(tab, ".toolbar button");
+  await checkFit(tab, "a question", phones);
+}
+
+async function checkEveryEntry(tab) {
+  await load(tab, "?screen=sheets");
+  const links = await run(tab, () => [...document.querySelectorAll(".quiet")].map((a) => a.search));
+  assert.equal(links.length, 49);
+  for (const link of links) {
+    await click(tab, `.quiet[href$="${link}"]`);
+    await click(tab, ".entry summary");
+    await checkFit(tab, link, [phones[0], phones[2]]);
+    await click(tab, "[aria-label=Close]");
+    await waitFor(tab, "body:not(:has(.entry))");
   }
 }
 
@@ -58,8 +111,9 @@ async function pickEverySpot(tab) {
   await load(tab, "?");
   await click(tab, ".facet:nth-of-type(3) [name=access]");
   await waitFor(tab, "main:not(:has(.ruled-out))");
-  await run(tab, () => document.querySelectorAll("[aria-pressed=false]").forEach((it) => it.click()));
-  assert.equal(await run(tab, () => document.querySelector("nav small").innerText.trim()), "49 spots");
+  await run(tab, () => {
+    for (const button of document.querySelectorAll(".pick[aria-pressed=false]")) button.click();
+  });
 }
 
 await withSite((visit) =>
@@ -67,7 +121,9 @@ await withSite((visit) =>
     await tab("Emulation.setTouchEmulationEnabled", { enabled: true });
     await makeLunchAudit(tab);
     await checkEachScreen(tab);
+    await checkWhatOpens(tab);
     await pickEverySpot(tab);
     await checkEachScreen(tab);
+    await checkEveryEntry(tab);
   }),
 );
