@@ -89,7 +89,8 @@ export async function waitUntilStill(tab) {
 
 // Loads an address such as "?screen=sheets" afresh.
 export async function load(tab, address) {
-  await run(tab, (it) => (document.querySelector("nav").remove(), location.assign(it)), address);
+  const url = new URL(address, await run(tab, () => location.href));
+  await tab("Page.navigate", { url });
   await waitFor(tab, "nav");
 }
 
