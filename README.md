@@ -114,7 +114,9 @@ and the other filters start afresh at a reload.
 
 **On a phone,** the access and the number of tools packed are beside the tally, and four cards fit on
 a screen of 390 by 844. If the machines that are here differ, the access reads "Mixed access", and if
-none is here, "No machines".
+none is here, "No machines". From 320 wide with the usual 16 px text, and from 360 wide with text up
+to 24 px, the whole title and both links are inside the bar, and no screen scrolls sideways. Only the
+row of machines does, within itself.
 
 ### Proved
 
@@ -204,10 +206,11 @@ These are proved of every control on the page, and rely on Stet's experimental m
   Each tool, access level and box, a machine's setting, "Add these picks" and "Follow-up audit" are
   also pressed in a tab that has missed another's save. About a hundred texts, more or less like an
   audit, are put under the earlier versions' name, before and during a visit.
+- **A phone's layout.** site/test/phone.mjs measures each screen at 14 widths, with text from 16 to 24
+  px, and finds that it fits and that no bar hides the keyboard's focus.
 - That a follow-up takes the boxes away from a pick that's out of reach, in every open tab, and that
   its button works by keyboard and isn't printed.
-- The search, the notice about a damaged save, the drawings, the layout on a phone, and that no bar
-  hides the keyboard's focus.
+- The search, the notice about a damaged save, and the drawings.
 
 Nothing checks that the invented machines are like real ones.
 

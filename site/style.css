@@ -27,8 +27,12 @@
 [data-soil="dust"] { --soil: light-dark(#687080, #b4bccb) }
 [data-soil="pests"] { --soil: light-dark(#6c3cb5, #bd9bff) }
 
-/* This keeps the keyboard's focus clear of the masthead. */
+/* This keeps the keyboard's focus clear of the masthead, which may be taller on a phone. */
 :root { scroll-padding-top: 4.5rem }
+
+@media (max-width: 35rem) {
+  :root { scroll-padding-top: 6.5rem }
+}
 
 @media screen {
   :root:has(:modal) { overflow: hidden }

@@ -34,6 +34,13 @@ function findMisfits(width) {
     if (box.scrollWidth > box.clientWidth) misfits.add(`what's in .${box.className} is too wide`);
   }
 
+  // The row of machines is meant to scroll.
+  for (const box of document.querySelectorAll("body :not(.lineup, svg *)")) {
+    if (box.scrollWidth > box.clientWidth && /auto|scroll/.test(getComputedStyle(box).overflowX)) {
+      misfits.add(`.${box.className} scrolls sideways`);
+    }
+  }
+
   const bar = document.querySelector(".masthead").getBoundingClientRect();
   for (const item of document.querySelectorAll("h1, nav a")) {
     const words = new Range();
@@ -95,12 +102,15 @@ async function checkWhatOpens(tab) {
 }
 
 async function checkEveryEntry(tab) {
-  await load(tab, "?screen=sheets");
-  const links = await run(tab, () => [...document.querySelectorAll(".quiet")].map((a) => a.search));
+  await load(tab, "?");
+  const links = await run(tab, () => [...document.querySelectorAll(".cover")].map((a) => a.search));
   assert.equal(links.length, 49);
   for (const link of links) {
-    await click(tab, `.quiet[href$="${link}"]`);
+    await click(tab, `.cover[href$="${link}"]`);
     await click(tab, ".entry summary");
+
+    // The list behind the entry has been checked, and is slow to lay out.
+    await run(tab, () => (document.querySelector("main").style.display = "none"));
     await checkFit(tab, link, [phones[0], phones[2]]);
     await click(tab, "[aria-label=Close]");
     await waitFor(tab, "body:not(:has(.entry))");
@@ -116,6 +126,17 @@ async function pickEverySpot(tab) {
   });
 }
 
+// The bar is at its tallest with all the spots picked.
+async function checkFourCards(tab) {
+  await load(tab, "?");
+  await useSize(tab, [390, 844, 16]);
+  const boxes = (it) =>
+    [...document.querySelectorAll(it)].map((box) => box.getBoundingClientRect().toJSON());
+  const [bar, ...cards] = await run(tab, boxes, ".masthead, .spot-card");
+  assert.equal(cards.length, 49);
+  for (let at = 3; at < 49; at++) assert(cards[at].bottom - cards[at - 3].top <= 844 - bar.height);
+}
+
 await withSite((visit) =>
   visit(async (tab) => {
     await tab("Emulation.setTouchEmulationEnabled", { enabled: true });
@@ -124,6 +145,7 @@ await withSite((visit) =>
     await checkWhatOpens(tab);
     await pickEverySpot(tab);
     await checkEachScreen(tab);
+    await checkFourCards(tab);
     await checkEveryEntry(tab);
   }),
 );

@@ -17,8 +17,9 @@ h3 { font-size: 1.25rem; line-height: 1.15 }
 .spot-card:hover { border-color: var(--ink) }
 .spot-card > :global(.pick) { position: absolute; top: 0.5rem; right: 0.5rem }
 
-/* On a phone the drawing and the button are beside the words, so that four cards fit a screen. */
-@media screen and (max-width: 35rem) {
+/* On a phone the drawing and the button are beside the words, so that four cards fit a screen.
+   The largest text leaves no room for that. */
+@media screen and (18rem <= width <= 35rem) {
   .spot-card { display: grid; grid-template: "figure words" 1fr "pick words" / 8.25rem minmax(0, 1fr) }
   .spot-card > :global(.figure) { grid-area: figure; min-height: 100% }
   .spot-card > :global(.pick) { position: relative; inset: auto; grid-area: pick; margin: 0.3rem }

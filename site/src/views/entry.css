@@ -8,7 +8,7 @@ header {
   top: 0;
   z-index: 5;
   display: flex;
-  flex-wrap: nowrap;
+  flex-wrap: wrap;
   align-items: center;
   gap: 0.5rem;
   margin-bottom: 1rem;
@@ -29,4 +29,14 @@ section { display: grid; gap: 0.35rem }
 @media screen and (max-width: 52rem) {
   .entry { width: 100vw; height: 100dvh; max-height: none; margin: 0; padding-inline: 0.9rem; border: 0; border-radius: 0 }
   .spread { grid-template-columns: minmax(0, 1fr) }
+}
+
+/* On a phone the header's words take more lines, and on a narrow one the buttons go under them. */
+@media screen and (max-width: 35rem) {
+  .entry { scroll-padding-top: 11rem }
+}
+
+@media screen and (width < 22rem) {
+  header { justify-content: space-between }
+  header div { flex-basis: 100% }
 }

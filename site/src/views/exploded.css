@@ -2,6 +2,7 @@ figure { display: grid; grid-template-columns: minmax(0, 1fr); gap: 0.6rem; alig
 figure :global(.zoomable-frame) { background: var(--paper); border: 1px solid var(--rule) }
 figure :global(.figure) { aspect-ratio: 5 / 4; max-height: 62vh; stroke-width: 1 }
 .controls, .slider { display: flex; align-items: center; gap: 0.6rem; white-space: nowrap }
-.controls { gap: 1.25rem }
+.controls { flex-wrap: wrap; column-gap: 1.25rem }
 .slider, .slider input { flex: 1; min-width: 0 }
+.slider { flex-basis: 7rem }
 figcaption { color: var(--muted-foreground); font-size: 0.8rem }

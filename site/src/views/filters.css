@@ -24,6 +24,10 @@ legend { width: 100%; margin-bottom: 0.25rem; padding: 0 0 0.2rem; border-bottom
 .hint { font-size: 0.78rem }
 fieldset > .hint { padding: 0.15rem 0.5rem 0 }
 
+@media screen and (width < 18rem) {
+  .facet { gap: 0.3rem; padding-inline: 0 }
+}
+
 @media (pointer: coarse) {
   .facet { padding-block: 0.6rem }
 }

@@ -24,6 +24,11 @@ input { position: absolute; inset: 0; width: 100%; height: 100%; margin: 0; bord
 .setting:has(:checked) { font-weight: 700; background: var(--lit); border: 2px solid var(--ink) }
 .setting:has(:focus-visible) { z-index: 1; outline: 2px solid var(--ring); outline-offset: 1px }
 
+@media screen and (width < 18rem) {
+  .machine-row { grid-template-columns: repeat(4, minmax(0, 1fr)) }
+  .machine-row > :first-child { grid-column: 1 / -1; padding-top: 0.4rem }
+}
+
 @media (pointer: coarse) {
   .setting { min-height: 2.6rem }
 }

@@ -29,7 +29,7 @@ h4 { margin: 0 0 0.5rem; font: 700 1.3em var(--font-heading); break-after: avoid
 
 .inspection { margin-left: 2.2em; padding: 0.45em 0.6em; border: 1px solid var(--soil); border-radius: var(--radius) }
 .letter { color: var(--paper); background: var(--soil); border: 0; print-color-adjust: exact }
-.spot-heading { display: flex; align-items: center; gap: 0.4em }
+.spot-heading { display: flex; flex-wrap: wrap; align-items: center; gap: 0.4em }
 .spot-heading strong { flex: 1 }
 .spot-heading button { margin-block: -0.25rem }
 .quiet { color: inherit; text-decoration: none }
@@ -38,6 +38,13 @@ h4 { margin: 0 0 0.5rem; font: 700 1.3em var(--font-heading); break-after: avoid
 @media screen and (max-width: 44rem) {
   .procedure { grid-template: "briefing" "drawing" "strip-down" "build-up" / minmax(0, 1fr) }
   .inspection { margin-left: 0 }
+}
+
+@media screen and (width < 20rem) {
+  .teardown { padding-inline: 0.5rem }
+  .spot-heading { justify-content: space-between }
+  .spot-heading strong { flex-basis: 100% }
+  .spot-heading :global(.risk) { margin-left: 0 }
 }
 
 @media print {
