@@ -1,0 +1,67 @@
+#!/usr/bin/env node
+// Looks at the page's pixels with forced colors on, which a page test can't turn on.
+import assert from "node:assert/strict";
+import { click, load, run, waitUntilStill, withSite } from "./chromium.mjs";
+
+function useColors(tab, scheme, forced) {
+  const features = [
+    { name: "prefers-color-scheme", value: scheme },
+    { name: "forced-colors", value: forced },
+  ];
+  return tab("Emulation.setEmulatedMedia", { features });
+}
+
+function boxesOf(tab, selector) {
+  const find = (it) =>
+    [...document.querySelectorAll(it)].map((box) => box.getBoundingClientRect().toJSON());
+  return run(tab, find, selector);
+}
+
+async function picture(tab, { x, y, width, height }) {
+  const clip = { x: Math.round(x), y: Math.round(y), width, height, scale: 1 };
+  return (await tab("Page.captureScreenshot", { clip })).data;
+}
+
+// One pixel, at these fractions of the box's width and height.
+function colorAt(tab, box, across, down) {
+  const [x, y] = [box.x + box.width * across, box.y + box.height * down];
+  return picture(tab, { x, y, width: 1, height: 1 });
+}
+
+async function checkTileStandsOut(tab, chosen) {
+  await click(tab, `.lineup .facet:nth-child(${chosen + 1}) input`);
+  await run(tab, () => document.querySelector("[type=search]").focus());
+  await waitUntilStill(tab);
+  const colors = [];
+  for (const tile of await boxesOf(tab, ".lineup .facet")) {
+    colors.push(await colorAt(tab, tile, 0.06, 0.06));
+  }
+  const isAlone = (color) => colors.filter((other) => other === color).length === 1;
+  assert.deepEqual(colors.map(isAlone), Array.from({ length: 9 }, (_, at) => at === chosen));
+}
+
+async function checkIceMachine(tab) {
+  await checkTileStandsOut(tab, 2);
+  const [off, stuck] = await boxesOf(tab, ".key");
+  const keys = [await colorAt(tab, off, 0.5, 0.5), await colorAt(tab, stuck, 0.5, 0.5)];
+  assert.notEqual(keys[0], keys[1]);
+
+  // The bin door is the part that's off and furthest left, and the top cover is the highest.
+  const [door] = (await boxesOf(tab, ".overview .piece.lit")).sort((a, b) => a.x - b.x);
+  const [cover] = (await boxesOf(tab, ".overview .piece.stuck")).sort((a, b) => a.y - b.y);
+  assert.equal(await colorAt(tab, door, 0.4, 0.4), keys[0]);
+  assert.equal(await colorAt(tab, cover, 0.5, 0.4), keys[1]);
+  await checkTileStandsOut(tab, 0);
+}
+
+await withSite((visit) =>
+  visit(async (tab) => {
+    const screen = { width: 1280, height: 1800, deviceScaleFactor: 1, mobile: false };
+    await tab("Emulation.setDeviceMetricsOverride", screen);
+    for (const scheme of ["light", "dark"]) {
+      await useColors(tab, scheme, "active");
+      await load(tab, "?");
+      await checkIceMachine(tab);
+    }
+  }),
+);
