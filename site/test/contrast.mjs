@@ -2,6 +2,7 @@
 // Looks at the page's pixels with forced colors on, which a page test can't turn on.
 import assert from "node:assert/strict";
 import { click, load, run, waitUntilStill, withSite } from "./chromium.mjs";
+import { makeLunchAudit } from "./lunch.mjs";
 
 function useColors(tab, scheme, forced) {
   const features = [
@@ -54,13 +55,56 @@ async function checkIceMachine(tab) {
   await checkTileStandsOut(tab, 0);
 }
 
+// Each group's first choice has to look different once it's chosen, with the focus elsewhere.
+async function findUnseenChoices(tab) {
+  const unseen = [];
+  const names = () => [...document.querySelectorAll("[type=radio]")].map((radio) => radio.name);
+  for (const name of new Set(await run(tab, names))) {
+    const looks = [];
+    for (const nth of [0, 1]) {
+      await run(tab, (it, at) => document.getElementsByName(it)[at].click(), name, nth);
+      looks.push(await picture(tab, (await boxesOf(tab, `label:has([name=${name}])`))[0]));
+    }
+    if (looks[0] === looks[1]) unseen.push(name);
+  }
+  return unseen;
+}
+
+// A patch of color with at most a letter on it is a key to a drawing, so it has to keep its color.
+async function findLostPatches(tab, scheme) {
+  const patches = () =>
+    [...document.querySelectorAll("main span")]
+      .filter((span) => span.textContent.length <= 1)
+      .map((span) => `${span.className} ${getComputedStyle(span).backgroundColor}`)
+      .filter((patch) => !patch.endsWith(", 0)"));
+  await useColors(tab, scheme, "none");
+  const usual = await run(tab, patches);
+  assert(usual.length > 0);
+  await useColors(tab, scheme, "active");
+  const forced = await run(tab, patches);
+  return [...new Set(usual)].filter((patch) => !forced.includes(patch));
+}
+
+async function checkEveryChoiceAndKey(tab, scheme) {
+  const lost = [];
+  await load(tab, "?screen=sheets");
+  lost.push(...(await findLostPatches(tab, scheme)));
+  await load(tab, "?");
+  await click(tab, ".lineup .facet:nth-child(3) input");
+  lost.push(...(await findLostPatches(tab, scheme)));
+  assert.deepEqual([...lost, ...(await findUnseenChoices(tab))], []);
+}
+
 await withSite((visit) =>
   visit(async (tab) => {
     const screen = { width: 1280, height: 1800, deviceScaleFactor: 1, mobile: false };
     await tab("Emulation.setDeviceMetricsOverride", screen);
+    await makeLunchAudit(tab);
     for (const scheme of ["light", "dark"]) {
       await useColors(tab, scheme, "active");
+      await checkEveryChoiceAndKey(tab, scheme);
       await load(tab, "?");
+      await click(tab, "[name=access]");
       await checkIceMachine(tab);
     }
   }),
