@@ -118,6 +118,9 @@ none is here, "No machines". From 320 wide with the usual 16 px text, and from 3
 to 24 px, the whole title and both links are inside the bar, and no screen scrolls sideways. Only the
 row of machines does, within itself.
 
+**In high-contrast mode,** the chosen machine's tile is highlighted. The drawings keep their tints,
+and so do their keys, the soils' swatches and a sheet's letters.
+
 ### Proved
 
 These rules are proved for any machine, bag and settings, in the files named. The proofs cover the
@@ -208,6 +211,8 @@ These are proved of every control on the page, and rely on Stet's experimental m
   audit, are put under the earlier versions' name, before and during a visit.
 - **A phone's layout.** site/test/phone.mjs measures each screen at 14 widths, with text from 16 to 24
   px, and finds that it fits and that no bar hides the keyboard's focus.
+- **High-contrast mode.** site/test/contrast.mjs forces a light and a dark scheme, and finds that each
+  choice shows and that each key matches its parts.
 - That a follow-up takes the boxes away from a pick that's out of reach, in every open tab, and that
   its button works by keyboard and isn't printed.
 - The search, the notice about a damaged save, and the drawings.

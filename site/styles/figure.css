@@ -40,3 +40,6 @@
   .piece, .pin { transition: none }
   .balloon, .guide { animation: none }
 }
+
+/* A drawing keeps its tints in high-contrast mode, so whatever stands for one has to as well. */
+.key, .swatch, .letter { forced-color-adjust: none }

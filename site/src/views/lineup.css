@@ -33,3 +33,7 @@ input { position: absolute; inset: 0; z-index: 1; width: 100%; height: 100%; mar
 .count { position: absolute; top: 0.4rem; right: 0.5rem }
 .facet:first-child { flex-direction: column-reverse; justify-content: center }
 .facet:first-child .count { position: static; font-size: 2.75rem }
+
+@media (forced-colors: active) {
+  .facet:has(:checked) { color: HighlightText; background: Highlight; outline-color: CanvasText; forced-color-adjust: none }
+}
