@@ -12,13 +12,6 @@ been tried only in Chromium.
     stet prove
     stet release           # writes site/dist, which can be served from any folder
 
-## A question for the owner
-
-**Should a follow-up keep "Switched off" and "Locked out"?** Its ticket says that the machines keep
-their settings. But it also calls a follow-up a new audit, and a new audit must never start with more
-access than "In service". That rule stands, since last week's lock-out says nothing about today's. So
-a follow-up keeps "Not here" and "In service", and puts a stopped machine back "In service".
-
 ## Using it
 
 1. Say which machines are here and how far each can be stopped, and untick the tools that you left
@@ -36,6 +29,10 @@ A spot's minutes cover taking its parts off, looking, and putting them back. A p
 reach stays on its sheet with the reason, and nothing comes off for it. It has Clean and Soiled boxes
 only if you've already recorded a finding there in this audit. Dropping a pick erases its finding, so
 it asks first if there is one.
+
+An open page works without a signal, but **a reload needs a connection.** Nothing is lost meanwhile.
+**One page for each machine means upright A4 or Letter.** A sheet may take more in landscape, or on
+smaller paper.
 
 ## Its rules
 
@@ -108,15 +105,15 @@ and the other filters start afresh at a reload.
   so a reload before any change shows it again.
 - Earlier versions saved under the name "audit", which any page on the same host may use. What's
   there is an earlier audit only if it can be read as one and has a bag, with its tools and access.
-  Anything else is ignored, raises no notice, and is never changed or deleted. **Data that looks just
-  like an earlier audit is taken for one.**
+  Anything else is ignored, raises no notice, and is never changed or deleted. **Data that looks
+  just like an earlier audit is taken for one.**
 - An earlier audit is deleted once there's a newer save, even a damaged one.
 
 **On a phone,** the access and the number of tools packed are beside the tally, and four cards fit on
 a screen of 390 by 844. If the machines that are here differ, the access reads "Mixed access", and if
 none is here, "No machines". From 320 wide with the usual 16 px text, and from 360 wide with text up
-to 24 px, the whole title and both links are inside the bar, and no screen scrolls sideways. Only the
-row of machines does, within itself.
+to 24 px, the whole title and both links are inside the bar, and no screen scrolls sideways. Only
+the row of machines does, within itself.
 
 **In high-contrast mode,** the chosen machine's tile is highlighted. The drawings keep their tints,
 and so do their keys, the soils' swatches and a sheet's letters.
@@ -165,8 +162,8 @@ saves them is only tested.**
 - **A follow-up has exactly the earlier picks that weren't Clean, and no findings.** It has the same
   bag and the same machines, and each that's here is "In service". (audit.stet, checklist.stet)
 - **A follow-up is offered exactly when a pick is ticked Soiled.** (checklist.stet)
-- **What's under the earlier versions' name is deleted only if it has just been read and taken for an
-  audit.** Telling an audit from other data is only tested. (audit.stet)
+- **What's under the earlier versions' name is deleted only if it has just been read and taken for
+  an audit.** Telling an audit from other data is only tested. (audit.stet)
 
 These are proved of every control on the page, and rely on Stet's experimental model of pages
 (app.stet):
@@ -200,7 +197,7 @@ These are proved of every control on the page, and rely on Stet's experimental m
   with a plain model. Other tests press every facet and setting, and count the cards. The plan is
   read back in worked cases, and its rule is compared with a model that tries every set of up to nine
   spots.
-- **Printing.** site/test/print.mjs prints to A4 and Letter in Chromium, with one pick on each
+- **Printing.** site/test/print.mjs prints upright A4 and Letter in Chromium, with one pick on each
   machine and then with all of them, and finds each machine alone on one page, with its risks. It
   also finds the mark on every page of each screen's printout. print_question.mjs prints with each
   question open, and again without it, and finds the two PDFs the same. print_early.mjs does
@@ -209,10 +206,10 @@ These are proved of every control on the page, and rely on Stet's experimental m
   Each tool, access level and box, a machine's setting, "Add these picks" and "Follow-up audit" are
   also pressed in a tab that has missed another's save. About a hundred texts, more or less like an
   audit, are put under the earlier versions' name, before and during a visit.
-- **A phone's layout.** site/test/phone.mjs measures each screen at 14 widths, with text from 16 to 24
-  px, and finds that it fits and that no bar hides the keyboard's focus.
-- **High-contrast mode.** site/test/contrast.mjs forces a light and a dark scheme, and finds that each
-  choice shows and that each key matches its parts.
+- **A phone's layout.** site/test/phone.mjs measures each screen at 14 widths, with text from 16 to
+  24 px, and finds that it fits and that no bar hides the keyboard's focus.
+- **High-contrast mode.** site/test/contrast.mjs forces a light and a dark scheme, and finds that
+  each choice shows and that each key matches its parts.
 - That a follow-up takes the boxes away from a pick that's out of reach, in every open tab, and that
   its button works by keyboard and isn't printed.
 - The search, the notice about a damaged save, and the drawings.
