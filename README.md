@@ -162,8 +162,9 @@ saves them is only tested.**
 - **A follow-up has exactly the earlier picks that weren't Clean, and no findings.** It has the same
   bag and the same machines, and each that's here is "In service". (audit.stet, checklist.stet)
 - **A follow-up is offered exactly when a pick is ticked Soiled.** (checklist.stet)
-- **What's under the earlier versions' name is deleted only if it has just been read and taken for
-  an audit.** Telling an audit from other data is only tested. (audit.stet)
+- **Clearing away an earlier version's audit deletes only what has just been read and taken for
+  one.** Telling an audit from other data is only tested, and so is that nothing else on the page
+  touches that data. (audit.stet)
 
 These are proved of every control on the page, and rely on Stet's experimental model of pages
 (app.stet):

@@ -1,5 +1,5 @@
 #!/usr/bin/env node
-// Prints while the drawings are moving, and checks that the printout is the one that she'd get later.
+// Prints while the drawings move, and checks that the printout is the one that she'd get later.
 import assert from "node:assert/strict";
 import { setTimeout as sleep } from "node:timers/promises";
 import { click, load, run, waitFor, waitUntilStill, withSite } from "./chromium.mjs";
