@@ -2,6 +2,8 @@
 import { createHash } from "node:crypto";
 import { inflateSync } from "node:zlib";
 
+export const a4 = { paperWidth: 8.27, paperHeight: 11.69 };
+
 function streamOf(object) {
   const packed = object.slice(object.indexOf("stream\n") + 7, object.lastIndexOf("\nendstream"));
   return inflateSync(Buffer.from(packed, "latin1")).toString("latin1");
@@ -46,8 +48,8 @@ export function readPages(base64) {
 
 // Prints the page, and returns a hash that's the same only if every stroke and letter is. Comparing
 // the text wouldn't do, since a PDF has it even where it's covered or too faint to see.
-export async function printout(tab) {
-  const { data } = await tab("Page.printToPDF", { generateTaggedPDF: false });
+export async function printout(tab, paper) {
+  const { data } = await tab("Page.printToPDF", { ...paper, generateTaggedPDF: false });
   const undated = Buffer.from(data, "base64").toString("latin1").replace(/Date \(D:.*?\)/g, "");
   return createHash("sha256").update(undated).digest("hex");
 }

@@ -4,10 +4,10 @@
 // is never split into sheets of paper.
 import assert from "node:assert/strict";
 import { run, waitFor, withSite } from "./chromium.mjs";
-import { readPages } from "./pdf.mjs";
+import { a4, readPages } from "./pdf.mjs";
 
 const papers = {
-  A4: { paperWidth: 8.27, paperHeight: 11.69 },
+  A4: a4,
   Letter: { paperWidth: 8.5, paperHeight: 11 },
 };
 

@@ -112,3 +112,45 @@ test "an entry prints as it will end up, while on the screen its parts come off 
   tab.set_printing(true)
   expect balloons(tab) == "1 2" and not tab.is_visible(css("dialog use[data-soil]"))
 }
+
+test "on a phone, the zoom buttons are clear of the cup and the knob, which are as large as ever" {
+  set_time_limit(120s)
+  tab = open_tab("/?spot={each("hood-cup", "slicer-knob")}")
+  tab.set_reduced_motion(true)
+  tab.resize(390, 844)
+  wait(1s)
+  drawing = tab.bounding_box(css("dialog .figure"))
+  expect drawing.width >= 340.0 and drawing.height >= 272.0
+  for button in ["Zoom in", "Zoom out", "Show all"] {
+    for drawn in [".piece.lit", ".piece[data-soil]", ".pin", ".balloon"] {
+      boxes = tab.bounding_boxes(css("dialog {drawn}"))
+      expect not boxes.any(box => box.overlaps(tab.bounding_box(button)))
+    }
+  }
+}
+
+test "the keyboard reaches the zoom buttons, and a drawing that's zoomed in can be dragged" {
+  set_time_limit(120s)
+  tab = open_tab("/?spot=hood-gutter")
+  tab.set_reduced_motion(true)
+  wait(1s)
+  (frame, drawing) = (role(:group, "Drawing"), css("dialog .figure"))
+  whole = tab.bounding_box(drawing)
+  tab.press_in(frame, "tab")
+  expect tab.is_focused("Zoom in")
+  tab.press("enter")
+  zoomed = tab.bounding_box(drawing)
+  expect (zoomed.width - 2.0 * whole.width).abs() < 1.0
+
+  tab.point_at(frame, 200.0, 200.0)
+  tab.pointer_down()
+  tab.point_at(frame, 150.0, 170.0)
+  tab.pointer_up()
+  dragged = tab.bounding_box(drawing)
+  expect (zoomed.x - dragged.x - 50.0).abs() < 1.0 and (zoomed.y - dragged.y - 30.0).abs() < 1.0
+
+  tab.press_in("Zoom in", "tab")
+  expect tab.is_focused("Zoom out")
+  tab.press("enter")
+  expect tab.bounding_box(drawing) == whole
+}
