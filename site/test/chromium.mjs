@@ -57,7 +57,8 @@ async function openTab(chromium) {
 // Runs a function in the page, and returns its answer.
 export async function run(tab, code, ...values) {
   const expression = `(${code})(...${JSON.stringify(values)})`;
-  const answer = await tab("Runtime.evaluate", { expression, returnByValue: true });
+  const options = { returnByValue: true, awaitPromise: true };
+  const answer = await tab("Runtime.evaluate", { expression, ...options });
   assert(!answer.exceptionDetails, answer.result.description);
   return answer.result.value;
 }

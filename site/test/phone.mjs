@@ -3,28 +3,7 @@
 import assert from "node:assert/strict";
 import { click, load, run, waitFor, withSite } from "./chromium.mjs";
 import { makeLunchAudit } from "./lunch.mjs";
-
-// Each is a width, a height and the size of the browser's text.
-const phones = [
-  [320, 568, 16],
-  [360, 800, 20],
-  [360, 800, 24],
-  [390, 844, 24],
-];
-
-const widths = [360, 375, 390, 412, 440, 480, 540, 600, 720, 850, 1000, 1260];
-const allSizes = [
-  ...[320, 340].map((width) => [width, 568, 16]),
-  ...[16, 18, 20, 24].flatMap((textSize) => widths.map((width) => [width, 700, textSize])),
-];
-
-async function useSize(tab, [width, height, textSize]) {
-  const metrics = { width, height, deviceScaleFactor: 1, mobile: true };
-  await tab("Emulation.setDeviceMetricsOverride", metrics);
-  await tab("Page.setFontSizes", { fontSizes: { standard: textSize } });
-  const rootSize = () => getComputedStyle(document.documentElement).fontSize;
-  assert.equal(await run(tab, rootSize), `${textSize}px`);
-}
+import { allSizes, phones, useSize } from "./sizes.mjs";
 
 // This runs in the page.
 function findMisfits(width) {

@@ -1,8 +1,19 @@
 #!/usr/bin/env node
-// Checks that nothing lies over an entry's drawing. A page test can't print to paper.
+// Checks that nothing lies over an entry's drawing. A page test can't print to paper, or set the
+// text's size.
 import assert from "node:assert/strict";
-import { load, run, waitFor, waitUntilStill, withSite } from "./chromium.mjs";
+import { click, load, run, waitFor, waitUntilStill, withSite } from "./chromium.mjs";
 import { a4, printout, readPages } from "./pdf.mjs";
+import { allSizes, phones, useSize } from "./sizes.mjs";
+
+const screens = [
+  [320, 568, 16],
+  [390, 844, 16],
+  [360, 800, 24],
+  [1280, 800, 16],
+];
+const phoneOnItsSide = [844, 390, 16];
+const insideA4Margins = [703, 1032, 16];
 
 // An entry has to print just as it would if it had no buttons, whether at once or later.
 async function printEntry(tab, spot, numbers) {
@@ -12,15 +23,93 @@ async function printEntry(tab, spot, numbers) {
   await waitUntilStill(tab);
   assert.equal(await printout(tab, a4), atOnce);
   assert.equal(readPages((await tab("Page.printToPDF", a4)).data).length, 1);
-  const balloons = () => [...document.querySelectorAll(".entry .balloon")].map((it) => it.textContent);
-  assert.deepEqual(await run(tab, balloons), numbers);
+  const texts = (it) => [...document.querySelectorAll(it)].map((found) => found.textContent);
+  assert.deepEqual(await run(tab, texts, ".entry .balloon"), numbers);
 
   await run(tab, () => document.querySelectorAll("button").forEach((button) => button.remove()));
   assert.equal(await printout(tab, a4), atOnce, `${spot} is printed with buttons`);
 }
 
+// This runs in the page. It tries each place of the slider, with "Whole machine" off and then on.
+async function findFaults() {
+  const entry = document.querySelector(".entry");
+  const [slider, wholeMachine] = entry.querySelectorAll("figure input");
+  const faults = new Set();
+
+  // An <svg> clips what's drawn to its own box, so that box has to be clear of everything else.
+  // Paper has no use for a control, wherever it is.
+  function look(partsOff) {
+    const shown = [...entry.querySelectorAll(":not(svg *)")].filter((it) => it.checkVisibility());
+    const drawing = shown.find((it) => it.matches(`.figure[aria-label*=" ${partsOff} part"]`));
+    const { left, right, top, bottom } = drawing.getBoundingClientRect();
+    for (const other of shown.filter((it) => !it.contains(drawing))) {
+      const name = other.ariaLabel ?? other.localName;
+      const box = other.getBoundingClientRect();
+      const isOver = box.left < right && box.right > left && box.top < bottom && box.bottom > top;
+      if (isOver) faults.add(`${name} lies over the drawing`);
+      const isControl = other.matches("button, input");
+      if (isControl && matchMedia("print").matches) faults.add(`${name} is printed`);
+    }
+    if (entry.scrollWidth > entry.clientWidth) faults.add("it scrolls sideways");
+  }
+
+  // The page redraws in a microtask, so each `await` lets it catch up, without waiting for a frame.
+  for (let round = 0; round < 2; round++) {
+    for (let partsOff = 0; partsOff <= slider.max; partsOff++) {
+      slider.value = partsOff;
+      await slider.dispatchEvent(new Event("input", { bubbles: true }));
+      look(partsOff);
+    }
+    await wholeMachine.click();
+  }
+  return [...faults];
+}
+
+// Goes to an entry as Back would, over the empty sheets, which is far quicker than loading it.
+async function openEntry(tab, { spot, title }) {
+  const go = (address) => {
+    history.replaceState(null, "", address);
+    dispatchEvent(new PopStateEvent("popstate"));
+  };
+  await run(tab, go, `?screen=sheets&spot=${spot}`);
+  await waitFor(tab, `.entry[aria-label="${title}"]`);
+}
+
+async function listEntries(tab) {
+  await click(tab, ".facet:nth-of-type(3) [name=access]");
+  await waitFor(tab, "main:not(:has(.ruled-out))");
+  const read = () =>
+    [...document.querySelectorAll(".cover")].map((link) => ({
+      spot: new URL(link).searchParams.get("spot"),
+      title: link.textContent,
+    }));
+  const entries = await run(tab, read);
+  assert.equal(entries.length, 49);
+  return entries;
+}
+
+async function checkEntries(tab, entries, sizes, media) {
+  await tab("Emulation.setEmulatedMedia", { media });
+  for (const size of sizes) {
+    await useSize(tab, size);
+    for (const entry of entries) {
+      await openEntry(tab, entry);
+      const faults = await run(tab, findFaults);
+      if (faults.length === 0) continue;
+      console.log(`${entry.spot} in ${media} at ${size}: ${faults.join(", ")}`);
+      process.exitCode = 1;
+    }
+  }
+  await tab("Emulation.setEmulatedMedia", { media: "" });
+}
+
 await withSite((visit) =>
   visit(async (tab) => {
+    const entries = await listEntries(tab);
+    const cup = entries.find((entry) => entry.spot === "hood-cup");
+    await checkEntries(tab, entries, screens, "screen");
+    await checkEntries(tab, [cup], [...phones, ...allSizes, phoneOnItsSide], "screen");
+    await checkEntries(tab, entries, [insideA4Margins], "print");
     await printEntry(tab, "hood-cup", ["1"]);
     await printEntry(tab, "hood-gutter", ["1", "2", "3"]);
   }),

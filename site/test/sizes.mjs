@@ -1,0 +1,25 @@
+// The sizes of screen and text that the scripts in this folder share.
+import assert from "node:assert/strict";
+import { run } from "./chromium.mjs";
+
+// Each is a width, a height and the size of the browser's text.
+export const phones = [
+  [320, 568, 16],
+  [360, 800, 20],
+  [360, 800, 24],
+  [390, 844, 24],
+];
+
+const widths = [360, 375, 390, 412, 440, 480, 540, 600, 720, 850, 1000, 1260];
+export const allSizes = [
+  ...[320, 340].map((width) => [width, 568, 16]),
+  ...[16, 18, 20, 24].flatMap((textSize) => widths.map((width) => [width, 700, textSize])),
+];
+
+export async function useSize(tab, [width, height, textSize]) {
+  const metrics = { width, height, deviceScaleFactor: 1, mobile: true };
+  await tab("Emulation.setDeviceMetricsOverride", metrics);
+  await tab("Page.setFontSizes", { fontSizes: { standard: textSize } });
+  const rootSize = () => getComputedStyle(document.documentElement).fontSize;
+  assert.equal(await run(tab, rootSize), `${textSize}px`);
+}
