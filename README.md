@@ -51,6 +51,7 @@ These must always hold:
 - Nothing is cleared unless you say yes.
 - The page never changes or deletes saved data that isn't an audit of its own.
 - What you print doesn't depend on an open question, or on how soon you print.
+- Until you zoom in, no control hides any of an entry's drawing, on screen or on paper.
 
 **This kitchen.** Each machine is "Not here", "In service", "Switched off" or "Locked out", and
 everything about it follows its own setting. Every spot and part of one that's not here is out of
@@ -82,7 +83,7 @@ Check it against what you saw." The draft on the screen shows it once too. Every
 mark in its bottom margin. Where a browser doesn't print that margin, the catalog, an entry and each
 sheet still have one at the top. An open question isn't printed, and is still waiting afterward. A
 drawing is printed as it will be once it has stopped moving, which in an entry is where you left the
-slider if you've moved it.
+slider if you've moved it. An entry's zoom buttons are under its drawing, and aren't printed.
 
 **The search.** A spot matches when each word that you type begins a word of its text. A word is a
 run of letters and digits, case and accents don't matter, and a search with no words matches every
@@ -209,6 +210,10 @@ These are proved of every control on the page, and rely on Stet's experimental m
   audit, are put under the earlier versions' name, before and during a visit.
 - **A phone's layout.** site/test/phone.mjs measures each screen at 14 widths, with text from 16 to
   24 px, and finds that it fits and that no bar hides the keyboard's focus.
+- **That nothing lies over an entry's drawing.** site/test/uncovered.mjs measures all 49 entries at
+  four sizes of screen and with the print styles, and one entry at each of phone.mjs's sizes. It
+  tries every place of the slider, with "Whole machine" off and on. It also prints two entries, and
+  finds each PDF the same as with no buttons on the page.
 - **High-contrast mode.** site/test/contrast.mjs forces a light and a dark scheme, and finds that
   each choice shows and that each key matches its parts.
 - That a follow-up takes the boxes away from a pick that's out of reach, in every open tab, and that

@@ -35,20 +35,25 @@ async function findFaults() {
   const entry = document.querySelector(".entry");
   const [slider, wholeMachine] = entry.querySelectorAll("figure input");
   const faults = new Set();
+  const nameOf = (it) => it.ariaLabel ?? it.localName;
+  const overlap = (a, b) =>
+    Math.max(a.left, b.left) < Math.min(a.right, b.right) &&
+    Math.max(a.top, b.top) < Math.min(a.bottom, b.bottom);
 
-  // An <svg> clips what's drawn to its own box, so that box has to be clear of everything else.
-  // Paper has no use for a control, wherever it is.
+  // An <svg> clips what's drawn to its own box, so that box has to be clear of everything else, as
+  // does each label under it. Paper has no use for a control, wherever it is.
   function look(partsOff) {
     const shown = [...entry.querySelectorAll(":not(svg *)")].filter((it) => it.checkVisibility());
+    const boxes = new Map(shown.map((it) => [it, it.getBoundingClientRect()]));
     const drawing = shown.find((it) => it.matches(`.figure[aria-label*=" ${partsOff} part"]`));
-    const { left, right, top, bottom } = drawing.getBoundingClientRect();
-    for (const other of shown.filter((it) => !it.contains(drawing))) {
-      const name = other.ariaLabel ?? other.localName;
-      const box = other.getBoundingClientRect();
-      const isOver = box.left < right && box.right > left && box.top < bottom && box.bottom > top;
-      if (isOver) faults.add(`${name} lies over the drawing`);
-      const isControl = other.matches("button, input");
-      if (isControl && matchMedia("print").matches) faults.add(`${name} is printed`);
+    for (const kept of [drawing, ...shown.filter((it) => it.matches("label, figcaption"))]) {
+      for (const other of shown.filter((it) => overlap(boxes.get(it), boxes.get(kept)))) {
+        if (other.contains(kept) || kept.contains(other)) continue;
+        faults.add(`${nameOf(other)} lies over the ${kept.localName}`);
+      }
+    }
+    for (const control of shown.filter((it) => it.matches("button, input"))) {
+      if (matchMedia("print").matches) faults.add(`${nameOf(control)} is printed`);
     }
     if (entry.scrollWidth > entry.clientWidth) faults.add("it scrolls sideways");
   }
