@@ -212,8 +212,8 @@ These are proved of every control on the page, and rely on Stet's experimental m
   24 px, and finds that it fits and that no bar hides the keyboard's focus.
 - **That nothing lies over an entry's drawing.** site/test/uncovered.mjs measures all 49 entries at
   four sizes of screen and with the print styles, and one entry at each of phone.mjs's sizes. It
-  tries every place of the slider, with "Whole machine" off and on. It also prints two entries, and
-  finds each PDF the same as with no buttons on the page.
+  tries every place of the slider, with "Whole machine" off and on. print_entry.mjs prints two
+  entries, and finds each PDF the same as with no buttons on the page.
 - **High-contrast mode.** site/test/contrast.mjs forces a light and a dark scheme, and finds that
   each choice shows and that each key matches its parts.
 - That a follow-up takes the boxes away from a pick that's out of reach, in every open tab, and that

@@ -1,9 +1,7 @@
 #!/usr/bin/env node
-// Checks that nothing lies over an entry's drawing. A page test can't print to paper, or set the
-// text's size.
+// Checks that nothing lies over an entry's drawing. A page test can't set the text's size.
 import assert from "node:assert/strict";
-import { click, load, run, waitFor, waitUntilStill, withSite } from "./chromium.mjs";
-import { a4, printout, readPages } from "./pdf.mjs";
+import { click, run, waitFor, withSite } from "./chromium.mjs";
 import { allSizes, phones, useSize } from "./sizes.mjs";
 
 const screens = [
@@ -14,21 +12,6 @@ const screens = [
 ];
 const phoneOnItsSide = [844, 390, 16];
 const insideA4Margins = [703, 1032, 16];
-
-// An entry has to print just as it would if it had no buttons, whether at once or later.
-async function printEntry(tab, spot, numbers) {
-  await load(tab, `?spot=${spot}`);
-  await waitFor(tab, ".entry .figure");
-  const atOnce = await printout(tab, a4);
-  await waitUntilStill(tab);
-  assert.equal(await printout(tab, a4), atOnce);
-  assert.equal(readPages((await tab("Page.printToPDF", a4)).data).length, 1);
-  const texts = (it) => [...document.querySelectorAll(it)].map((found) => found.textContent);
-  assert.deepEqual(await run(tab, texts, ".entry .balloon"), numbers);
-
-  await run(tab, () => document.querySelectorAll("button").forEach((button) => button.remove()));
-  assert.equal(await printout(tab, a4), atOnce, `${spot} is printed with buttons`);
-}
 
 // This runs in the page. It tries each place of the slider, with "Whole machine" off and then on.
 async function findFaults() {
@@ -115,7 +98,5 @@ await withSite((visit) =>
     await checkEntries(tab, entries, screens, "screen");
     await checkEntries(tab, [cup], [...phones, ...allSizes, phoneOnItsSide], "screen");
     await checkEntries(tab, entries, [insideA4Margins], "print");
-    await printEntry(tab, "hood-cup", ["1"]);
-    await printEntry(tab, "hood-gutter", ["1", "2", "3"]);
   }),
 );
