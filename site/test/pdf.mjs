@@ -30,7 +30,23 @@ function textOf(page, follow) {
   return text;
 }
 
-// Each page's text, and the addresses of its links.
+// The color of each shape that's filled, as CSS would write it. `q` saves it, and `Q` restores it.
+function fillsOf(page, follow) {
+  const fills = [], colors = ["rgb(0, 0, 0)"];
+  for (const line of streamOf(follow(page, "Contents")).split("\n")) {
+    const words = line.split(" ");
+    if (line === "q") colors.push(colors.at(-1));
+    if (line === "Q") colors.pop();
+    if (line === "f" || line === "f*") fills.push(colors.at(-1));
+    if (words.at(-1) === "rg") {
+      const levels = words.slice(-4, -1).map((share) => Math.round(share * 255));
+      colors[colors.length - 1] = `rgb(${levels.join(", ")})`;
+    }
+  }
+  return fills;
+}
+
+// Each page's text, its fills, and the addresses of its links.
 export function readPages(base64) {
   const pdf = Buffer.from(base64, "base64").toString("latin1");
   const found = pdf.matchAll(/^(\d+) 0 obj$(.*?)^endobj$/gms);
@@ -41,6 +57,7 @@ export function readPages(base64) {
     const links = page.match(/\/Annots \[(.*?)\]/s)?.[1].match(/\d+(?= 0 R)/g) ?? [];
     return {
       text: textOf(page, follow),
+      fills: fillsOf(page, follow),
       links: links.map((number) => objects.get(number).match(/\/URI \((.*?)\)/)[1]),
     };
   });
