@@ -76,7 +76,7 @@ async function findLostPatches(tab, scheme) {
     [...document.querySelectorAll("main span")]
       .filter((span) => span.textContent.length <= 1)
       .map((span) => `${span.className} ${getComputedStyle(span).backgroundColor}`)
-      .filter((patch) => !patch.endsWith(", 0)"));
+      .filter((patch) => !/rgba.*, 0\)$/.test(patch));
   await useColors(tab, scheme, "none");
   const usual = await run(tab, patches);
   assert(usual.length > 0);

@@ -3,7 +3,9 @@
 // backgrounds out only when it really prints.
 import assert from "node:assert/strict";
 import { click, load, run, waitFor, waitUntilStill, withSite } from "./chromium.mjs";
+import { makeLunchAudit } from "./lunch.mjs";
 import { a4, readPages } from "./pdf.mjs";
+import { insideA4Margins, useSize } from "./sizes.mjs";
 
 async function printFills(tab, paper) {
   return readPages((await tab("Page.printToPDF", paper)).data).flatMap((page) => page.fills);
@@ -49,4 +51,79 @@ async function printIceMachineAndCup(tab) {
   await checkColor(tab, ".entry .swatch", ".entry .pin", "rgb(108, 60, 181)");
 }
 
-await withSite((visit) => visit(printIceMachineAndCup));
+// This runs in the page. A patch of color with at most a letter on it stands for something that's
+// drawn, which is the pin of its soil, or else a tinted part. Each one that shows is marked.
+function findPatches() {
+  function colorOfDrawn(patch) {
+    const soil = patch.closest("[data-soil]")?.dataset.soil;
+    if (soil) return getComputedStyle(document.querySelector(`.pin[data-soil=${soil}] path`)).fill;
+    const part = document.querySelector(patch.matches(".off") ? ".piece.lit" : ".piece.stuck");
+    part.style.color = "var(--metal)";
+    return getComputedStyle(part).color;
+  }
+
+  const patches = [];
+  for (const span of document.querySelectorAll("span")) {
+    const color = getComputedStyle(span).backgroundColor;
+    const isClear = color === "rgba(0, 0, 0, 0)";
+    const isPatch = span.checkVisibility() && span.textContent.length <= 1 && !isClear;
+    span.toggleAttribute("data-patch", isPatch);
+    if (isPatch) patches.push({ color, drawn: colorOfDrawn(span) });
+  }
+  return patches;
+}
+
+function useMedia(tab, media, scheme) {
+  const features = [{ name: "prefers-color-scheme", value: scheme }];
+  return tab("Emulation.setEmulatedMedia", { media, features });
+}
+
+// Checks that each patch is styled in the color of what it stands for, and returns those colors.
+async function matchPatches(tab, media, scheme) {
+  await useMedia(tab, media, scheme);
+  const patches = await run(tab, findPatches);
+  assert(patches.length > 0);
+  assert.deepEqual(patches.filter((patch) => patch.color !== patch.drawn), []);
+  return patches.map((patch) => patch.drawn).sort();
+}
+
+// A printout is light, even from a dark screen.
+async function checkEveryPatch(tab, screen) {
+  await waitUntilStill(tab);
+  await matchPatches(tab, "screen", "light");
+  await matchPatches(tab, "screen", "dark");
+  const drawn = await matchPatches(tab, "print", "light");
+  await useMedia(tab, "", "dark");
+  for (const printBackground of [false, true]) {
+    const printed = await printedColors(tab, "[data-patch]", { ...a4, printBackground });
+    if (printed.join() === drawn.join()) continue;
+    const fault = `${drawn.length} patches are printed in ${[...new Set(printed)].join(" and ")}`;
+    console.log(`${screen}, with backgrounds ${printBackground ? "on" : "off"}: ${fault}`);
+    process.exitCode = 1;
+  }
+}
+
+async function checkEachScreen(tab) {
+  await useSize(tab, insideA4Margins);
+  await load(tab, "?");
+  await makeLunchAudit(tab);
+  await checkEveryPatch(tab, "the sheets");
+  await click(tab, ".teardown a");
+  await checkEveryPatch(tab, "an entry");
+  await load(tab, "?");
+  await click(tab, ".lineup .facet:nth-child(3) input");
+  await checkEveryPatch(tab, "a machine");
+
+  // The drawer has a swatch for every soil, and all 49 cards are printed with it.
+  await load(tab, "?");
+  await click(tab, ".facet:nth-of-type(3) [name=access]");
+  await click(tab, ".drawer-button");
+  await checkEveryPatch(tab, "the drawer");
+}
+
+await withSite((visit) =>
+  visit(async (tab) => {
+    await printIceMachineAndCup(tab);
+    await checkEachScreen(tab);
+  }),
+);

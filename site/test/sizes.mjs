@@ -16,6 +16,8 @@ export const allSizes = [
   ...[16, 18, 20, 24].flatMap((textSize) => widths.map((width) => [width, 700, textSize])),
 ];
 
+export const insideA4Margins = [703, 1032, 16];
+
 export async function useSize(tab, [width, height, textSize]) {
   const metrics = { width, height, deviceScaleFactor: 1, mobile: true };
   await tab("Emulation.setDeviceMetricsOverride", metrics);

@@ -2,7 +2,7 @@
 // Checks that nothing lies over an entry's drawing. A page test can't set the text's size.
 import assert from "node:assert/strict";
 import { click, run, waitFor, withSite } from "./chromium.mjs";
-import { allSizes, phones, useSize } from "./sizes.mjs";
+import { allSizes, insideA4Margins, phones, useSize } from "./sizes.mjs";
 
 const screens = [
   [320, 568, 16],
@@ -11,7 +11,6 @@ const screens = [
   [1280, 800, 16],
 ];
 const phoneOnItsSide = [844, 390, 16];
-const insideA4Margins = [703, 1032, 16];
 
 // This runs in the page. It tries each place of the slider, with "Whole machine" off and then on.
 async function findFaults() {
