@@ -52,6 +52,7 @@ These must always hold:
 - The page never changes or deletes saved data that isn't an audit of its own.
 - What you print doesn't depend on an open question, or on how soon you print.
 - Until you zoom in, no control hides any of an entry's drawing, on screen or on paper.
+- A key or swatch has the color of what it stands for, on screen and on paper.
 
 **This kitchen.** Each machine is "Not here", "In service", "Switched off" or "Locked out", and
 everything about it follows its own setting. Every spot and part of one that's not here is out of
@@ -83,7 +84,8 @@ Check it against what you saw." The draft on the screen shows it once too. Every
 mark in its bottom margin. Where a browser doesn't print that margin, the catalog, an entry and each
 sheet still have one at the top. An open question isn't printed, and is still waiting afterward. A
 drawing is printed as it will be once it has stopped moving, which in an entry is where you left the
-slider if you've moved it. An entry's zoom buttons are under its drawing, and aren't printed.
+slider if you've moved it. An entry's zoom buttons are under its drawing, and aren't printed. Keys
+and swatches print in their colors, whether or not background graphics are on.
 
 **The search.** A spot matches when each word that you type begins a word of its text. A word is a
 run of letters and digits, case and accents don't matter, and a search with no words matches every
@@ -214,6 +216,9 @@ These are proved of every control on the page, and rely on Stet's experimental m
   four sizes of screen and with the print styles, and one entry at each of phone.mjs's sizes. It
   tries every place of the slider, with "Whole machine" off and on. print_entry.mjs prints two
   entries, and finds each PDF the same as with no buttons on the page.
+- **The colors of keys and swatches.** site/test/print_keys.mjs compares each with its part or pin,
+  in light and dark, and reads its color from the PDF, with background graphics off and on. It does
+  so on the catalog with one machine chosen, the drawer with all 49 cards, an entry and the sheets.
 - **High-contrast mode.** site/test/contrast.mjs forces a light and a dark scheme, and finds that
   each choice shows and that each key matches its parts.
 - That a follow-up takes the boxes away from a pick that's out of reach, in every open tab, and that

@@ -41,5 +41,5 @@
   .balloon, .guide { animation: none }
 }
 
-/* A drawing keeps its tints in high-contrast mode, so whatever stands for one has to as well. */
-.key, .swatch, .letter { forced-color-adjust: none }
+/* A drawing keeps its tints in high-contrast mode and on paper, so whatever stands for one has to. */
+.key, .swatch, .letter { forced-color-adjust: none; print-color-adjust: exact }

@@ -28,7 +28,7 @@ h4 { margin: 0 0 0.5rem; font: 700 1.3em var(--font-heading); break-after: avoid
 .missed { margin-top: 1rem; break-inside: avoid }
 
 .inspection { margin-left: 2.2em; padding: 0.45em 0.6em; border: 1px solid var(--soil); border-radius: var(--radius) }
-.letter { color: var(--paper); background: var(--soil); border: 0; print-color-adjust: exact }
+.letter { color: var(--paper); background: var(--soil); border: 0 }
 .spot-heading { display: flex; flex-wrap: wrap; align-items: center; gap: 0.4em }
 .spot-heading strong { flex: 1 }
 .spot-heading button { margin-block: -0.25rem }
