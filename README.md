@@ -51,7 +51,8 @@ These must always hold:
 - Nothing is cleared unless you say yes.
 - The page never changes or deletes saved data that isn't an audit of its own.
 - What you print doesn't depend on an open question, or on how soon you print.
-- Until you zoom in, no control hides any of an entry's drawing, on screen or on paper.
+- Until you zoom in, no control hides any of an entry's drawing, on screen or on paper. When you
+  scroll, it passes under the entry's header, as the rest of the entry does.
 - A key or swatch has the color of what it stands for, on screen and on paper.
 
 **This kitchen.** Each machine is "Not here", "In service", "Switched off" or "Locked out", and
