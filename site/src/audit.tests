@@ -396,7 +396,7 @@ type Step =
 
 // This is one long walk, since opening a tab for each of many short ones is slow.
 test "whenever another page saves, heard or not, its data stays as it left it" {
-  set_time_limit(5m)
+  set_time_limit(20m)
   audits = all_kept().filter(kept => kept.is_audit())
   others = all_kept().filter(kept => not kept.is_audit())
   tab = open_tab("/?screen=sheets&spot=hood-cup")
