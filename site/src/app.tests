@@ -15,6 +15,15 @@ test "the page says that it's all invented" {
   expect open_tab("/").has_text(css("footer"), "invented, as an illustration")
 }
 
+test "only the link to the screen that's showing is marked as the current page" {
+  tab = open_tab("/")
+  expect tab.texts(css("nav [aria-current]")) == ["Catalog"]
+  expect tab.attribute("Catalog", "aria-current") == "page"
+  tab.click("Sheets")
+  expect tab.texts(css("nav [aria-current]")) == ["Sheets"]
+  expect tab.attribute("Sheets", "aria-current") == "page"
+}
+
 test "nothing panics under random use, from any screen" {
   set_time_limit(5m)
   tab = open_with_access("/", :off)

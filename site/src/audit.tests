@@ -431,3 +431,25 @@ test "data that replaced an earlier audit, unheard by this tab, isn't deleted in
   tab.click("Clean: Inside the grease cup")
   expect tab.stored(:local, "audit") == notes and tab.is_checked("Soiled: On top of the hood")
 }
+
+const full_save = `{"kit":{"tools":["screwdriver","hex_keys","pick","gloves","stool"],"access":"running"},"settings":{"soft-serve":"absent","slicer":{"here":"isolated"}},"picks":["ice-baffle","slicer-guard"],"findings":{"ice-baffle":"clean","slicer-guard":"soiled"},"follow_ups":1}`
+
+test "a save with every field opens with its bag, settings, picks and findings" {
+  set_time_limit(120s)
+  tab = open_with_save("/", full_save)
+  expect tab.is_visible("18 spots within reach")
+  expect tab.texts(css(".left-behind .name")) == ["Wrench"]
+  settings = tab.texts(css(".setting :checked ~ .sr-only"))
+  expect settings.size == 8
+  expect settings.filter(setting => not setting.ends_with(": In service"))
+    == ["Meat slicer: Locked out", "Soft-serve freezer: Not here"]
+
+  open_sheets(tab)
+  expect tab.is_visible("2 sheets, 11 min in all") and tab.is_visible("Follow-up audit")
+  expect tab.is_checked("Clean: Behind the bin baffle")
+  expect tab.is_checked("Soiled: Behind the blade guard")
+
+  // Taking a tick back and making it again writes the very same text.
+  for _ in 0..2 { tab.click("Soiled: Behind the blade guard") }
+  expect tab.stored(:unsent, "audit") == full_save
+}

@@ -40,6 +40,17 @@ test "the slider takes over from the animation, and grime shows only once it's b
   expect tab.count(css("dialog use[data-soil=food]")) == 1
 }
 
+test "with reduced motion an entry opens with its parts already off, and otherwise with none" {
+  set_time_limit(120s)
+  is_reduced = each(true, false)
+  tab = open_tab("/")
+  tab.set_reduced_motion(is_reduced)
+  tab.click("Behind the bin baffle")
+  expect (tab.value("Parts off"), balloons(tab))
+    == if is_reduced { ("2", "1 2") } else { ("0", "") }
+  expect tab.is_visible(css("dialog use[data-soil=slime]")) == is_reduced
+}
+
 test "the whole machine can be exploded, and put back" {
   tab = open_tab("/?spot=slicer-knob")
   tab.click("Whole machine")
@@ -55,7 +66,9 @@ test "a spot with nothing over it says so" {
 
 test "the wording can be copied" {
   tab = open_tab("/?spot=hood-cup")
+  expect not tab.is_visible("Copied.")
   tab.click("Copy wording")
+  expect tab.is_visible("Copied.")
   expect tab.copied() == """
     Illustrative wording. Check it against what you saw.
     The extraction hood's grease cup was full, and held dead insects. Empty and wash it daily.
@@ -152,5 +165,21 @@ test "the keyboard reaches the zoom buttons, and a drawing that's zoomed in can 
   tab.press_in("Zoom in", "tab")
   expect tab.is_focused("Zoom out")
   tab.press("enter")
+  expect tab.bounding_box(drawing) == whole
+}
+
+test "zooming in twice makes a drawing four times as wide, and Show all puts it back" {
+  set_time_limit(120s)
+  tab = open_tab("/")
+  tab.click("36 ruled out by today's bag and access")
+  tab.click("Along the gutter")
+  wait(2s)
+  drawing = css("dialog .figure")
+  whole = tab.bounding_box(drawing)
+  for _ in 0..2 { tab.click("Zoom in") }
+  wait(1s)
+  expect (tab.bounding_box(drawing).width - 4.0 * whole.width).abs() < 1.0
+  tab.click("Show all")
+  wait(1s)
   expect tab.bounding_box(drawing) == whole
 }

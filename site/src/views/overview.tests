@@ -35,6 +35,20 @@ test "picking the listed spots together takes the time that it promised" {
   expect tab.is_visible("1 sheet, 5 min in all") and tab.is_visible("Sheets 2 spots")
 }
 
+test "the button that picks the listed spots needs several, and one of them unpicked" {
+  set_time_limit(120s)
+  tab = open_tab("/")
+  choose(tab, "Ice machine")
+  pick_all = "Pick these 3 spots: 8 min together"
+  tab.click(pick_all)
+  expect tab.is_visible("Sheets 3 spots") and tab.is_disabled(pick_all)
+  tab.click("Pick Behind the bin baffle")
+  expect tab.is_visible("Sheets 2 spots") and tab.is_enabled(pick_all)
+  choose(tab, "Deep fryer")
+  expect tab.is_visible("1 spot within reach")
+  expect tab.count(css("button", showing: "Pick these")) == 0
+}
+
 test "a pin opens its entry" {
   tab = open_with_access("/", :off)
   choose(tab, "Meat slicer")

@@ -120,3 +120,19 @@ test "on a phone the settings fit the drawer, and take the arrow keys" {
   expect chosen_settings(tab)[..2] == ["Meat slicer: Switched off", "Ice machine: Not here"]
   expect tab.is_visible("Show 15 spots") and not tab.overflows_horizontally(css("dialog"))
 }
+
+fn hint(tab: BrowserTab) -> List<Text> { tab.texts(css("fieldset > .hint")) }
+
+test "the hint under the access says what the machines' settings come to" {
+  set_time_limit(120s)
+  tab = open_tab("/")
+  expect hint(tab) == ["Nothing may be stopped."]
+  choose(tab, "Switched off")
+  expect hint(tab) == ["Stopped, but still hot or plugged in."]
+  choose(tab, "Locked out")
+  expect hint(tab) == ["Unplugged, drained and cold."]
+  set_machine(tab, "Meat slicer", "In service")
+  expect hint(tab) == ["These set every machine that's here."]
+  for machine in machines { set_machine(tab, machine.name, "Not here") }
+  expect hint(tab) == ["No machine is here."]
+}
