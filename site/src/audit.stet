@@ -2,11 +2,11 @@
 import json { Json }
 import storage
 import ./catalog
-import ./rules/checklist { Checklist }
+import ./rules/checklist { Checklist, Finding }
 import ./rules/kit { Kit, Tool }
 import ./rules/kitchen { Kitchen, Setting }
 import ./rules/machine { Machine, Spot }
-import ./rules/report { Finding }
+import ./rules/report
 import ./rules/teardown { Sheet }
 
 // This has no claims, since a save that broke one would be unreadable as a whole. The defaults say

@@ -1,6 +1,13 @@
 // The spots that she has picked, by their ids, and what she found at each.
+import json { Json }
 import ./machine { Machine, Spot }
-import ./report { Finding }
+
+pub table Finding | label: Str {
+  clean           | "Clean"
+  soiled          | "Soiled"
+}
+
+Finding is Json
 
 // No finding outlasts its pick, or it could turn up in the next kitchen's report.
 pub type Checklist { pub readonly picks: List<Text>, pub readonly findings: Map<Text, Finding> }

@@ -1,17 +1,9 @@
 // Puts what she found into words for her report.
-import json { Json }
 import ../words
-import ./checklist { Checklist }
+import ./checklist { Checklist, Finding }
 import ./kitchen { Kitchen }
 import ./machine { Machine, Spot }
 import ./reach { is_reachable }
-
-pub table Finding | label: Str {
-  clean           | "Clean"
-  soiled          | "Soiled"
-}
-
-Finding is Json
 
 // What she has seen stands, even if her access has been taken away since.
 fn line(machine: Machine, spot: Spot, finding: Finding?, kitchen: Kitchen) -> Text {

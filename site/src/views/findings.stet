@@ -1,7 +1,7 @@
 // Where she records what she found, and the draft of her report that comes of it.
 import ../audit
+import ../rules/checklist { Finding }
 import ../rules/machine { Spot }
-import ../rules/report { Finding }
 import ./copy_button { CopyButton, illustrative_mark }
 
 // These are checkboxes so that a slip can be unticked, and so that they print as boxes.
