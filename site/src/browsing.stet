@@ -2,6 +2,7 @@
 import ./audit
 import ./catalog
 import ./rules/facets { Choice, Filters, Interest }
+import ./rules/search
 
 pub live entries = facets.entries_of(catalog.machines)
 
@@ -9,7 +10,7 @@ pub var query = ""
 pub var interest = Interest {}
 
 live filters = Filters { kitchen: audit.todays_kitchen, interest: @interest }
-live found = facets.search(@entries, @query)
+live found = search.matching(@entries, @query)
 
 pub live shown = facets.shown(@found, @filters)
 pub live ruled_out = facets.ruled_out(@found, @filters)

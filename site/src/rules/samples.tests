@@ -1,4 +1,5 @@
 // Small machines for the tests of the rules.
+import ./facets { Entry, entries_of }
 import ./kit { Access, Kit, Tool }
 import ./kitchen { Kitchen }
 import ./machine { Machine, Part, Spot }
@@ -66,3 +67,7 @@ pub fn grown(seeds: [PartSeed], spot_bits: [u8]) -> Machine {
 
   Machine { id: "grown", name: "Grown", parts, spots }
 }
+
+pub fn sample_entries() -> List<Entry> { entries_of([oven, grown([], [0])]) }
+
+pub fn entry_ids(entries: [Entry]) -> Text { entries.map(entry => entry.spot.id).join(" ") }
