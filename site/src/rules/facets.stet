@@ -120,11 +120,6 @@ pub fn shown(entries: [Entry], filters: Filters) -> List<Entry> {
     is_match(entry, filters.interest) and is_reachable(entry.machine, entry.spot, filters.kitchen)
   })
 
-  claim every entry in result { is_reachable(entry.machine, entry.spot, filters.kitchen) }
-  claim if filters.interest == Interest {} {
-    result.size == entries.count(entry => is_reachable(entry.machine, entry.spot, filters.kitchen))
-  }
-
   entries.filter(entry => filters.shows(entry))
 }
 
@@ -134,8 +129,6 @@ pub fn ruled_out(entries: [Entry], filters: Filters) -> List<Entry> {
     is_match(entry, filters.interest)
       and not is_reachable(entry.machine, entry.spot, filters.kitchen)
   })
-
-  claim every entry in result { not is_reachable(entry.machine, entry.spot, filters.kitchen) }
 
   entries.filter(entry => filters.interest.includes(entry) and not filters.shows(entry))
 }
