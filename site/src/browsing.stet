@@ -20,11 +20,11 @@ pub fn count_for(choice: Choice) -> Int { facets.count_for(@found, @filters, cho
 
 pub fn choose(choice: Choice) {
   match choice {
-    :machine(_) | :soil(_) | :risk(_) | :minutes(_) => @interest = @filters.after(choice).interest
+    :machine(_) | :soil(_) | :risk(_) | :minutes(_) => {
+      @interest = facets.interest_after(@interest, choice)
+    }
     :access(_) | :setting(_, _) | :tool(_, _) => {
-      audit.change_kitchen(
-        kitchen => Filters { kitchen, interest: Interest {} }.after(choice).kitchen
-      )
+      audit.change_kitchen(newest => facets.kitchen_after(newest, choice))
     }
   }
 }

@@ -23,40 +23,59 @@ pub type Choice =
   | setting(id: Text, setting: Setting)
   | tool(tool: Tool, is_packed: Bool)
 
-// Both a click and the count beside it go through here, which is why they can't disagree.
-pub fn Filters.after(self, choice: Choice) -> Filters {
-  // A choice sets its own facet, and leaves each of the others alone.
-  claim result.interest.machine == if choice is :machine(id) { id } else { @interest.machine }
-  claim result.interest.soil == if choice is :soil(soil) { soil } else { @interest.soil }
-  claim result.interest.risk == if choice is :risk(risk) { risk } else { @interest.risk }
-  claim result.interest.minutes == if choice is :minutes(limit) { limit } else { @interest.minutes }
+// A choice sets its own facet, and leaves each of the others alone.
+pub fn interest_after(interest: Interest, choice: Choice) -> Interest {
+  claim result.machine == if choice is :machine(id) { id } else { interest.machine }
+  claim result.soil == if choice is :soil(soil) { soil } else { interest.soil }
+  claim result.risk == if choice is :risk(risk) { risk } else { interest.risk }
+  claim result.minutes == if choice is :minutes(limit) { limit } else { interest.minutes }
+
+  var next = interest
+  match choice {
+    :machine(id) => next.machine = id
+    :soil(soil) => next.soil = soil
+    :risk(risk) => next.risk = risk
+    :minutes(limit) => next.minutes = limit
+    :access(_) | :setting(_, _) | :tool(_, _) => {}
+  }
+
+  next
+}
+
+// A choice changes just its own tool or machines.
+pub fn kitchen_after(kitchen: Kitchen, choice: Choice) -> Kitchen {
   claim every id: Text {
-    result.kitchen.setting_of(id) == match choice {
+    result.setting_of(id) == match choice {
       :setting(chosen, setting) if chosen == id => setting
-      :access(access) if @kitchen.setting_of(id) != :absent => :here(access)
-      else => @kitchen.setting_of(id)
+      :access(access) if kitchen.setting_of(id) != :absent => :here(access)
+      else => kitchen.setting_of(id)
     }
   }
 
   claim every tool: Tool {
-    result.kitchen.kit.tools.has(tool) == match choice {
+    result.kit.tools.has(tool) == match choice {
       :tool(chosen, is_packed) if chosen == tool => is_packed
-      else => @kitchen.kit.tools.has(tool)
+      else => kitchen.kit.tools.has(tool)
     }
   }
 
-  var next = self
+  var next = kitchen
   match choice {
-    :machine(id) => next.interest.machine = id
-    :soil(soil) => next.interest.soil = soil
-    :risk(risk) => next.interest.risk = risk
-    :minutes(limit) => next.interest.minutes = limit
-    :access(access) => next.kitchen.set_all(access)
-    :setting(id, setting) => next.kitchen.set(id, setting)
-    :tool(tool, is_packed) => next.kitchen.kit = @kitchen.kit.with_tool(tool, is_packed)
+    :access(access) => next.set_all(access)
+    :setting(id, setting) => next.set(id, setting)
+    :tool(tool, is_packed) => next.kit = kitchen.kit.with_tool(tool, is_packed)
+    :machine(_) | :soil(_) | :risk(_) | :minutes(_) => {}
   }
 
   next
+}
+
+// A click and the count beside it go through the same two functions, so they can't disagree.
+fn Filters.after(self, choice: Choice) -> Filters {
+  claim result.interest == interest_after(@interest, choice)
+  claim identical(result.kitchen, kitchen_after(@kitchen, choice))
+
+  Filters { kitchen: kitchen_after(@kitchen, choice), interest: interest_after(@interest, choice) }
 }
 
 // One machine's setting never changes what she can reach on another.
