@@ -116,14 +116,14 @@ task forget_dismissal {
 
 pub live todays_kitchen = @store.value.kitchen()
 pub live overall_access = @todays_kitchen.overall(catalog.machines)
-pub live todays_list = Checklist(@store.value.picks, @store.value.findings)
+pub live todays_checklist = Checklist(@store.value.picks, @store.value.findings)
 pub live follow_ups = @store.value.follow_ups
 
 // These go through the catalog, so a saved pick that it no longer has is ignored.
 pub live picked_machines = catalog.machines.filter(machine => not picks_on(machine).is_empty())
 pub live pick_count = catalog.machines.sum(machine => Int(picks_on(machine).size))
-pub live has_soiled = @todays_list.has_soiled(catalog.machines)
-pub live report_lines = report.draft(catalog.machines, @todays_list, @todays_kitchen)
+pub live has_soiled = @todays_checklist.has_soiled(catalog.machines)
+pub live report_lines = report.draft(catalog.machines, @todays_checklist, @todays_kitchen)
 
 // This starts from the newest save, which another tab may have made since `todays_kitchen` was
 // read.
@@ -134,36 +134,36 @@ pub fn change_kitchen(next: pure fn(Kitchen) -> Kitchen) {
   })
 }
 
-pub fn is_picked(spot: Spot) -> Bool { @todays_list.picks.has(spot.id) }
+pub fn is_picked(spot: Spot) -> Bool { @todays_checklist.picks.has(spot.id) }
 
-fn picks_on(machine: Machine) -> List<Spot> { @todays_list.picks_on(machine) }
+fn picks_on(machine: Machine) -> List<Spot> { @todays_checklist.picks_on(machine) }
 
 pub fn sheet_for(machine: Machine) -> Sheet {
-  teardown.plan(machine, picks_on(machine), @todays_kitchen)
+  teardown.make_sheet(machine, picks_on(machine), @todays_kitchen)
 }
 
-fn change_list<R: Owned>(make_change: pure fn(edit Checklist) -> R) -> R {
+fn change_checklist<R: Owned>(make_change: pure fn(edit Checklist) -> R) -> R {
   @store.change(saved => {
-    var list = Checklist(saved.picks, saved.findings)
-    outcome = make_change(edit list)
-    (saved.picks, saved.findings) = (list.picks, list.findings)
+    var checklist = Checklist(saved.picks, saved.findings)
+    outcome = make_change(edit checklist)
+    (saved.picks, saved.findings) = (checklist.picks, checklist.findings)
     outcome
   })
 }
 
 pub fn pick(spots: [Spot]) {
-  change_list(list => for spot in spots { list.pick(spot.id) })
+  change_checklist(checklist => for spot in spots { checklist.pick(spot.id) })
 }
 
 // Returns false, and keeps the pick, if the newest save has a finding for it.
-pub fn unpick(spot: Spot) -> Bool { change_list(list => list.unpick(spot.id)) }
+pub fn unpick(spot: Spot) -> Bool { change_checklist(checklist => checklist.unpick(spot.id)) }
 
-pub fn drop(spot: Spot) { change_list(list => list.drop(spot.id)) }
+pub fn drop(spot: Spot) { change_checklist(checklist => checklist.drop(spot.id)) }
 
-pub fn finding_at(spot: Spot) -> Finding? { @todays_list.findings.get(spot.id) }
+pub fn finding_at(spot: Spot) -> Finding? { @todays_checklist.findings.get(spot.id) }
 
 pub fn record(spot: Spot, finding: Finding, is_ticked: Bool) {
-  change_list(list => list.record(spot.id, finding, is_ticked))
+  change_checklist(checklist => checklist.record(spot.id, finding, is_ticked))
 }
 
 pub fn start_over() { @store.change(saved => saved = new_audit(saved.kit.tools)) }

@@ -250,7 +250,7 @@ test "an earlier version's audit doesn't take the place of a damaged one" {
   expect tab.is_visible(notice) and tab.is_visible("No spots picked yet")
 }
 
-test "an earlier version's damaged save doesn't matter once there's a newer one" {
+test "damaged text where earlier versions saved raises no notice, and costs her no pick" {
   tab = sheets_for(["On top of the hood"])
   tab.store(:local, "audit", "not json", is_heard: false)
   tab.reload()

@@ -28,13 +28,14 @@ fn line(machine: Machine, spot: Spot, finding: Finding?, kitchen: Kitchen) -> Te
   "{spot.title} ({machine.name}): {outcome}"
 }
 
-pub fn draft(machines: [Machine], list: Checklist, kitchen: Kitchen) -> List<Text> {
+pub fn draft(machines: [Machine], checklist: Checklist, kitchen: Kitchen) -> List<Text> {
   // Each pick has one line, which gives what she recorded for that very spot.
-  claim result.size == machines.sum(machine => machine.spots.count(spot => list.picks.has(spot.id)))
+  claim result.size
+    == machines.sum(machine => machine.spots.count(spot => checklist.picks.has(spot.id)))
   claim every machine in machines {
     every spot in machine.spots {
-      if list.picks.has(spot.id) {
-        result.has(line(machine, spot, list.findings.get(spot.id), kitchen))
+      if checklist.picks.has(spot.id) {
+        result.has(line(machine, spot, checklist.findings.get(spot.id), kitchen))
       }
     }
   }
@@ -43,12 +44,14 @@ pub fn draft(machines: [Machine], list: Checklist, kitchen: Kitchen) -> List<Tex
   claim every text in result {
     any machine in machines {
       any spot in machine.spots {
-        list.picks.has(spot.id) and text == line(machine, spot, list.findings.get(spot.id), kitchen)
+        checklist.picks.has(spot.id)
+          and text == line(machine, spot, checklist.findings.get(spot.id), kitchen)
       }
     }
   }
 
   machines.flat_map(machine => {
-    list.picks_on(machine).map(spot => line(machine, spot, list.findings.get(spot.id), kitchen))
+    checklist.picks_on(machine)
+      .map(spot => line(machine, spot, checklist.findings.get(spot.id), kitchen))
   })
 }

@@ -14,7 +14,7 @@ pub data Sheet {
   missed: List<Spot>,  // These were picked, but she can't reach them.
 }
 
-pub fn plan(machine: Machine, picked: [Spot], kitchen: Kitchen) -> Sheet {
+pub fn make_sheet(machine: Machine, picked: [Spot], kitchen: Kitchen) -> Sheet {
   spec reached = picked.filter(spot => is_reachable(machine, spot, kitchen))
 
   // Each pick is either inspected or reported as missed.
@@ -140,7 +140,7 @@ pub proof fn each_pick_has_one_step(
   kitchen: Kitchen,
   spot: Spot,
 ) {
-  spec sheet = plan(machine, picked, kitchen)
+  spec sheet = make_sheet(machine, picked, kitchen)
   spec is_due = picked.has(spot) and is_reachable(machine, spot, kitchen)
   claim is_due == any step in 0..=sheet.removals.size { sheet.spots_after(step).has(spot) }
   claim every step in 0..=sheet.removals.size {
@@ -162,5 +162,5 @@ pub proof fn a_shared_part_is_timed_once(machine: Machine, picked: [Spot], kitch
   spec reached = picked.filter(spot => is_reachable(machine, spot, kitchen))
   spec looking = reached.sum(spot => spot.look_minutes)
   spec handling = parts_in_way(machine, reached).sum(part => machine.parts[part].minutes)
-  claim plan(machine, picked, kitchen).minutes(machine) == looking + handling
+  claim make_sheet(machine, picked, kitchen).minutes(machine) == looking + handling
 }

@@ -4,26 +4,28 @@ import ./samples { PartSeed, grown, locked_out, oven }
 fn ids(spots: [Spot]) -> List<Text> { spots.map(spot => spot.id) }
 
 test "spots that share parts share one teardown" {
-  sheet = plan(oven, oven.spots[..2], locked_out)
+  sheet = make_sheet(oven, oven.spots[..2], locked_out)
   expect sheet.removals == [0, 2, 3, 4]
   expect sheet.refits == [4, 3, 2, 0]
   expect sheet.minutes(oven) == 31
 }
 
 test "each spot is inspected as soon as it's bare" {
-  sheet = plan(oven, oven.spots, locked_out)
+  sheet = make_sheet(oven, oven.spots, locked_out)
   expect List.filled_by(6, steps => ids(sheet.spots_after(steps)).join(" "))
     == ["feet", "", "spindle", "", "runner", "shaft"]
 }
 
 test "nothing comes off for a pick that's out of reach" {
-  sheet = plan(oven, oven.spots[..2], Kitchen { kit: Kit { tools: [:screwdriver], access: :off } })
+  sheet =
+    make_sheet(oven, oven.spots[..2], Kitchen { kit: Kit { tools: [:screwdriver], access: :off } })
   expect sheet.removals == [0, 3]
   expect ids(sheet.spots()) == ["runner"] and ids(sheet.missed) == ["shaft"]
 }
 
 test "no picks make an empty sheet" {
-  expect plan(oven, [], locked_out) == Sheet { removals: [], looks: [], refits: [], missed: [] }
+  expect make_sheet(oven, [], locked_out)
+    == Sheet { removals: [], looks: [], refits: [], missed: [] }
 }
 
 test "following a sheet never traps a part, and leaves the machine whole" (
@@ -32,7 +34,7 @@ test "following a sheet never traps a part, and leaves the machine whole" (
   kit: Kit,
 ) {
   machine = grown(seeds, spot_bits)
-  sheet = plan(machine, machine.spots, Kitchen { kit })
+  sheet = make_sheet(machine, machine.spots, Kitchen { kit })
   var off = Set<Text>(), seen = sheet.spots_after(0).size
   for step, position in sheet.removals {
     part = machine.parts[position]

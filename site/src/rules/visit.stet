@@ -14,20 +14,22 @@ pub type Minutes = Int where 1 <= it <= 480
 pub fn read_minutes(typed: Str) -> Minutes? { Minutes.of(try unicode.trim(typed).to_int()) }
 
 // `listed` has the ids of the spots that her search and filters show.
-pub data Situation { listed: List<Text>, list: Checklist, kitchen: Kitchen }
+pub data Situation { listed: List<Text>, checklist: Checklist, kitchen: Kitchen }
 
 fn Situation.can_add(self, machine: Machine, spot: Spot) -> Bool {
-  @listed.has(spot.id) and not @list.picks.has(spot.id) and is_reachable(machine, spot, @kitchen)
+  @listed.has(spot.id)
+    and not @checklist.picks.has(spot.id)
+    and is_reachable(machine, spot, @kitchen)
 }
 
 // What the machine's sheet would take, if she picked these spots too.
 fn Situation.minutes_with(self, machine: Machine, added: [Spot]) -> Int {
   claim if added.is_empty() {
-    result == teardown.plan(machine, @list.picks_on(machine), @kitchen).minutes(machine)
+    result == teardown.make_sheet(machine, @checklist.picks_on(machine), @kitchen).minutes(machine)
   }
 
-  picked = machine.spots.filter(spot => @list.picks.has(spot.id) or added.has(spot))
-  teardown.plan(machine, picked, @kitchen).minutes(machine)
+  picked = machine.spots.filter(spot => @checklist.picks.has(spot.id) or added.has(spot))
+  teardown.make_sheet(machine, picked, @kitchen).minutes(machine)
 }
 
 spec fn is_within(marks: [Bool], allowed: [Bool]) -> Bool {
@@ -66,11 +68,11 @@ pub fn spots_marked(machine: Machine, marks: [Bool]) -> List<Spot> {
 
 // It counts the spots' risks, and gives the minutes of the sheet that has them and her picks.
 spec fn is_true_score(score: Score, given: Situation, machine: Machine, added: [Spot]) -> Bool {
-  on_sheet = machine.spots.filter(spot => given.list.picks.has(spot.id) or added.has(spot))
+  on_sheet = machine.spots.filter(spot => given.checklist.picks.has(spot.id) or added.has(spot))
   score.high == added.count(spot => spot.risk == :high)
     and score.medium == added.count(spot => spot.risk == :medium)
     and score.low == added.count(spot => spot.risk == :low)
-    and score.minutes == teardown.plan(machine, on_sheet, given.kitchen).minutes(machine)
+    and score.minutes == teardown.make_sheet(machine, on_sheet, given.kitchen).minutes(machine)
 }
 
 fn Situation.score(self, machine: Machine, added: [Spot]) -> Score {
@@ -90,7 +92,7 @@ spec fn is_open_to(given: Situation, machine: Machine, offer: Offer) -> Bool {
   are_allowed = every at, spot in machine.spots {
     if offer.marks[at] {
       given.listed.has(spot.id)
-        and not given.list.picks.has(spot.id)
+        and not given.checklist.picks.has(spot.id)
         and is_reachable(machine, spot, given.kitchen)
     }
   }

@@ -12,7 +12,7 @@ test "her minutes are a whole number from 1 to 480" {
 }
 
 // The rest of this file compares the plan with a model that tries every set of spots in the whole
-// kitchen. It's written from the ticket's words, and calls none of the rules.
+// kitchen. It's written from the plan's rule in README.md, and calls none of the rules' code.
 fn parts_over(machine: Machine, spots: [Spot]) -> List<Part> {
   var names = spots.flat_map(spot => spot.behind)
   for part in reverse machine.parts {
@@ -42,7 +42,7 @@ fn total_minutes(machines: [Machine], ids: [Text], kitchen: Kitchen) -> Int {
 data Outcome { ids: List<Text>, risks: List<Int>, minutes: Int }
 
 fn modeled(machines: [Machine], given: Situation, limit: Int) -> Outcome {
-  (picks, kitchen) = (given.list.picks, given.kitchen)
+  (picks, kitchen) = (given.checklist.picks, given.kitchen)
   open = machines.flat_map(machine => {
     machine.spots.filter(spot => {
       given.listed.has(spot.id) and not picks.has(spot.id) and can_reach(machine, spot, kitchen)
@@ -109,7 +109,11 @@ test "the plan is the best of all sets, on small machines that often tie" (
     if seed.setting is some(setting) { kitchen.settings["{number}"] = setting }
   }
 
-  expect_as_modeled(machines, Situation { listed, list: Checklist(picks, Map()), kitchen }, limit)
+  expect_as_modeled(
+    machines,
+    Situation { listed, checklist: Checklist(picks, Map()), kitchen },
+    limit,
+  )
 }
 
 type SpotNumber = Int where 0 <= it < 49
@@ -124,7 +128,7 @@ test "the plan is the best of all sets, on the catalog's own machines" (
   ids = catalog.machines.flat_map(machine => machine.spots.map(spot => spot.id))
   given = Situation {
     listed: listed.map(at => ids[at]),
-    list: Checklist(picked.filter_map(it => it).map(at => ids[at]), Map()),
+    checklist: Checklist(picked.filter_map(it => it).map(at => ids[at]), Map()),
     kitchen: Kitchen { kit: Kit { tools: Tool.all.list(), access } },
   }
 

@@ -10,8 +10,8 @@ import ./links
 import ./parts_list { PartsList }
 
 pub view Overview(machine: Machine, spots: List<Spot>) {
-  live plan = teardown.plan(machine, spots, audit.todays_kitchen)
-  live off = @plan.removals
+  live sheet = teardown.make_sheet(machine, spots, audit.todays_kitchen)
+  live off = @sheet.removals
   live stuck =
     machine.all_parts().filter(part => not is_removable(machine, part, audit.todays_kitchen))
   live is_here = audit.todays_kitchen.setting_of(machine.id) != :absent
@@ -54,7 +54,7 @@ pub view Overview(machine: Machine, spots: List<Spot>) {
           disabled={spots.all(spot => audit.is_picked(spot))}
           on.click={audit.pick(spots)}
         >
-          "Pick these {spots.size} spots: {@plan.minutes(machine)} min together"
+          "Pick these {spots.size} spots: {@sheet.minutes(machine)} min together"
         </button>
       }
     </div>

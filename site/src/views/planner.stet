@@ -33,7 +33,7 @@ view Panel() {
   live minutes = visit.read_minutes(@typed)
   live situation = Situation {
     listed: browsing.shown.map(entry => entry.spot.id),
-    list: audit.todays_list,
+    checklist: audit.todays_checklist,
     kitchen: audit.todays_kitchen,
   }
 

@@ -13,7 +13,7 @@ import ./removal { Caution, Removal }
 import ./tags { KitTags, MinutesTag, RiskTag }
 
 pub view TeardownSheet(machine: Machine) {
-  plan = audit.sheet_for(machine)
+  sheet = audit.sheet_for(machine)
 
   <article class="teardown" aria-label={machine.name}>
     <header>
@@ -23,50 +23,50 @@ pub view TeardownSheet(machine: Machine) {
       </div>
       <p class="blanks"><span>"Site"</span><span>"Date"</span><span>"Auditor"</span></p>
     </header>
-    if not plan.looks.is_empty() {
+    if not sheet.looks.is_empty() {
       <div class="procedure">
-        <Briefing machine={machine} plan={plan}/>
-        <Drawing machine={machine} plan={plan}/>
-        <StripDown machine={machine} plan={plan}/>
-        <BuildUp machine={machine} plan={plan}/>
+        <Briefing machine={machine} sheet={sheet}/>
+        <Drawing machine={machine} sheet={sheet}/>
+        <StripDown machine={machine} sheet={sheet}/>
+        <BuildUp machine={machine} sheet={sheet}/>
       </div>
     }
-    if not plan.missed.is_empty() { <Missed machine={machine} plan={plan}/> }
+    if not sheet.missed.is_empty() { <Missed machine={machine} sheet={sheet}/> }
   </article>
 }
 
-view Briefing(machine: Machine, plan: Sheet) {
+view Briefing(machine: Machine, sheet: Sheet) {
   <section class="briefing">
     <ul class="tags">
-      <MinutesTag minutes={plan.minutes(machine)}/>
-      <KitTags needed={kit_for(machine, plan.removals)}/>
+      <MinutesTag minutes={sheet.minutes(machine)}/>
+      <KitTags needed={kit_for(machine, sheet.removals)}/>
     </ul>
-    <Caution machine={machine} parts={plan.removals}/>
+    <Caution machine={machine} parts={sheet.removals}/>
   </section>
 }
 
-view Drawing(machine: Machine, plan: Sheet) {
-  (drawn, off) = (plate_of(machine.id), plan.removals)
+view Drawing(machine: Machine, sheet: Sheet) {
+  (drawn, off) = (plate_of(machine.id), sheet.removals)
 
   <Figure
     drawn={drawn}
-    pose={Pose { off, lit: off, soiled: plan.spots() }}
+    pose={Pose { off, lit: off, soiled: sheet.spots() }}
     frame={drawn.frame(off)}
     label="{machine.name}, exploded"
   >
     <Balloons drawn={drawn} off={off}/>
-    for spot in plan.spots() { <Pin machine={machine} spot={spot} off={off}/> }
+    for spot in sheet.spots() { <Pin machine={machine} spot={spot} off={off}/> }
   </Figure>
 }
 
-view StripDown(machine: Machine, plan: Sheet) {
+view StripDown(machine: Machine, sheet: Sheet) {
   <section class="strip-down">
     <h4>"Take off and inspect"</h4>
     <ol class="steps">
-      for spot in plan.spots_after(0) { <Inspection machine={machine} spot={spot}/> }
-      for step, position in plan.removals key position {
+      for spot in sheet.spots_after(0) { <Inspection machine={machine} spot={spot}/> }
+      for step, position in sheet.removals key position {
         <Removal machine={machine} position={position}/>
-        for spot in plan.spots_after(step + 1) { <Inspection machine={machine} spot={spot}/> }
+        for spot in sheet.spots_after(step + 1) { <Inspection machine={machine} spot={spot}/> }
       }
     </ol>
   </section>
@@ -97,12 +97,12 @@ view SpotHeading(spot: Spot) {
   </div>
 }
 
-view BuildUp(machine: Machine, plan: Sheet) {
+view BuildUp(machine: Machine, sheet: Sheet) {
   <section class="build-up">
     <h4>"Refit, in this order"</h4>
-    if plan.refits.is_empty() { <p>"Nothing came off."</p> }
+    if sheet.refits.is_empty() { <p>"Nothing came off."</p> }
     <ol class="steps">
-      for position in plan.refits {
+      for position in sheet.refits {
         part = machine.parts[position]
         <li class="step">
           <span class="part-number">"{position + 1}"</span>
@@ -113,11 +113,11 @@ view BuildUp(machine: Machine, plan: Sheet) {
   </section>
 }
 
-view Missed(machine: Machine, plan: Sheet) {
+view Missed(machine: Machine, sheet: Sheet) {
   <section class="missed">
     <h4>"Picked, but out of reach today"</h4>
     <ul class="steps">
-      for spot in plan.missed {
+      for spot in sheet.missed {
         <MissedSpot key={audit.follow_ups} machine={machine} spot={spot}/>
       }
     </ul>
