@@ -284,8 +284,8 @@ test "setting them all in a tab that's behind goes by the machines that the newe
   newest = Saved { settings: Map.of_pairs([("fryer", :absent), ("hood", :here(:running))]) }
   fall_behind(tab, seen, newest)
   choose(tab, "Locked out")
-  expect saved_in(tab).kitchen().setting_of("fryer") == :absent
-  expect saved_in(tab).kitchen().setting_of("hood") == :here(:isolated)
+  expect saved_in(tab).audit().kitchen.setting_of("fryer") == :absent
+  expect saved_in(tab).audit().kitchen.setting_of("hood") == :here(:isolated)
 }
 
 const notes = `{"site":"Cafe","notes":["a week of notes"]}`
