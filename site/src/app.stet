@@ -6,6 +6,7 @@ import widgets/toasts
 import ./audit
 import ./browsing
 import ./rules/checklist { Checklist }
+import ./saving/earlier
 import ./views/browse { Browse }
 import ./views/entry { EntryDialog }
 import ./views/figure { Stencils }
@@ -33,7 +34,7 @@ claim never uses Storage.set except [
   audit.record,
   audit.start_over,
   audit.start_follow_up,
-  audit.delete_earlier,
+  earlier.delete_audit,
 ]
 
 // Invented wording never reaches the clipboard without a first line that says so.

@@ -1,6 +1,9 @@
+import json
 import random
 import test_tabs { BrowserTab, css, open_blank_tab, open_tab, role }
 import ./helpers { choose, open_sheets, open_with_save, set_machine, sheets_for, titles }
+import ./rules/kit { Kit, Tool }
+import ./saving/saved { Saved }
 
 with test_tabs
 
