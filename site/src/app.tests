@@ -1,5 +1,7 @@
 import test_tabs { BrowserTab, css, open_tab }
 import ./helpers { open_with_access, open_with_save }
+import ./rules/kit { Kit }
+import ./saving/saved { Saved }
 
 with test_tabs
 
@@ -49,8 +51,8 @@ fn expect_focus_in_sight(tab: BrowserTab, key: Str, presses: Int, bar: Str) {
 
 test "tabbing back up the sheets never hides the focus under the masthead" {
   set_time_limit(5m)
-  picks = `["hood-top","hood-cup","hood-plenum","hood-gutter","hood-lamp"]`
-  tab = open_with_save("/?screen=sheets", `{"picks":` + picks + `}`)
+  picks: List<Text> = ["hood-top", "hood-cup", "hood-plenum", "hood-gutter", "hood-lamp"]
+  tab = open_with_save("/?screen=sheets", Saved { picks })
   tab.resize(1000, 400)
   tab.focus("Copy report")
   expect_focus_in_sight(tab, "shift+tab", 20, ".masthead")
@@ -65,7 +67,7 @@ test "no bar hides the focus in the catalog, an entry or the drawer, going eithe
   )
 
   // An empty bag leaves few cards, which are slow to lay out.
-  tab = open_with_save(address, `{"kit":{"tools":[],"access":"running"}}`)
+  tab = open_with_save(address, Saved { kit: Kit { tools: [], access: :running } })
   tab.resize(width, height)
   if bar == ".done" { tab.click("Bag and filters") }
   for key in ["tab", "shift+tab"] { expect_focus_in_sight(tab, key, 16, bar) }

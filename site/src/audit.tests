@@ -1,7 +1,11 @@
 import json
 import random
 import test_tabs { BrowserTab, css, open_blank_tab, open_tab, role }
-import ./helpers { choose, open_sheets, open_with_save, set_machine, sheets_for, titles }
+import ./helpers {
+  choose, chosen_access, chosen_settings, fall_behind, hear_save, hood_top_with, miss_save,
+  open_sheets, open_with_save, open_with_text, saved_in, set_machine, settings_out_of_service,
+  sheets_for, titles,
+}
 import ./rules/kit { Kit, Tool }
 import ./saving/saved { Saved }
 
@@ -11,8 +15,7 @@ test "unpacking a tool in a tab that's behind doesn't bring back access that she
   tab = open_tab("/")
   choose(tab, "Locked out")
   choose(tab, "Meat slicer")
-  newest = `{"kit":{"access":"running","tools":["wrench"]}}`
-  tab.store(:unsent, "audit", newest, is_heard: false)
+  miss_save(tab, Saved { kit: Kit { tools: [:wrench], access: :running } })
   choose(tab, "Wrench")
   expect titles(tab) == []
 }
@@ -20,20 +23,9 @@ test "unpacking a tool in a tab that's behind doesn't bring back access that she
 test "unticking Clean in a tab that's behind doesn't erase a newer Soiled" {
   tab = sheets_for(["On top of the hood"])
   tab.click("Clean: On top of the hood")
-  newest = `{"picks":["hood-top"],"findings":{"hood-top":"soiled"}}`
-  tab.store(:unsent, "audit", newest, is_heard: false)
+  miss_save(tab, hood_top_with(:soiled))
   tab.click("Clean: On top of the hood")
   expect tab.is_checked("Soiled: On top of the hood")
-}
-
-// The tab shows `seen`, and misses the save of `newest`.
-fn fall_behind(tab: BrowserTab, seen: Saved, newest: Saved) {
-  tab.store(:unsent, "audit", json.encode(seen))
-  tab.store(:unsent, "audit", json.encode(newest), is_heard: false)
-}
-
-fn saved_in(tab: BrowserTab) -> Saved {
-  json.decode<Saved>(tab.stored(:unsent, "audit") else panic("nothing is saved"))
 }
 
 const kits = [
@@ -45,7 +37,7 @@ test "each facet changes just its own part of the newest save" {
   set_time_limit(5m)
   at = each(0..2)
   seen = Saved { kit: kits[at] }
-  newest = Saved { ..with_finding(:soiled), kit: kits[1 - at] }
+  newest = Saved { ..hood_top_with(:soiled), kit: kits[1 - at] }
   tab = open_tab("/")
   tab.type("Search", "flue")  // A short list is quicker to draw.
   for tool in Tool.all {
@@ -68,12 +60,6 @@ test "each facet changes just its own part of the newest save" {
   }
 }
 
-fn with_finding(finding: Finding?) -> Saved {
-  var saved = Saved { picks: ["hood-top"] }
-  if finding is some(found) { saved.findings["hood-top"] = found }
-  saved
-}
-
 test "each box sets or clears just its own finding in the newest save" {
   set_time_limit(5m)
   findings: List<Finding?> = [none, :clean, :soiled]
@@ -81,7 +67,7 @@ test "each box sets or clears just its own finding in the newest save" {
   tab = open_tab("/?screen=sheets")
   for seen in findings {
     for newest in findings {
-      fall_behind(tab, with_finding(seen), Saved { ..with_finding(newest), kit: kits[0] })
+      fall_behind(tab, hood_top_with(seen), Saved { ..hood_top_with(newest), kit: kits[0] })
       tab.click("{pressed.label}: On top of the hood")
       left: Finding? = if seen != pressed {
         pressed
@@ -91,16 +77,15 @@ test "each box sets or clears just its own finding in the newest save" {
         newest
       }
 
-      expect saved_in(tab) == Saved { ..with_finding(left), kit: kits[0] }
+      expect saved_in(tab) == Saved { ..hood_top_with(left), kit: kits[0] }
     }
   }
 }
 
 fn open_with_earlier_save() -> BrowserTab {
   tab = open_blank_tab()
-  kit = `"kit":{"tools":["stool"],"access":"running"}`
-  list = `"picks":["hood-top","hood-cup"],"findings":{"hood-top":"soiled"}`
-  tab.store(:local, "audit", `{` + kit + `,` + list + `}`)
+  text = `{"kit":{"tools":["stool"],"access":"running"},"picks":["hood-top","hood-cup"],"findings":{"hood-top":"soiled"}}`
+  tab.store(:local, "audit", text)
   tab.visit("/?screen=sheets")
   tab
 }
@@ -124,8 +109,6 @@ test "an earlier version's audit is kept if there's no room to move it" {
   tab.reload()
   expect tab.is_checked("Soiled: On top of the hood")
 }
-
-fn chosen_access(tab: BrowserTab) -> List<Text> { tab.texts(css("[name=access]:checked ~ .name")) }
 
 test "a first visit starts with the equipment in service" {
   tab = open_tab("/")
@@ -160,8 +143,8 @@ test "a new audit keeps her bag, but not the last kitchen's access" {
 test "a saved audit keeps its access until New audit, which keeps only the newest bag" {
   set_time_limit(120s)
   access = kit.Access.all[each(0..kit.Access.all.size)]
-  seen = Saved { ..with_finding(:soiled), kit: Kit { tools: [:wrench], access } }
-  tab = open_with_save("/", json.encode(seen))
+  seen = Saved { ..hood_top_with(:soiled), kit: Kit { tools: [:wrench], access } }
+  tab = open_with_save("/", seen)
   expect chosen_access(tab) == [Text(access.label)]
   open_sheets(tab)
   for newest in [seen.kit, kits[0], kits[1]] {
@@ -177,7 +160,7 @@ const notice = "Your saved audit couldn't be read, so this one starts empty."
 
 test "she's told that her save couldn't be read, until a change of hers is saved" {
   expect not open_tab("/", browser: "first visit").is_visible(notice)
-  tab = open_with_save("/", `{"picks": [`)
+  tab = open_with_text("/", `{"picks": [`)
   expect tab.is_visible(notice) and tab.is_visible("13 spots within reach")
   tab.reload()
   expect tab.is_visible(notice) and tab.is_visible("13 spots within reach")
@@ -190,7 +173,7 @@ test "she's told that her save couldn't be read, until a change of hers is saved
 test "a save that can't be read is left as it was, and gets the notice if it's this version's" {
   set_time_limit(120s)
   save = each("", "null", `{"picks":7}`, `{"kit":{"tools":["saw"],"access":"isolated"}}`)
-  tab = open_with_save("/?screen=sheets", save)
+  tab = open_with_text("/?screen=sheets", save)
   expect tab.is_visible(notice) and tab.is_visible("No spots picked yet")
   tab.click("Dismiss")
   expect tab.stored(:unsent, "audit") == save
@@ -207,7 +190,7 @@ test "every screen shows the notice once, where she can dismiss it, and doesn't 
   set_time_limit(5m)
   (address, screen) =
     each(("/", "main"), ("/?screen=sheets", "main"), ("/?spot=hood-top", "dialog"))
-  tab = open_with_save(address, "not json")
+  tab = open_with_text(address, "not json")
   expect tab.has_text(css(screen), notice) and tab.count(css("p", text: notice)) == 1
   tab.set_printing(true)
   expect not tab.is_visible(notice)
@@ -221,7 +204,7 @@ test "every screen shows the notice once, where she can dismiss it, and doesn't 
 
 test "the notice outlasts all but a saved change, and then doesn't come back" {
   set_time_limit(120s)
-  tab = open_with_save("/?spot=hood-top", "not json")
+  tab = open_with_text("/?spot=hood-top", "not json")
   tab.click("Close")
   choose(tab, "Dust")
   tab.set_storage_full(true)
@@ -239,7 +222,7 @@ test "the notice outlasts all but a saved change, and then doesn't come back" {
 }
 
 test "dismissing one notice doesn't hide the next" {
-  tab = open_with_save("/", "not json")
+  tab = open_with_text("/", "not json")
   tab.click("Dismiss")
   tab.click("Pick On top of the hood")
   tab.store(:unsent, "audit", "damaged again")
@@ -262,19 +245,18 @@ test "damaged text where earlier versions saved raises no notice, and costs her 
 
 test "an older save's access applies to all eight machines, and the rest of it is kept" {
   set_time_limit(120s)
-  tools = `["screwdriver","hex_keys","wrench","pick","gloves","stool"]`
-  list = `"picks":["slicer-guard"],"findings":{"slicer-guard":"soiled"}`
-  tab = open_with_save("/", `{"kit":{"tools":` + tools + `,"access":"off"},` + list + `}`)
+  text = `{"kit":{"tools":["screwdriver","hex_keys","wrench","pick","gloves","stool"],"access":"off"},"picks":["slicer-guard"],"findings":{"slicer-guard":"soiled"}}`
+  tab = open_with_text("/", text)
   expect chosen_access(tab) == ["Switched off"] and tab.is_visible("32 spots within reach")
   expect tab.texts(css("[name=risk] ~ .count")) == ["32", "11", "13", "8"]
   expect not tab.is_visible(notice)
 
   // Another tab locks out the slicer, and this one misses that save.
   newest = Saved { ..saved_in(tab), settings: Map.of_pairs([("slicer", :here(:isolated))]) }
-  tab.store(:unsent, "audit", json.encode(newest), is_heard: false)
+  miss_save(tab, newest)
   set_machine(tab, "Deep fryer", "Not here")
   tab.reload()
-  expect tab.texts(css(".setting :checked ~ .sr-only"))[..3]
+  expect chosen_settings(tab)[..3]
     == ["Meat slicer: Locked out", "Ice machine: Switched off", "Deep fryer: Not here"]
   expect tab.is_visible("32 spots within reach")
   open_sheets(tab)
@@ -300,7 +282,7 @@ test "another page's data isn't taken for an audit, and outlasts all that she do
   tab = open_blank_tab()
   if is_there_first { tab.store(:local, "audit", other) }
   tab.visit("/")
-  expect tab.count(css(".setting :checked ~ .sr-only"), showing: ": In service") == 8
+  expect settings_out_of_service(tab) == []
   expect tab.is_visible("13 spots within reach") and not tab.is_visible(notice)
   if is_there_first { expect tab.stored(:local, "audit") == other }
 
@@ -320,9 +302,8 @@ test "another page's data isn't taken for an audit, and outlasts all that she do
 test "an earlier version's audit opens with its access, and is gone after her next change" {
   set_time_limit(120s)
   tab = open_blank_tab()
-  bag = json.encode(Kit { tools: Tool.all.list(), access: :off })
-  list = `"picks":["slicer-guard"],"findings":{"slicer-guard":"soiled"}`
-  tab.store(:local, "audit", `{"kit":` + bag + `,` + list + `}`)
+  text = `{"kit":{"tools":["screwdriver","hex_keys","wrench","pick","gloves","stool"],"access":"off"},"picks":["slicer-guard"],"findings":{"slicer-guard":"soiled"}}`
+  tab.store(:local, "audit", text)
   tab.visit("/")
   expect tab.is_visible("32 spots within reach")
   tab.click("Pick Behind the bin baffle")
@@ -384,7 +365,7 @@ test "what's where earlier versions saved is used, and later deleted, just if it
     is_used = kept.is_audit() and kept.rest == :picks
     expect tab.is_visible("Sheets 1 spot") == is_used and not tab.is_visible(notice)
 
-    tab.store(:unsent, "audit", json.encode(Saved {}))
+    hear_save(tab, Saved {})
     expect tab.stored(:local, "audit") == if kept.is_audit() { none } else { kept.text() }
   }
 }
@@ -415,7 +396,7 @@ test "whenever another page saves, heard or not, its data stays as it left it" {
         tab.store(:local, "audit", audits[rng.below(audits.size)].text())
       }
       :she_presses_pick => tab.click(css("dialog .pick"))
-      :other_tab_saves => tab.store(:unsent, "audit", json.encode(with_finding(:soiled)))
+      :other_tab_saves => hear_save(tab, hood_top_with(:soiled))
       :she_reloads => tab.reload()
       :newer_save_is_lost => tab.store(:unsent, "audit", none)
     }
@@ -439,13 +420,10 @@ const full_save = `{"kit":{"tools":["screwdriver","hex_keys","pick","gloves","st
 
 test "a save with every field opens with its bag, settings, picks and findings" {
   set_time_limit(120s)
-  tab = open_with_save("/", full_save)
+  tab = open_with_text("/", full_save)
   expect tab.is_visible("18 spots within reach")
   expect tab.texts(css(".left-behind .name")) == ["Wrench"]
-  settings = tab.texts(css(".setting :checked ~ .sr-only"))
-  expect settings.size == 8
-  expect settings.filter(setting => not setting.ends_with(": In service"))
-    == ["Meat slicer: Locked out", "Soft-serve freezer: Not here"]
+  expect settings_out_of_service(tab) == ["Meat slicer: Locked out", "Soft-serve freezer: Not here"]
 
   open_sheets(tab)
   expect tab.is_visible("2 sheets, 11 min in all") and tab.is_visible("Follow-up audit")
@@ -455,4 +433,21 @@ test "a save with every field opens with its bag, settings, picks and findings" 
   // Taking a tick back and making it again writes the very same text.
   for _ in 0..2 { tab.click("Soiled: Behind the blade guard") }
   expect tab.stored(:unsent, "audit") == full_save
+}
+
+test "a field that a save lacks is read as it always was, and its members may be in any order" {
+  full_bag = Kit { tools: Tool.all.list(), access: :off }
+  expect json.decode<Saved>(`{}`)
+    == Saved { kit: full_bag, settings: Map(), picks: [], findings: Map(), follow_ups: 0 }
+  expect json.decode<Saved>(`{"picks":["hood-top"],"kit":{"access":"running","tools":["wrench"]}}`)
+    == Saved { kit: Kit { tools: [:wrench], access: :running }, picks: ["hood-top"] }
+
+  tab = open_with_text("/", `{"picks":["hood-top"],"findings":{"hood-top":"soiled"}}`)
+  expect chosen_access(tab) == ["Switched off"] and tab.is_visible("32 spots within reach")
+  open_sheets(tab)
+  expect tab.is_checked("Soiled: On top of the hood")
+  tab.click("Follow-up audit")
+  tab.click("Start follow-up")
+  in_service = Kit { ..full_bag, access: :running }
+  expect saved_in(tab) == Saved { kit: in_service, picks: ["hood-top"], follow_ups: 1 }
 }

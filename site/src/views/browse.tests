@@ -1,6 +1,8 @@
 import test_tabs { BrowserTab, css, open_blank_tab, open_tab }
 import ../catalog { machines }
-import ../helpers { choose, open_with_access, open_with_save, titles }
+import ../helpers { choose, open_with_access, open_with_save, open_with_text, titles }
+import ../rules/kit { Kit }
+import ../saving/saved { Saved }
 
 with test_tabs
 
@@ -67,7 +69,7 @@ fn ticked(tab: BrowserTab) -> Text { tab.texts(css(".facet input:checked ~ .name
 
 test "the facets that are ticked are the ones in force" {
   set_time_limit(5m)
-  tab = open_with_save("/", `{"kit":{"access":"off","tools":["wrench","stool"]}}`)
+  tab = open_with_save("/", Saved { kit: Kit { tools: [:wrench, :stool], access: :off } })
   expect ticked(tab)
     == "All machines, Switched off, Wrench, Step stool, Any time, Any soil, Any risk"
   for name in ["Deep fryer", "Locked out", "Wrench", "Screwdriver", "Up to 5 min", "Grease"] {
@@ -108,7 +110,7 @@ test "the bag outlasts a reload, and is the same in a second tab" {
 }
 
 test "a damaged save doesn't stop the page" {
-  tab = open_with_save("/", "not json")
+  tab = open_with_text("/", "not json")
   choose(tab, "Locked out")
   expect titles(tab).size == 49
 }
@@ -210,7 +212,7 @@ test "on a phone the search holds still while she types" {
 
 test "the tally has her bag and access beside it only where the facets are in the drawer" {
   set_time_limit(120s)
-  tab = open_with_save("/", `{"kit":{"access":"running","tools":["stool","stool"]}}`)
+  tab = open_with_save("/", Saved { kit: Kit { tools: [:stool, :stool], access: :running } })
   tab.resize(832, 900)
   expect tab.texts(css(".kit-summary")) == ["In service 1 tool packed"]
   tab.resize(833, 900)

@@ -1,7 +1,7 @@
-import json
 import test_tabs { css, open_tab }
-import ../helpers { choose, open_sheets, open_with_save, sheets_for }
+import ../helpers { choose, hood_top_with, miss_save, open_sheets, open_with_save, sheets_for }
 import ../rules/kit { Access, Kit, Tool }
+import ../saving/saved { Saved }
 
 with test_tabs
 
@@ -76,22 +76,22 @@ test "two tabs add to the same audit" {
 }
 
 test "a saved finding that has no pick isn't reported once the spot is picked" {
-  tab = open_with_save("/", `{"picks":[],"findings":{"hood-top":"soiled"}}`)
+  tab = open_with_save("/", Saved { ..hood_top_with(:soiled), picks: [] })
   tab.click("Pick On top of the hood")
   open_sheets(tab)
   expect tab.texts(css(".wording")) == ["On top of the hood (Extraction hood): Not inspected."]
 }
 
 test "a stray finding doesn't cost her the rest of the save" {
-  findings = `"findings":{"hood-cup":"soiled","hood-top":"clean"}`
-  tab = open_with_save("/?screen=sheets", `{"picks":["hood-top"],` + findings + `}`)
+  findings = Map<Text, Finding>.of_pairs([("hood-cup", :soiled), ("hood-top", :clean)])
+  tab = open_with_save("/?screen=sheets", Saved { picks: ["hood-top"], findings })
   expect tab.texts(css(".wording"))
     == ["On top of the hood (Extraction hood): Inspected and found clean."]
 }
 
 test "a tick in a tab that slept through a new audit doesn't get into that audit" {
   tab = sheets_for(["On top of the hood"])
-  tab.store(:unsent, "audit", `{"picks":[]}`, is_heard: false)
+  miss_save(tab, Saved { picks: [] })
   tab.click("Soiled: On top of the hood")
   tab.click("Browse the catalog")
   tab.click("Pick On top of the hood")
@@ -123,8 +123,7 @@ test "an entry asks too before it drops a finding, and stays open either way" {
 
 test "she's asked before dropping a finding that this tab hasn't heard of" {
   tab = sheets_for(["On top of the hood"])
-  newest = `{"picks":["hood-top"],"findings":{"hood-top":"soiled"}}`
-  tab.store(:unsent, "audit", newest, is_heard: false)
+  miss_save(tab, hood_top_with(:soiled))
   tab.click("Drop On top of the hood")
   tab.click("Cancel")
   expect tab.is_checked("Soiled: On top of the hood")
@@ -145,8 +144,8 @@ test "the boxes of a spot that she has inspected follow every press, whatever he
   set_time_limit(5m)
   kit = Kit { tools: each([], Tool.all.list()), access: Access.all[each(0..Access.all.size)] }
   first = each(Finding.clean, :soiled)
-  list = `"picks":["fryer-flue"],"findings":{"fryer-flue":` + json.encode(first) + `}`
-  tab = open_with_save("/?screen=sheets", `{"kit":` + json.encode(kit) + `,` + list + `}`)
+  save = Saved { kit, picks: ["fryer-flue"], findings: Map.of_pairs([("fryer-flue", first)]) }
+  tab = open_with_save("/?screen=sheets", save)
 
   // This presses each box with itself ticked, with the other ticked, and with neither.
   var ticked: Finding? = first

@@ -1,7 +1,11 @@
-import json
 import test_tabs { BrowserTab, css, open_tab }
 import ../catalog
-import ../helpers { choose, open_sheets, open_with_save, set_machine }
+import ../helpers {
+  all_spot_ids, choose, fall_behind, hood_top_with, open_sheets, open_with_save, saved_in,
+  set_machine, settings_out_of_service,
+}
+import ../rules/checklist { Finding }
+import ../saving/saved { Saved }
 
 with test_tabs
 
@@ -27,12 +31,6 @@ fn follow_up(tab: BrowserTab) {
 
 fn picked(tab: BrowserTab) -> List<Text> { tab.texts(css(".spot-heading strong")) }
 fn tick_count(tab: BrowserTab) -> Int { tab.count(css(".boxes :checked")) }
-fn settings(tab: BrowserTab) -> List<Text> { tab.texts(css(".setting :checked ~ .sr-only")) }
-
-fn settings_out_of_service(tab: BrowserTab) -> List<Text> {
-  expect settings(tab).size == 8
-  settings(tab).filter(setting => not setting.ends_with(": In service"))
-}
 
 test "a follow-up keeps the picks that weren't clean, and none of the findings" {
   set_time_limit(120s)
@@ -78,8 +76,8 @@ test "a follow-up is offered only while a pick is ticked Soiled" {
 }
 
 test "a saved Soiled that's on no sheet doesn't offer a follow-up" {
-  findings = `"findings":{"gone":"soiled","hood-cup":"soiled"}`
-  tab = open_with_save("/?screen=sheets", `{"picks":["gone","hood-top"],` + findings + `}`)
+  findings = Map<Text, Finding>.of_pairs([("gone", :soiled), ("hood-cup", :soiled)])
+  tab = open_with_save("/?screen=sheets", Saved { picks: ["gone", "hood-top"], findings })
   expect tab.is_visible("New audit") and not tab.is_visible("Follow-up audit")
 }
 
@@ -124,16 +122,14 @@ test "a follow-up never starts with a machine switched off or locked out" {
 test "in a tab that's behind, a follow-up starts from the newest save" {
   set_time_limit(120s)
   tab = open_lunch_audit()
-  seen = tab.stored(:unsent, "audit") else panic("nothing is saved")
+  seen = saved_in(tab)
 
   // This makes the other tab's save here, and then takes this tab back to before it.
   tab.click("Clean: {cup}")
   tab.click("Catalog")
   set_machine(tab, "Deep fryer", "Not here")
   open_sheets(tab)
-  newest = tab.stored(:unsent, "audit") else panic("nothing is saved")
-  tab.store(:unsent, "audit", seen)
-  tab.store(:unsent, "audit", newest, is_heard: false)
+  fall_behind(tab, seen, saved_in(tab))
   expect not tab.is_checked("Clean: {cup}")
 
   follow_up(tab)
@@ -154,11 +150,9 @@ test "what another tab ticks while she's being asked counts, even if nothing is 
 test "a tick in a tab that slept through a follow-up brings back no earlier finding" {
   set_time_limit(120s)
   tab = open_lunch_audit()
-  seen = tab.stored(:unsent, "audit") else panic("nothing is saved")
+  seen = saved_in(tab)
   follow_up(tab)
-  newest = tab.stored(:unsent, "audit") else panic("nothing is saved")
-  tab.store(:unsent, "audit", seen)
-  tab.store(:unsent, "audit", newest, is_heard: false)
+  fall_behind(tab, seen, saved_in(tab))
   tab.click("Clean: {cup}")
   expect tab.texts(css(".wording")) == [
     "Behind the bin baffle (Ice machine): Not inspected.",
@@ -218,8 +212,7 @@ test "she can start a follow-up by keyboard, and keeps her place on Sheets when 
 
 test "the button and its question fit a phone, and the button isn't printed" {
   set_time_limit(120s)
-  save = `{"picks":["hood-top"],"findings":{"hood-top":"soiled"}}`
-  tab = open_with_save("/?screen=sheets", save)
+  tab = open_with_save("/?screen=sheets", hood_top_with(:soiled))
   width = each(320, 390)
   tab.resize(width, 844)
   expect not tab.overflows_horizontally(css("html"))
@@ -233,18 +226,16 @@ test "the button and its question fit a phone, and the button isn't printed" {
   expect not tab.is_visible("Follow-up audit")
 }
 
-test "with the whole catalog picked in an older save, a follow-up drops just the clean spots" {
+test "with the whole catalog picked, a follow-up drops just the clean spots" {
   set_time_limit(120s)
   spots = catalog.machines.flat_map(machine => machine.spots)
-  var findings = Map<Text, Text>(), owed = List<Text>()
+  var findings = Map<Text, Finding>(), owed = List<Text>()
   for at, spot in spots {
-    if at % 3 == 0 { findings[spot.id] = "clean" } else { owed.push(spot.title) }
-    if at % 3 == 1 { findings[spot.id] = "soiled" }
+    if at % 3 == 0 { findings[spot.id] = :clean } else { owed.push(spot.title) }
+    if at % 3 == 1 { findings[spot.id] = :soiled }
   }
 
-  picks = json.encode(spots.map(spot => spot.id))
-  save = `{"picks":` + picks + `,"findings":` + json.encode(findings) + `}`
-  tab = open_with_save("/?screen=sheets", save)
+  tab = open_with_save("/?screen=sheets", Saved { picks: all_spot_ids(), findings })
   expect picked(tab).size == 49 and tick_count(tab) == 33
   follow_up(tab)
   expect picked(tab).sorted() == owed.sorted() and tick_count(tab) == 0

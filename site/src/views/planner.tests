@@ -1,5 +1,7 @@
 import test_tabs { BrowserTab, css, open_tab }
-import ../helpers { choose, open_lunch_kitchen, open_sheets, open_with_access, set_machine }
+import ../helpers {
+  choose, hood_top_with, miss_save, open_lunch_kitchen, open_sheets, open_with_access, set_machine,
+}
 
 with test_tabs
 
@@ -121,8 +123,7 @@ test "the proposal keeps up with her search, bag, settings and picks, in any tab
 test "in a tab that's behind, it adds just the spots shown, and keeps the newest save" {
   tab = open_tab("/")
   _ = plan(tab, "5")
-  newest = `{"picks":["hood-top"],"findings":{"hood-top":"soiled"}}`
-  tab.store(:unsent, "audit", newest, is_heard: false)
+  miss_save(tab, hood_top_with(:soiled))
   tab.click("Add these picks")
   open_sheets(tab)
   expect tab.texts(css(".spot-heading strong")) == ["Behind the bin baffle", "On top of the hood"]

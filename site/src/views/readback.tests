@@ -1,13 +1,13 @@
 // No claim says what a view draws. So these tests read the whole catalog back from the page, with
 // several kitchens, and compare it with a plain model that calls none of the rules.
-import json
 import test_tabs { BrowserTab, css }
 import ../atlas
 import ../catalog { machines }
-import ../helpers { choose, open_with_save }
+import ../helpers { all_spot_ids, choose, open_with_save }
 import ../rules/kit { Access, Kit, Tool }
 import ../rules/kitchen { Kitchen }
 import ../rules/machine { Machine, Part, Spot }
+import ../saving/saved { Saved }
 
 with test_tabs
 
@@ -28,9 +28,9 @@ const kitchens = [
 ]
 
 fn open_with_all_picked(address: Str, kitchen: Kitchen) -> BrowserTab {
-  picks = json.encode(machines.flat_map(machine => machine.spots.map(spot => spot.id)))
-  given = `"kit":` + json.encode(kitchen.kit) + `,"settings":` + json.encode(kitchen.settings)
-  open_with_save(address, `{` + given + `,"picks":` + picks + `}`)
+  var save = Saved { picks: all_spot_ids() }
+  save.set_kitchen(kitchen)
+  open_with_save(address, save)
 }
 
 fn parts_over(machine: Machine, spots: [Spot]) -> List<Part> {

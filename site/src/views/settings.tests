@@ -1,14 +1,12 @@
 import test_tabs { BrowserTab, css, open_tab }
 import ../catalog { machines }
-import ../helpers { choose, open_lunch_kitchen, open_sheets, set_machine }
+import ../helpers {
+  choose, chosen_access, chosen_settings, open_lunch_kitchen, open_sheets, set_machine,
+}
 
 with test_tabs
 
 fn counts(tab: BrowserTab, name: Str) -> Text { tab.texts(css("[name={name}] ~ .count")).join(" ") }
-
-fn chosen_for_all(tab: BrowserTab) -> List<Text> { tab.texts(css("[name=access]:checked ~ .name")) }
-
-fn chosen_settings(tab: BrowserTab) -> List<Text> { tab.texts(css(".setting :checked ~ .sr-only")) }
 
 fn summary_on_a_phone(tab: BrowserTab) -> List<Text> {
   tab.resize(390, 844)
@@ -25,10 +23,10 @@ test "the lunch kitchen has its own counts, until a new audit puts all eight in 
   expect tab.is_visible("23 ruled out by today's bag and access")
   expect counts(tab, "machine") == "26 7 4 1 2 6 4 0 2" and counts(tab, "risk") == "26 8 11 7"
   expect counts(tab, "setting-ice-machine") == "22 25 26 28" and counts(tab, "access") == "12 29 43"
-  expect chosen_for_all(tab) == [] and summary_on_a_phone(tab) == ["Mixed access"]
+  expect chosen_access(tab) == [] and summary_on_a_phone(tab) == ["Mixed access"]
 
   choose(tab, "Locked out")
-  expect chosen_for_all(tab) == ["Locked out"] and tab.is_visible("43 spots within reach")
+  expect chosen_access(tab) == ["Locked out"] and tab.is_visible("43 spots within reach")
   expect chosen_settings(tab).filter(text => not text.ends_with("Locked out"))
     == ["Soft-serve freezer: Not here"]
 
@@ -87,10 +85,10 @@ test "with no machine here, no access is chosen, and pressing one brings none ba
   tab = open_tab("/")
   for machine in machines { set_machine(tab, machine.name, "Not here") }
   choose(tab, "Locked out")
-  expect chosen_for_all(tab) == [] and counts(tab, "access") == "0 0 0"
+  expect chosen_access(tab) == [] and counts(tab, "access") == "0 0 0"
   expect tab.is_visible("0 spots within reach") and summary_on_a_phone(tab) == ["No machines"]
   set_machine(tab, "Deep fryer", "Switched off")
-  expect chosen_for_all(tab) == ["Switched off"] and summary_on_a_phone(tab) == ["Switched off"]
+  expect chosen_access(tab) == ["Switched off"] and summary_on_a_phone(tab) == ["Switched off"]
 }
 
 test "each setting's count is the number of cards that choosing it shows" {

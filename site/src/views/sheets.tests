@@ -1,8 +1,10 @@
-import json
 import test_tabs { css, open_tab }
-import ../catalog
-import ../helpers { choose, open_sheets, open_with_access, open_with_save, sheets_for }
+import ../helpers {
+  all_spot_ids, choose, hear_save, open_sheets, open_with_access, open_with_save, sheets_for,
+}
+import ../rules/checklist { Finding }
 import ../rules/kit { Access, Kit, Tool }
+import ../saving/saved { Saved }
 
 with test_tabs
 
@@ -67,7 +69,7 @@ test "an entry that's opened from a sheet closes back onto it" {
 }
 
 test "a saved pick that's unknown or repeated isn't counted" {
-  tab = open_with_save("/?screen=sheets", `{"picks":["gone","hood-top","hood-top"]}`)
+  tab = open_with_save("/?screen=sheets", Saved { picks: ["gone", "hood-top", "hood-top"] })
   expect tab.is_visible("Sheets 1 spot") and tab.is_visible("Nothing came off.")
 }
 
@@ -81,12 +83,8 @@ test "a printed sheet has lines to write on and no buttons" {
 
 test "with all its spots picked, each machine's sheet fits one page of Letter or A4" {
   set_time_limit(120s)
-  picks = json.encode(catalog.machines.flat_map(machine => machine.spots.map(spot => spot.id)))
-  tools = json.encode(Tool.all.list())
-  tab = open_with_save(
-    "/?screen=sheets",
-    `{"kit":{"access":"isolated","tools":` + tools + `},"picks":` + picks + `}`,
-  )
+  kit = Kit { tools: Tool.all.list(), access: :isolated }
+  tab = open_with_save("/?screen=sheets", Saved { kit, picks: all_spot_ids() })
 
   // Inside the margins, A4 is 703 pixels wide and Letter is 965 high.
   tab.resize(703, 965)
@@ -137,9 +135,8 @@ test "a step into hot or undrained work says what to do first, on its sheet and 
 
 test "a sheet fits one page too when some of its picks are out of reach, and have findings" {
   set_time_limit(5m)
-  ids = catalog.machines.flat_map(machine => machine.spots.map(spot => spot.id))
-  findings = json.encode(Map.of(ids, id => (id, Text("soiled"))))
-  list = `"picks":` + json.encode(ids) + `,"findings":` + findings
+  picks = all_spot_ids()
+  findings = Map.of(picks, id => (id, Finding.soiled))
   var kits =
     Tool.all.map(tool => Kit { tools: Tool.all.filter(it => it != tool), access: :isolated })
   for access in [Access.running, :off] { kits.push(Kit { tools: Tool.all.list(), access }) }
@@ -148,7 +145,7 @@ test "a sheet fits one page too when some of its picks are out of reach, and hav
   tab.resize(703, 965)
   tab.set_printing(true)
   for kit in kits {
-    tab.store(:unsent, "audit", `{"kit":` + json.encode(kit) + `,` + list + `}`)
+    hear_save(tab, Saved { kit, picks, findings })
     boxes = tab.bounding_boxes(css(".teardown"))
     expect boxes.size == 8 and tab.count(css(".missed")) > 0
     for box in boxes { expect box.height < 965.0 }
