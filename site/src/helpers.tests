@@ -6,6 +6,8 @@ import ./rules/checklist { Finding }
 import ./rules/kit { Access, Kit, Tool }
 import ./saving/saved { Saved }
 
+pub const notice = "Your saved audit couldn't be read, so this one starts empty."
+
 pub fn choose(tab: BrowserTab, name: Str) { tab.click(css(".facet", showing: name)) }
 
 pub fn set_machine(tab: BrowserTab, machine: Str, setting: Str) {
