@@ -1,7 +1,6 @@
 import test_tabs { BrowserTab, css, open_tab }
 import ./helpers { open_with_access, open_with_save }
-import ./rules/kit { Kit }
-import ./saving/saved { Saved }
+import ./saving/saved { Saved, SavedKit }
 
 with test_tabs
 
@@ -67,7 +66,7 @@ test "no bar hides the focus in the catalog, an entry or the drawer, going eithe
   )
 
   // An empty bag leaves few cards, which are slow to lay out.
-  tab = open_with_save(address, Saved { kit: Kit { tools: [], access: :running } })
+  tab = open_with_save(address, Saved { kit: SavedKit { tools: [], access: :running } })
   tab.resize(width, height)
   if bar == ".done" { tab.click("Bag and filters") }
   for key in ["tab", "shift+tab"] { expect_focus_in_sight(tab, key, 16, bar) }

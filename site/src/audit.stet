@@ -45,7 +45,7 @@ pub fn record(spot: Spot, finding: Finding, is_ticked: Bool) {
 }
 
 pub fn start_over() {
-  store.change(audit => audit = new_audit(audit.kitchen.kit.tools))
+  store.change(audit => audit = new_audit(audit.kitchen.tools))
 }
 
 pub fn start_follow_up() { store.change(audit => audit = follow_up_to(copy audit)) }

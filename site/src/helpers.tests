@@ -3,8 +3,8 @@ import json
 import test_tabs { BrowserTab, css, open_tab }
 import ./catalog
 import ./rules/checklist { Finding }
-import ./rules/kit { Access, Kit, Tool }
-import ./saving/saved { Saved }
+import ./rules/kit { Access, Tool }
+import ./saving/saved { Saved, SavedKit }
 
 pub const notice = "Your saved audit couldn't be read, so this one starts empty."
 
@@ -75,7 +75,7 @@ pub fn open_with_save(address: Str, save: Saved) -> BrowserTab {
 
 // A tab in which she has every tool, and this access.
 pub fn open_with_access(address: Str, access: Access) -> BrowserTab {
-  open_with_save(address, Saved { kit: Kit { tools: Tool.all.list(), access } })
+  open_with_save(address, Saved { kit: SavedKit { tools: Tool.all.list(), access } })
 }
 
 pub fn saved_in(tab: BrowserTab) -> Saved {

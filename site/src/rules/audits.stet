@@ -1,6 +1,6 @@
 // What an audit holds, and how a new one and a follow-up start.
 import ./checklist { Checklist }
-import ./kit { Kit, Tool }
+import ./kit { Tool }
 import ./kitchen { Kitchen }
 
 pub data Audit {
@@ -13,11 +13,11 @@ pub data Audit {
 pub fn new_audit(tools: [Tool]) -> Audit {
   // Nobody in this kitchen has yet agreed to stop anything.
   claim every id: Text { result.kitchen.setting_of(id) == :here(:running) }
-  claim result.kitchen.kit.tools == tools
+  claim result.kitchen.tools == tools
   claim result.checklist.picks.is_empty() and result.checklist.findings.size == 0
 
   Audit {
-    kitchen: Kitchen { kit: Kit { tools: tools.list(), access: :running } },
+    kitchen: Kitchen { tools: tools.list(), default_access: :running },
     checklist: Checklist([], Map()),
     follow_ups: 0,
   }
@@ -31,7 +31,7 @@ pub fn follow_up_to(last: Audit) -> Audit {
   }
 
   claim result.checklist.findings.size == 0
-  claim result.kitchen.kit.tools == last.kitchen.kit.tools
+  claim result.kitchen.tools == last.kitchen.tools
   claim every id: Text {
     (result.kitchen.setting_of(id) == :absent) == (last.kitchen.setting_of(id) == :absent)
   }

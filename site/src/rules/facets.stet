@@ -53,9 +53,9 @@ pub fn kitchen_after(kitchen: Kitchen, choice: Choice) -> Kitchen {
   }
 
   claim every tool: Tool {
-    result.kit.tools.has(tool) == match choice {
+    result.tools.has(tool) == match choice {
       :tool(chosen, is_packed) if chosen == tool => is_packed
-      else => kitchen.kit.tools.has(tool)
+      else => kitchen.tools.has(tool)
     }
   }
 
@@ -63,7 +63,7 @@ pub fn kitchen_after(kitchen: Kitchen, choice: Choice) -> Kitchen {
   match choice {
     :access(access) => next.set_all(access)
     :setting(id, setting) => next.set(id, setting)
-    :tool(tool, is_packed) => next.kit = kitchen.kit.with_tool(tool, is_packed)
+    :tool(tool, is_packed) => next.set_packed(tool, is_packed)
     :machine(_) | :soil(_) | :risk(_) | :minutes(_) => {}
   }
 

@@ -1,4 +1,4 @@
-// What the auditor has to work with today: the tools in her bag, and the access that she's given.
+// Tools, and how far a machine is stopped. A part needs both in order to come off.
 import json { Json }
 
 pub table Tool | label: Str    | phrase: Str {
@@ -29,20 +29,8 @@ claim every granted: Access {
   every needed: Access { permits(granted, needed) == (Int(granted) >= Int(needed)) }
 }
 
-pub data Kit { tools: List<Tool>, access: Access }
-
 Tool is Json
 Access is Json
-Kit is Json
 
-// Packs a tool, or leaves it behind.
-pub fn Kit.with_tool(self, tool: Tool, is_packed: Bool) -> Kit {
-  claim result.access == @access
-  claim every other: Tool {
-    result.tools.has(other) == if other == tool { is_packed } else { @tools.has(other) }
-  }
-
-  var tools = @tools.filter(other => other != tool)
-  if is_packed { tools.push(tool) }
-  Kit { tools, access: @access }
-}
+// Tools and access at one machine: either what she has there, or what some of its parts need.
+pub data Kit { tools: List<Tool>, access: Access }

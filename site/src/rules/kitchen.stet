@@ -1,6 +1,7 @@
-// The kitchen that she's in: which machines it has, and how far each may be stopped.
+// The kitchen that she's in: which machines it has, how far each may be stopped, and the tools that
+// she has brought to it.
 import json { Json }
-import ./kit { Access, Kit }
+import ./kit { Access, Kit, Tool }
 import ./machine { Machine }
 
 pub type Setting = absent | here(Access)
@@ -14,28 +15,42 @@ pub fn Setting.label(self) -> Str {
   }
 }
 
-// `settings` goes by the machines' ids. One that isn't in it is here, with the kit's access.
-pub data Kitchen { kit: Kit, settings: Map<Text, Setting> = Map() }
+pub data Kitchen {
+  tools: List<Tool>,
+  default_access: Access,  // A machine with no setting of its own is here, with this access.
+  settings: Map<Text, Setting> = Map(),  // This goes by the machines' ids.
+}
 
 pub fn Kitchen.setting_of(self, id: Text) -> Setting {
-  claim result == if @settings.has(id) { @settings[id] } else { :here(@kit.access) }
+  claim result == if @settings.has(id) { @settings[id] } else { :here(@default_access) }
 
-  @settings.get(id) else :here(@kit.access)
+  @settings.get(id) else :here(@default_access)
 }
 
 // What she has to work with at this machine, or none if it isn't here.
 pub fn Kitchen.kit_at(self, machine: Machine) -> Kit? {
   claim (result is none) == (@setting_of(machine.id) == :absent)
   claim if result is some(kit) {
-    kit.tools == @kit.tools and @setting_of(machine.id) == :here(kit.access)
+    kit.tools == @tools and @setting_of(machine.id) == :here(kit.access)
   }
 
   :here(access) = @setting_of(machine.id) else return none
-  Kit { tools: @kit.tools, access }
+  Kit { tools: @tools, access }
+}
+
+// Packs a tool, or leaves it behind.
+pub fn Kitchen.set_packed(edit self, tool: Tool, is_packed: Bool) {
+  claim @default_access == old @default_access and identical(@settings, old @settings)
+  claim every other: Tool {
+    @tools.has(other) == if other == tool { is_packed } else { old @tools.has(other) }
+  }
+
+  @tools.retain(other => other != tool)
+  if is_packed { @tools.push(tool) }
 }
 
 pub fn Kitchen.set(edit self, id: Text, setting: Setting) {
-  claim @kit == old @kit
+  claim @tools == old @tools and @default_access == old @default_access
   claim every other: Text {
     @setting_of(other) == if other == id { setting } else { old @setting_of(other) }
   }
@@ -45,12 +60,12 @@ pub fn Kitchen.set(edit self, id: Text, setting: Setting) {
 
 // Gives this access to every machine that's here.
 pub fn Kitchen.set_all(edit self, access: Access) {
-  claim @kit.tools == old @kit.tools
+  claim @tools == old @tools
   claim every id: Text {
     @setting_of(id) == if old @setting_of(id) == :absent { :absent } else { :here(access) }
   }
 
-  @kit.access = access
+  @default_access = access
   @settings.retain((_, setting) => setting == :absent)
 }
 

@@ -74,14 +74,14 @@ pub proof fn a_fixed_panel_hides_all_beneath_it(
   tool: Tool,
 ) {
   require panel < machine.parts.size and inner < machine.parts.size
-  require machine.parts[panel].tools.has(tool) and not kitchen.kit.tools.has(tool)
+  require machine.parts[panel].tools.has(tool) and not kitchen.tools.has(tool)
   require machine.covers(panel, inner) and is_in_way(machine, spot, inner)
   claim not is_reachable(machine, spot, kitchen)
 }
 
 // Packing another tool, or being given more access, never costs her a spot.
 pub proof fn more_never_hurts(machine: Machine, spot: Spot, less: Kitchen, more: Kitchen) {
-  require every tool in less.kit.tools { more.kit.tools.has(tool) }
+  require every tool in less.tools { more.tools.has(tool) }
   require if less.setting_of(machine.id) is :here(before) {
     more.setting_of(machine.id) is :here(after) and permits(after, before)
   }
@@ -156,7 +156,7 @@ pub proof fn a_shortfall_is_the_whole_reason(
   claim is_reachable(machine, spot, kitchen)
     == (lacking.tools.is_empty() and lacking.access is none)
 
-  spec has_tools = every tool in kit.tools + lacking.tools { more.kit.tools.has(tool) }
+  spec has_tools = every tool in kit.tools + lacking.tools { more.tools.has(tool) }
   spec has_access =
     more.setting_of(machine.id) is :here(access) and permits(access, lacking.access else kit.access)
   claim if has_tools and has_access { is_reachable(machine, spot, more) }

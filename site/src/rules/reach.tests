@@ -1,7 +1,7 @@
-import ./samples { PartSeed, full_kit, grown, oven, oven_spot }
+import ./samples { PartSeed, full_kit, grown, kitchen_with, oven, oven_spot }
 
 fn reached(take tools: List<Tool>, access: Access) -> List<Text> {
-  kitchen = Kitchen { kit: Kit { tools, access } }
+  kitchen = Kitchen { tools, default_access: access }
   oven.spots.filter(spot => is_reachable(oven, spot, kitchen)).map(spot => spot.id)
 }
 
@@ -28,7 +28,7 @@ test "she reaches what she'd find by pulling off all that she can" (
   spot_bits: List<u8>,
   kit: Kit,
 ) {
-  (machine, kitchen) = (grown(seeds, spot_bits), Kitchen { kit })
+  (machine, kitchen) = (grown(seeds, spot_bits), kitchen_with(kit))
   var off = List<Text>()
   for part in machine.parts {
     if can_remove(kit, part) and part.beneath.all(name => off.has(name)) { off.push(part.name) }
@@ -46,6 +46,6 @@ test "she reaches what she'd find by pulling off all that she can" (
     lacking = shortfall(machine, machine.way_to(spot), kit)
     expect (lacking == Shortfall { tools: [], access: none }) == is_bare
     enough = Kit { tools: kit.tools + lacking.tools, access: lacking.access else kit.access }
-    expect is_reachable(machine, spot, Kitchen { kit: enough })
+    expect is_reachable(machine, spot, kitchen_with(enough))
   }
 }

@@ -5,7 +5,12 @@ import ./kitchen { Kitchen }
 import ./machine { Machine, Part, Spot }
 
 pub const full_kit = Kit { tools: Tool.all.list(), access: :isolated }
-pub const locked_out = Kitchen { kit: full_kit }
+pub const locked_out = kitchen_with(full_kit)
+
+// A kitchen in which she has this kit at every machine.
+pub fn kitchen_with(kit: Kit) -> Kitchen {
+  Kitchen { tools: kit.tools, default_access: kit.access }
+}
 
 // The fan is beneath both the duct and the tray, which are both beneath the panel.
 pub const oven = Machine {

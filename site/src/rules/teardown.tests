@@ -1,5 +1,5 @@
 import ./kit { Kit }
-import ./samples { PartSeed, grown, locked_out, oven }
+import ./samples { PartSeed, grown, kitchen_with, locked_out, oven }
 
 fn ids(spots: [Spot]) -> List<Text> { spots.map(spot => spot.id) }
 
@@ -17,8 +17,7 @@ test "each spot is inspected as soon as it's bare" {
 }
 
 test "nothing comes off for a pick that's out of reach" {
-  sheet =
-    make_sheet(oven, oven.spots[..2], Kitchen { kit: Kit { tools: [:screwdriver], access: :off } })
+  sheet = make_sheet(oven, oven.spots[..2], Kitchen { tools: [:screwdriver], default_access: :off })
   expect sheet.removals == [0, 3]
   expect ids(sheet.spots()) == ["runner"] and ids(sheet.missed) == ["shaft"]
 }
@@ -34,7 +33,7 @@ test "following a sheet never traps a part, and leaves the machine whole" (
   kit: Kit,
 ) {
   machine = grown(seeds, spot_bits)
-  sheet = make_sheet(machine, machine.spots, Kitchen { kit })
+  sheet = make_sheet(machine, machine.spots, kitchen_with(kit))
   var off = Set<Text>(), seen = sheet.spots_after(0).size
   for step, position in sheet.removals {
     part = machine.parts[position]

@@ -23,10 +23,10 @@ fn parts_over(machine: Machine, spots: [Spot]) -> List<Part> {
 }
 
 fn can_reach(machine: Machine, spot: Spot, kitchen: Kitchen) -> Bool {
-  setting = kitchen.settings.get(machine.id) else Setting.here(kitchen.kit.access)
+  setting = kitchen.settings.get(machine.id) else Setting.here(kitchen.default_access)
   :here(access) = setting else return false
   parts_over(machine, [spot]).all(part => {
-    Int(part.access) <= Int(access) and part.tools.all(tool => kitchen.kit.tools.has(tool))
+    Int(part.access) <= Int(access) and part.tools.all(tool => kitchen.tools.has(tool))
   })
 }
 
@@ -94,7 +94,7 @@ test "the plan is the best of all sets, on small machines that often tie" (
 ) {
   var machines = List<Machine>(), listed = List<Text>(), picks = List<Text>()
   var kitchen = locked_out
-  kitchen.kit.tools.retain(tool => tool != left_behind)
+  kitchen.tools.retain(tool => tool != left_behind)
   for number, seed in seeds {
     bare = grown(seed.parts, seed.spots.map(spot => spot.behind))
     var spots = List<Spot>()
@@ -129,7 +129,7 @@ test "the plan is the best of all sets, on the catalog's own machines" (
   given = Situation {
     listed: listed.map(at => ids[at]),
     checklist: Checklist(picked.filter_map(it => it).map(at => ids[at]), Map()),
-    kitchen: Kitchen { kit: Kit { tools: Tool.all.list(), access } },
+    kitchen: Kitchen { tools: Tool.all.list(), default_access: access },
   }
 
   expect_as_modeled(catalog.machines, given, limit)

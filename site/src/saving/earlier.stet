@@ -3,10 +3,10 @@
 import json { Json }
 import storage
 import ../rules/audits { new_audit }
-import ../rules/kit { Kit, Tool }
-import ./saved { Saved }
+import ../rules/kit { Tool }
+import ./saved { Saved, SavedKit }
 
-data Bagged { kit: Kit }
+data Bagged { kit: SavedKit }
 Bagged is Json
 
 // Any record can be read as a Saved, whose fields all have defaults. But every version saved a bag.

@@ -23,7 +23,7 @@ test "an audit that an earlier version saved carries on, and moves with her next
   tab.reload()
   expect tab.is_checked("Soiled: On top of the hood")
   expect tab.is_checked("Clean: Inside the grease cup")
-  expect saved_in(tab).kit == Kit { tools: [:stool], access: :running }
+  expect saved_in(tab).kit == SavedKit { tools: [:stool], access: :running }
 }
 
 test "an earlier version's audit opens with its access, and is gone after her next change" {

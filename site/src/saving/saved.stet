@@ -2,16 +2,19 @@
 import json { Json }
 import ../rules/audits { Audit }
 import ../rules/checklist { Checklist, Finding }
-import ../rules/kit { Kit, Tool }
+import ../rules/kit { Access, Tool }
 import ../rules/kitchen { Kitchen, Setting }
+
+// A kitchen's tools and its default access.
+pub data SavedKit { tools: List<Tool>, access: Access }
 
 // This is flat because earlier versions' saves are. It has no claims, since a save that broke one
 // would be unreadable as a whole. The defaults only say how a save that lacks a field is read.
 pub data Saved {
   // The first version started at "Switched off", so a save with no kit has always opened that way,
   // and still has to. No audit starts from this. `new_audit` starts each one "In service".
-  kit: Kit = Kit { tools: Tool.all.list(), access: :off },
-  settings: Map<Text, Setting> = Map(),  // A machine that isn't in here has the kit's access.
+  kit: SavedKit = SavedKit { tools: Tool.all.list(), access: :off },
+  settings: Map<Text, Setting> = Map(),
   picks: List<Text> = [],
   findings: Map<Text, Finding> = Map(),
   follow_ups: Int = 0,
@@ -20,12 +23,13 @@ pub data Saved {
 Saved is Json
 
 pub fn Saved.audit(self) -> Audit {
-  claim result.kitchen.kit == @kit and identical(result.kitchen.settings, @settings)
+  claim result.kitchen.tools == @kit.tools and result.kitchen.default_access == @kit.access
+  claim identical(result.kitchen.settings, @settings)
   claim result.checklist.picks == @picks and result.follow_ups == @follow_ups
   claim every id in @picks { result.checklist.findings.get(id) == @findings.get(id) }
 
   Audit {
-    kitchen: Kitchen { kit: @kit, settings: @settings },
+    kitchen: Kitchen { tools: @kit.tools, default_access: @kit.access, settings: @settings },
     checklist: Checklist(@picks, @findings),
     follow_ups: @follow_ups,
   }
@@ -47,5 +51,6 @@ pub fn Saved.set_kitchen(edit self, kitchen: Kitchen) {
   claim identical(@audit().kitchen, kitchen) and @follow_ups == old @follow_ups
   claim @picks == old @picks and identical(@findings, old @findings)
 
-  (@kit, @settings) = (kitchen.kit, kitchen.settings)
+  @kit = SavedKit { tools: kitchen.tools, access: kitchen.default_access }
+  @settings = kitchen.settings
 }

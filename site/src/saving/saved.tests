@@ -47,11 +47,11 @@ test "an older save's access applies to all eight machines, and the rest of it i
 }
 
 test "a field that a save lacks is read as it always was, and its members may be in any order" {
-  full_bag = Kit { tools: Tool.all.list(), access: :off }
+  full_bag = SavedKit { tools: Tool.all.list(), access: :off }
   expect json.decode<Saved>(`{}`)
     == Saved { kit: full_bag, settings: Map(), picks: [], findings: Map(), follow_ups: 0 }
   expect json.decode<Saved>(`{"picks":["hood-top"],"kit":{"access":"running","tools":["wrench"]}}`)
-    == Saved { kit: Kit { tools: [:wrench], access: :running }, picks: ["hood-top"] }
+    == Saved { kit: SavedKit { tools: [:wrench], access: :running }, picks: ["hood-top"] }
 
   tab = open_with_text("/", `{"picks":["hood-top"],"findings":{"hood-top":"soiled"}}`)
   expect chosen_access(tab) == ["Switched off"] and tab.is_visible("32 spots within reach")
@@ -59,6 +59,6 @@ test "a field that a save lacks is read as it always was, and its members may be
   expect tab.is_checked("Soiled: On top of the hood")
   tab.click("Follow-up audit")
   tab.click("Start follow-up")
-  in_service = Kit { ..full_bag, access: :running }
+  in_service = SavedKit { ..full_bag, access: :running }
   expect saved_in(tab) == Saved { kit: in_service, picks: ["hood-top"], follow_ups: 1 }
 }

@@ -5,7 +5,8 @@ import ../helpers {
   saved_in, sheets_for, titles,
 }
 import ../rules/checklist { Finding }
-import ../rules/kit { Kit, Tool }
+import ../rules/kit { Access, Tool }
+import ./saved { SavedKit }
 
 with test_tabs
 
@@ -13,7 +14,7 @@ test "unpacking a tool in a tab that's behind doesn't bring back access that she
   tab = open_tab("/")
   choose(tab, "Locked out")
   choose(tab, "Meat slicer")
-  miss_save(tab, Saved { kit: Kit { tools: [:wrench], access: :running } })
+  miss_save(tab, Saved { kit: SavedKit { tools: [:wrench], access: :running } })
   choose(tab, "Wrench")
   expect titles(tab) == []
 }
@@ -27,8 +28,8 @@ test "unticking Clean in a tab that's behind doesn't erase a newer Soiled" {
 }
 
 const kits = [
-  Kit { tools: [:screwdriver, :wrench, :gloves], access: :isolated },
-  Kit { tools: [:screwdriver, :hex_keys, :stool], access: :running },
+  SavedKit { tools: [:screwdriver, :wrench, :gloves], access: :isolated },
+  SavedKit { tools: [:screwdriver, :hex_keys, :stool], access: :running },
 ]
 
 test "each facet changes just its own part of the newest save" {
@@ -41,14 +42,15 @@ test "each facet changes just its own part of the newest save" {
   for tool in Tool.all {
     fall_behind(tab, seen, newest)
     choose(tab, tool.label)
-    is_packed = not seen.kit.tools.has(tool)
-    expect saved_in(tab) == Saved { ..newest, kit: newest.kit.with_tool(tool, is_packed) }
+    var tools = newest.kit.tools.filter(other => other != tool)
+    if not seen.kit.tools.has(tool) { tools.push(tool) }
+    expect saved_in(tab) == Saved { ..newest, kit: SavedKit { ..newest.kit, tools } }
   }
 
-  for access in kit.Access.all.filter(other => other != seen.kit.access) {
+  for access in Access.all.filter(other => other != seen.kit.access) {
     fall_behind(tab, seen, newest)
     choose(tab, access.label)
-    expect saved_in(tab) == Saved { ..newest, kit: Kit { ..newest.kit, access } }
+    expect saved_in(tab) == Saved { ..newest, kit: SavedKit { ..newest.kit, access } }
   }
 
   for name in ["Deep fryer", "Grease", "Low", "Up to 5 min"] {
@@ -92,8 +94,8 @@ test "each box sets or clears just its own finding in the newest save" {
 
 test "a saved audit keeps its access until New audit, which keeps only the newest bag" {
   set_time_limit(120s)
-  access = kit.Access.all[each(0..kit.Access.all.size)]
-  seen = Saved { ..hood_top_with(:soiled), kit: Kit { tools: [:wrench], access } }
+  access = Access.all[each(0..kit.Access.all.size)]
+  seen = Saved { ..hood_top_with(:soiled), kit: SavedKit { tools: [:wrench], access } }
   tab = open_with_save("/", seen)
   expect chosen_access(tab) == [Text(access.label)]
   open_sheets(tab)
@@ -102,6 +104,6 @@ test "a saved audit keeps its access until New audit, which keeps only the newes
     tab.click("New audit")
     expect tab.has_text(css("dialog"), "sets the access to “In service”. Your bag stays packed.")
     tab.click("Clear them")
-    expect saved_in(tab) == Saved { kit: Kit { tools: newest.tools, access: :running } }
+    expect saved_in(tab) == Saved { kit: SavedKit { tools: newest.tools, access: :running } }
   }
 }

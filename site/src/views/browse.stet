@@ -65,7 +65,7 @@ view Toolbar() {
 
 // What the tally depends on, for a screen on which the facets are shut in the drawer.
 view KitSummary() {
-  packed = Tool.all.count(tool => audit.todays_kitchen.kit.tools.has(tool))
+  packed = Tool.all.count(tool => audit.todays_kitchen.tools.has(tool))
 
   <p class="kit-summary screen-only">
     <strong class="tag">

@@ -1,8 +1,7 @@
 import test_tabs { BrowserTab, css, open_blank_tab, open_tab }
 import ../catalog { machines }
 import ../helpers { choose, open_with_access, open_with_save, open_with_text, titles }
-import ../rules/kit { Kit }
-import ../saving/saved { Saved }
+import ../saving/saved { Saved, SavedKit }
 
 with test_tabs
 
@@ -69,7 +68,7 @@ fn ticked(tab: BrowserTab) -> Text { tab.texts(css(".facet input:checked ~ .name
 
 test "the facets that are ticked are the ones in force" {
   set_time_limit(5m)
-  tab = open_with_save("/", Saved { kit: Kit { tools: [:wrench, :stool], access: :off } })
+  tab = open_with_save("/", Saved { kit: SavedKit { tools: [:wrench, :stool], access: :off } })
   expect ticked(tab)
     == "All machines, Switched off, Wrench, Step stool, Any time, Any soil, Any risk"
   for name in ["Deep fryer", "Locked out", "Wrench", "Screwdriver", "Up to 5 min", "Grease"] {
@@ -212,7 +211,7 @@ test "on a phone the search holds still while she types" {
 
 test "the tally has her bag and access beside it only where the facets are in the drawer" {
   set_time_limit(120s)
-  tab = open_with_save("/", Saved { kit: Kit { tools: [:stool, :stool], access: :running } })
+  tab = open_with_save("/", Saved { kit: SavedKit { tools: [:stool, :stool], access: :running } })
   tab.resize(832, 900)
   expect tab.texts(css(".kit-summary")) == ["In service 1 tool packed"]
   tab.resize(833, 900)

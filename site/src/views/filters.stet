@@ -113,7 +113,7 @@ view Option(choice: Choice, label: Str, is_chosen: Bool, name: HtmlName, childre
 }
 
 view ToolOption(tool: Tool) {
-  is_packed = audit.todays_kitchen.kit.tools.has(tool)
+  is_packed = audit.todays_kitchen.tools.has(tool)
   choice = Choice.tool(tool, not is_packed)
 
   <label class="facet" class.left-behind={not is_packed}>

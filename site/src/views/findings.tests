@@ -1,7 +1,7 @@
 import test_tabs { css, open_tab }
 import ../helpers { choose, hood_top_with, miss_save, open_sheets, open_with_save, sheets_for }
-import ../rules/kit { Access, Kit, Tool }
-import ../saving/saved { Saved }
+import ../rules/kit { Access, Tool }
+import ../saving/saved { Saved, SavedKit }
 
 with test_tabs
 
@@ -142,7 +142,7 @@ test "a finding that's unticked by mistake can be put back, though its spot is n
 
 test "the boxes of a spot that she has inspected follow every press, whatever her kit is now" {
   set_time_limit(5m)
-  kit = Kit { tools: each([], Tool.all.list()), access: Access.all[each(0..Access.all.size)] }
+  kit = SavedKit { tools: each([], Tool.all.list()), access: Access.all[each(0..Access.all.size)] }
   first = each(Finding.clean, :soiled)
   save = Saved { kit, picks: ["fryer-flue"], findings: Map.of_pairs([("fryer-flue", first)]) }
   tab = open_with_save("/?screen=sheets", save)

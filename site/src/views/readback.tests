@@ -4,20 +4,21 @@ import test_tabs { BrowserTab, css }
 import ../atlas
 import ../catalog { machines }
 import ../helpers { all_spot_ids, choose, open_with_save }
-import ../rules/kit { Access, Kit, Tool }
+import ../rules/kit { Access, Tool }
 import ../rules/kitchen { Kitchen }
 import ../rules/machine { Machine, Part, Spot }
-import ../saving/saved { Saved }
+import ../saving/saved { Saved, SavedKit }
 
 with test_tabs
 
 const kitchens = [
-  Kitchen { kit: Kit { tools: Tool.all.list(), access: :isolated } },
-  Kitchen { kit: Kit { tools: [:hex_keys, :wrench, :gloves], access: :isolated } },
-  Kitchen { kit: Kit { tools: [:screwdriver, :pick, :stool], access: :off } },
-  Kitchen { kit: Kit { tools: [], access: :running } },
+  Kitchen { tools: Tool.all.list(), default_access: :isolated },
+  Kitchen { tools: [:hex_keys, :wrench, :gloves], default_access: :isolated },
+  Kitchen { tools: [:screwdriver, :pick, :stool], default_access: :off },
+  Kitchen { tools: [], default_access: :running },
   Kitchen {
-    kit: Kit { tools: [:screwdriver, :wrench, :gloves, :pick], access: :off },
+    tools: [:screwdriver, :wrench, :gloves, :pick],
+    default_access: :off,
     settings: Map.of_pairs([
       ("slicer", :here(:isolated)),
       ("ice-machine", :absent),
@@ -28,9 +29,8 @@ const kitchens = [
 ]
 
 fn open_with_all_picked(address: Str, kitchen: Kitchen) -> BrowserTab {
-  var save = Saved { picks: all_spot_ids() }
-  save.set_kitchen(kitchen)
-  open_with_save(address, save)
+  kit = SavedKit { tools: kitchen.tools, access: kitchen.default_access }
+  open_with_save(address, Saved { kit, settings: kitchen.settings, picks: all_spot_ids() })
 }
 
 fn parts_over(machine: Machine, spots: [Spot]) -> List<Part> {
@@ -58,11 +58,11 @@ fn lacks(machine: Machine, parts: [Part], kitchen: Kitchen) -> Text? {
   given = match kitchen.settings.get(machine.id) {
     some(:absent) => return "Not in this kitchen"
     some(:here(own)) => own
-    none => kitchen.kit.access
+    none => kitchen.default_access
   }
 
   var things =
-    tools_for(parts).filter(tool => not kitchen.kit.tools.has(tool)).map(tool => Text(tool.phrase))
+    tools_for(parts).filter(tool => not kitchen.tools.has(tool)).map(tool => Text(tool.phrase))
   access = access_for(parts)
   if Int(access) > Int(given) { things.push("the machine {access.phrase}") }
   last = try things.pop()

@@ -3,8 +3,8 @@ import ../helpers {
   all_spot_ids, choose, hear_save, open_sheets, open_with_access, open_with_save, sheets_for,
 }
 import ../rules/checklist { Finding }
-import ../rules/kit { Access, Kit, Tool }
-import ../saving/saved { Saved }
+import ../rules/kit { Access, Tool }
+import ../saving/saved { Saved, SavedKit }
 
 with test_tabs
 
@@ -83,7 +83,7 @@ test "a printed sheet has lines to write on and no buttons" {
 
 test "with all its spots picked, each machine's sheet fits one page of Letter or A4" {
   set_time_limit(120s)
-  kit = Kit { tools: Tool.all.list(), access: :isolated }
+  kit = SavedKit { tools: Tool.all.list(), access: :isolated }
   tab = open_with_save("/?screen=sheets", Saved { kit, picks: all_spot_ids() })
 
   // Inside the margins, A4 is 703 pixels wide and Letter is 965 high.
@@ -138,8 +138,8 @@ test "a sheet fits one page too when some of its picks are out of reach, and hav
   picks = all_spot_ids()
   findings = Map.of(picks, id => (id, Finding.soiled))
   var kits =
-    Tool.all.map(tool => Kit { tools: Tool.all.filter(it => it != tool), access: :isolated })
-  for access in [Access.running, :off] { kits.push(Kit { tools: Tool.all.list(), access }) }
+    Tool.all.map(tool => SavedKit { tools: Tool.all.filter(it => it != tool), access: :isolated })
+  for access in [Access.running, :off] { kits.push(SavedKit { tools: Tool.all.list(), access }) }
 
   tab = open_tab("/?screen=sheets")
   tab.resize(703, 965)
