@@ -63,12 +63,22 @@ export async function run(tab, code, ...values) {
   return answer.result.value;
 }
 
-export async function waitFor(tab, selector) {
+export async function waitUntil(isSo, what) {
   for (let tries = 0; tries < 600; tries++) {
-    if (await run(tab, (it) => document.querySelector(it) !== null, selector)) return;
+    if (await isSo()) return;
     await sleep(100);
   }
-  assert.fail(`${selector} never appeared`);
+  assert.fail(`gave up waiting until ${what}`);
+}
+
+export function waitFor(tab, selector) {
+  const isThere = () => run(tab, (it) => document.querySelector(it) !== null, selector);
+  return waitUntil(isThere, `${selector} appears`);
+}
+
+export function textsOf(tab, selector) {
+  const read = (it) => [...document.querySelectorAll(it)].map((found) => found.textContent);
+  return run(tab, read, selector);
 }
 
 export async function click(tab, selector) {

@@ -1,7 +1,8 @@
 #!/usr/bin/env node
 // Looks at the page's pixels with forced colors on, which a page test can't turn on.
 import assert from "node:assert/strict";
-import { click, load, run, waitUntilStill, withSite } from "./chromium.mjs";
+import { load, run, textsOf, waitUntilStill, withSite } from "./chromium.mjs";
+import { press } from "./controls.mjs";
 import { makeLunchAudit } from "./lunch.mjs";
 
 function useColors(tab, scheme, forced) {
@@ -30,7 +31,7 @@ function colorAt(tab, box, across, down) {
 }
 
 async function checkTileStandsOut(tab, chosen) {
-  await click(tab, `.lineup .facet:nth-child(${chosen + 1}) input`);
+  await press(tab, chosen);
   await run(tab, () => document.querySelector("[type=search]").focus());
   await waitUntilStill(tab);
   const colors = [];
@@ -38,12 +39,15 @@ async function checkTileStandsOut(tab, chosen) {
     colors.push(await colorAt(tab, tile, 0.06, 0.06));
   }
   const isAlone = (color) => colors.filter((other) => other === color).length === 1;
-  assert.deepEqual(colors.map(isAlone), Array.from({ length: 9 }, (_, at) => at === chosen));
+  const names = await textsOf(tab, ".lineup .name");
+  assert.equal(names.length, 9);
+  assert.deepEqual(names.filter((_, at) => isAlone(colors[at])), [chosen]);
 }
 
 async function checkIceMachine(tab) {
-  await checkTileStandsOut(tab, 2);
-  const [off, stuck] = await boxesOf(tab, ".key");
+  await checkTileStandsOut(tab, "Ice machine");
+  const [off] = await boxesOf(tab, ".key.off");
+  const [stuck] = await boxesOf(tab, ".key.stuck");
   const keys = [await colorAt(tab, off, 0.5, 0.5), await colorAt(tab, stuck, 0.5, 0.5)];
   assert.notEqual(keys[0], keys[1]);
 
@@ -52,7 +56,7 @@ async function checkIceMachine(tab) {
   const [cover] = (await boxesOf(tab, ".overview .piece.stuck")).sort((a, b) => a.y - b.y);
   assert.equal(await colorAt(tab, door, 0.4, 0.4), keys[0]);
   assert.equal(await colorAt(tab, cover, 0.5, 0.4), keys[1]);
-  await checkTileStandsOut(tab, 0);
+  await checkTileStandsOut(tab, "All machines");
 }
 
 // Each group's first choice has to look different once it's chosen, with the focus elsewhere.
@@ -90,7 +94,7 @@ async function checkEveryChoiceAndKey(tab, scheme) {
   await load(tab, "?screen=sheets");
   lost.push(...(await findLostPatches(tab, scheme)));
   await load(tab, "?");
-  await click(tab, ".lineup .facet:nth-child(3) input");
+  await press(tab, "Ice machine");
   lost.push(...(await findLostPatches(tab, scheme)));
   assert.deepEqual([...lost, ...(await findUnseenChoices(tab))], []);
 }
@@ -104,7 +108,7 @@ await withSite((visit) =>
       await useColors(tab, scheme, "active");
       await checkEveryChoiceAndKey(tab, scheme);
       await load(tab, "?");
-      await click(tab, "[name=access]");
+      await press(tab, "In service");
       await checkIceMachine(tab);
     }
   }),

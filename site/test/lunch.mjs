@@ -1,5 +1,6 @@
 // The audit that the scripts in this folder share.
-import { click, waitFor } from "./chromium.mjs";
+import { waitFor } from "./chromium.mjs";
+import { press } from "./controls.mjs";
 
 const findings = {
   "Along the bin door's hinge": "Clean",
@@ -10,10 +11,10 @@ const findings = {
 
 // Goes from a first visit to three sheets, with four picks and three findings.
 export async function makeLunchAudit(tab) {
-  for (const title in findings) await click(tab, `[aria-label="Pick ${title}"]`);
-  await click(tab, "nav a:last-child");
+  for (const title in findings) await press(tab, `Pick ${title}`);
+  await press(tab, "Sheets");
   for (const [title, finding] of Object.entries(findings)) {
-    if (finding) await click(tab, `[aria-label="${finding}: ${title}"]`);
+    if (finding) await press(tab, `${finding}: ${title}`);
   }
   await waitFor(tab, "[aria-label='Soiled: Behind the bin baffle']:checked");
 }

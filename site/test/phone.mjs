@@ -1,9 +1,10 @@
 #!/usr/bin/env node
 // Checks that the page fits a phone, with larger text too. A page test can't set the text's size.
 import assert from "node:assert/strict";
-import { click, load, run, waitFor, withSite } from "./chromium.mjs";
+import { click, load, run, textsOf, waitFor, withSite } from "./chromium.mjs";
+import { listedSpots, lockOutEverything, press } from "./controls.mjs";
 import { makeLunchAudit } from "./lunch.mjs";
-import { allSizes, phones, useSize } from "./sizes.mjs";
+import { allSizes, largestText, narrowestPhone, phones, useSize } from "./sizes.mjs";
 
 // This runs in the page.
 function findMisfits(width) {
@@ -63,43 +64,44 @@ async function checkEachScreen(tab) {
 async function checkWhatOpens(tab) {
   await load(tab, "?");
   await click(tab, ".ruled-out summary");
-  await click(tab, ".plan-button");
+  await press(tab, "Plan my visit");
   await waitFor(tab, "#plan-minutes:focus");
   await tab("Input.insertText", { text: "480" });
   await waitFor(tab, ".addition");
   await checkFit(tab, "the plan and the spots ruled out", phones);
-  for (let tile = 2; tile <= 9; tile++) {
-    await click(tab, `.lineup .facet:nth-child(${tile}) input`);
-    await checkFit(tab, `tile ${tile}`, phones);
+  const machines = (await textsOf(tab, ".lineup .name")).filter((name) => name !== "All machines");
+  assert.equal(machines.length, 8);
+  for (const machine of machines) {
+    await press(tab, machine);
+    await checkFit(tab, machine, phones);
   }
 
-  await click(tab, ".drawer-button");
+  await press(tab, "Bag and filters");
   await checkFit(tab, "the drawer", phones);
   await load(tab, "?screen=sheets");
-  await click(tab, ".toolbar button");
+  await press(tab, "Follow-up audit");
   await checkFit(tab, "a question", phones);
 }
 
 async function checkEveryEntry(tab) {
   await load(tab, "?");
-  const links = await run(tab, () => [...document.querySelectorAll(".cover")].map((a) => a.search));
-  assert.equal(links.length, 49);
-  for (const link of links) {
-    await click(tab, `.cover[href$="${link}"]`);
+  const spots = await listedSpots(tab);
+  assert.equal(spots.length, 49);
+  for (const { title } of spots) {
+    await press(tab, title);
     await click(tab, ".entry summary");
 
     // The list behind the entry has been checked, and is slow to lay out.
     await run(tab, () => (document.querySelector("main").style.display = "none"));
-    await checkFit(tab, link, [phones[0], phones[2]]);
-    await click(tab, "[aria-label=Close]");
+    await checkFit(tab, title, [narrowestPhone, largestText]);
+    await press(tab, "Close");
     await waitFor(tab, "body:not(:has(.entry))");
   }
 }
 
 async function pickEverySpot(tab) {
   await load(tab, "?");
-  await click(tab, ".facet:nth-of-type(3) [name=access]");
-  await waitFor(tab, "main:not(:has(.ruled-out))");
+  await lockOutEverything(tab);
   await run(tab, () => {
     for (const button of document.querySelectorAll(".pick[aria-pressed=false]")) button.click();
   });

@@ -4,6 +4,7 @@
 // is never split into sheets of paper.
 import assert from "node:assert/strict";
 import { run, waitFor, withSite } from "./chromium.mjs";
+import { lockOutEverything, press } from "./controls.mjs";
 import { a4, readPages } from "./pdf.mjs";
 
 const papers = {
@@ -13,10 +14,9 @@ const papers = {
 
 // Picks each machine's first few spots, with all of them in reach, and opens the sheets.
 async function pick(tab, spotsPerMachine) {
-  await run(tab, () => document.querySelector("nav a:first-child").click());
+  await press(tab, "Catalog");
   await waitFor(tab, ".spot-card");
-  await run(tab, () => [...document.getElementsByName("access")].at(-1).click());
-  await waitFor(tab, "main:not(:has(.ruled-out))");
+  await lockOutEverything(tab);
   const pressPicks = (most) => {
     const cards = document.querySelectorAll(".spot-card");
     const byMachine = Map.groupBy(cards, (card) => card.querySelector(".eyebrow").textContent);
@@ -28,7 +28,7 @@ async function pick(tab, spotsPerMachine) {
     );
   };
   const picked = await run(tab, pressPicks, spotsPerMachine);
-  await run(tab, () => document.querySelector("nav a:last-child").click());
+  await press(tab, "Sheets");
   await waitFor(tab, ".teardown");
   return picked.map((ids) => ids.sort());
 }
@@ -64,12 +64,12 @@ async function printSheets(tab) {
 // On paper this small, every screen runs on over several pages.
 async function printEachScreen(tab) {
   const screens = [
-    ["nav a:last-child", ".teardown"],
-    ["nav a:first-child", ".spot-card"],
-    [".spot-card a", ".entry"],
+    ["Sheets", ".teardown"],
+    ["Catalog", ".spot-card"],
+    ["Behind the blade guard", ".entry"],
   ];
   for (const [link, screen] of screens) {
-    await run(tab, (it) => document.querySelector(it).click(), link);
+    await press(tab, link);
     await waitFor(tab, screen);
     const pages = await print(tab, { paperWidth: 8.27, paperHeight: 4 });
     const unmarked = pages.filter((page) => !/illustrative/i.test(page.text));

@@ -2,11 +2,10 @@
 // Prints while the drawings move, and checks that the printout is the one that she'd get later.
 import assert from "node:assert/strict";
 import { setTimeout as sleep } from "node:timers/promises";
-import { click, load, run, waitFor, waitUntilStill, withSite } from "./chromium.mjs";
+import { load, run, textsOf, waitFor, waitUntilStill, withSite } from "./chromium.mjs";
+import { press } from "./controls.mjs";
 import { makeLunchAudit } from "./lunch.mjs";
 import { printout } from "./pdf.mjs";
-
-const ringGuard = "slicer-ring";
 
 function moveSlider(tab, value) {
   const move = (to) => {
@@ -23,17 +22,16 @@ async function printNowAndLater(tab, drawing) {
   const now = await printout(tab);
   await waitUntilStill(tab);
   assert.equal(now, await printout(tab));
-  const numbers = (it) => [...document.querySelectorAll(it)].map((text) => text.textContent);
-  return (await run(tab, numbers, `${drawing} .balloon`)).join(" ");
+  return (await textsOf(tab, `${drawing} .balloon`)).join(" ");
 }
 
 async function printSheetsAndRingGuard(tab) {
   await load(tab, "?");
-  await click(tab, "nav a:last-child");
+  await press(tab, "Sheets");
   assert.equal(await printNowAndLater(tab, "[aria-label='Ice machine, exploded']"), "1 2");
 
   await load(tab, "?");
-  await click(tab, `a[href$=${ringGuard}]`);
+  await press(tab, "Inside the ring guard");
   assert.equal(await printNowAndLater(tab, "dialog .figure"), "1 2 3 4 5");
   await moveSlider(tab, 2);
   assert.equal(await printNowAndLater(tab, "dialog .figure"), "1 2");
@@ -41,24 +39,18 @@ async function printSheetsAndRingGuard(tab) {
 
 // Every kind of press that changes a drawing or opens something. Each follows on from the last.
 const presses = {
-  "?": [
-    ".lineup .facet:nth-child(3) input",
-    ".facet:nth-of-type(3) [name=access]",
-    "aside [type=checkbox]",
-    ".facet:nth-of-type(1) [name=access]",
-    ".drawer-button",
-  ],
+  "?": ["Ice machine", "Locked out", "Screwdriver", "In service", "Bag and filters"],
   "?screen=sheets": [
-    "a[href*=ice-baffle]",
-    "dialog [role=switch]",
-    "dialog [role=switch]",
-    "[aria-label='Zoom in']",
-    "[aria-label='Zoom out']",
-    "dialog summary",
-    "[aria-label=Close]",
-    "[aria-label='Soiled: Behind the bin baffle']",
-    "[aria-label='Drop Behind the bin baffle']",
-    "nav a:first-child",
+    "Behind the bin baffle",
+    "Whole machine",
+    "Whole machine",
+    "Zoom in",
+    "Zoom out",
+    "All 8 parts",
+    "Close",
+    "Soiled: Behind the bin baffle",
+    "Drop Behind the bin baffle",
+    "Catalog",
   ],
 };
 
@@ -68,7 +60,7 @@ async function printAfterEveryPress(tab) {
     await load(tab, address);
     await waitUntilStill(tab);
     for (const control of controls) {
-      await click(tab, control);
+      await press(tab, control);
       await sleep(50);
       const now = await printout(tab);
       await waitUntilStill(tab);

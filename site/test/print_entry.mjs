@@ -1,7 +1,7 @@
 #!/usr/bin/env node
 // Prints two entries, each of which has to come out as it would with no buttons, at once or later.
 import assert from "node:assert/strict";
-import { load, run, waitFor, waitUntilStill, withSite } from "./chromium.mjs";
+import { load, run, textsOf, waitFor, waitUntilStill, withSite } from "./chromium.mjs";
 import { a4, printout, readPages } from "./pdf.mjs";
 
 async function printEntry(tab, spot, numbers) {
@@ -11,8 +11,7 @@ async function printEntry(tab, spot, numbers) {
   await waitUntilStill(tab);
   assert.equal(await printout(tab, a4), atOnce);
   assert.equal(readPages((await tab("Page.printToPDF", a4)).data).length, 1);
-  const texts = (it) => [...document.querySelectorAll(it)].map((found) => found.textContent);
-  assert.deepEqual(await run(tab, texts, ".entry .balloon"), numbers);
+  assert.deepEqual(await textsOf(tab, ".entry .balloon"), numbers);
 
   await run(tab, () => document.querySelectorAll("button").forEach((button) => button.remove()));
   assert.equal(await printout(tab, a4), atOnce, `${spot} is printed with buttons`);

@@ -2,7 +2,8 @@
 // Reads the colors of keys and swatches from the PDF. A page test can't, since a browser leaves
 // backgrounds out only when it really prints.
 import assert from "node:assert/strict";
-import { click, load, run, waitFor, waitUntilStill, withSite } from "./chromium.mjs";
+import { load, run, waitFor, waitUntilStill, withSite } from "./chromium.mjs";
+import { press } from "./controls.mjs";
 import { makeLunchAudit } from "./lunch.mjs";
 import { a4, readPages } from "./pdf.mjs";
 import { insideA4Margins, useSize } from "./sizes.mjs";
@@ -31,7 +32,7 @@ async function checkColor(tab, key, drawn, color) {
 }
 
 async function printIceMachineAndCup(tab) {
-  await click(tab, ".lineup .facet:nth-child(3) input");
+  await press(tab, "Ice machine");
   await waitFor(tab, ".overview");
   await waitUntilStill(tab);
   await checkColor(tab, ".key.off", ".overview .piece.lit", "rgb(255, 228, 136)");
@@ -108,16 +109,16 @@ async function checkEachScreen(tab) {
   await load(tab, "?");
   await makeLunchAudit(tab);
   await checkEveryPatch(tab, "the sheets");
-  await click(tab, ".teardown a");
+  await press(tab, "Along the bin door's hinge");
   await checkEveryPatch(tab, "an entry");
   await load(tab, "?");
-  await click(tab, ".lineup .facet:nth-child(3) input");
+  await press(tab, "Ice machine");
   await checkEveryPatch(tab, "a machine");
 
   // The drawer has a swatch for every soil, and all 49 cards are printed with it.
   await load(tab, "?");
-  await click(tab, ".facet:nth-of-type(3) [name=access]");
-  await click(tab, ".drawer-button");
+  await press(tab, "Locked out");
+  await press(tab, "Bag and filters");
   await checkEveryPatch(tab, "the drawer");
 }
 

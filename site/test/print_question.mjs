@@ -3,6 +3,7 @@
 import assert from "node:assert/strict";
 import { setTimeout as sleep } from "node:timers/promises";
 import { click, load, run, waitFor, waitUntilStill, withSite } from "./chromium.mjs";
+import { press } from "./controls.mjs";
 import { makeLunchAudit } from "./lunch.mjs";
 import { printout } from "./pdf.mjs";
 
@@ -23,15 +24,15 @@ async function printAndCancel(tab) {
 
 async function printLunchQuestions(tab) {
   const askers = [
-    ["?screen=sheets", ".toolbar button:nth-of-type(1)"],
-    ["?screen=sheets", ".toolbar button:nth-of-type(2)"],
-    ["?screen=sheets", "[aria-label='Drop Behind the bin baffle']"],
-    ["?screen=sheets&spot=ice-baffle", "dialog .pick"],
+    ["?screen=sheets", "Follow-up audit"],
+    ["?screen=sheets", "New audit"],
+    ["?screen=sheets", "Drop Behind the bin baffle"],
+    ["?screen=sheets&spot=ice-baffle", "Pick Behind the bin baffle"],
   ];
   for (const [address, button] of askers) {
     console.log(`Printing ${address} after ${button}`);
     await load(tab, address);
-    await click(tab, button);
+    await press(tab, button);
     await waitFor(tab, question);
     await printAndCancel(tab);
     const count = (selector) => document.querySelectorAll(selector).length;

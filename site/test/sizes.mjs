@@ -3,12 +3,9 @@ import assert from "node:assert/strict";
 import { run } from "./chromium.mjs";
 
 // Each is a width, a height and the size of the browser's text.
-export const phones = [
-  [320, 568, 16],
-  [360, 800, 20],
-  [360, 800, 24],
-  [390, 844, 24],
-];
+export const narrowestPhone = [320, 568, 16];
+export const largestText = [360, 800, 24];
+export const phones = [narrowestPhone, [360, 800, 20], largestText, [390, 844, 24]];
 
 const widths = [360, 375, 390, 412, 440, 480, 540, 600, 720, 850, 1000, 1260];
 export const allSizes = [

@@ -1,7 +1,8 @@
 #!/usr/bin/env node
 // Checks that nothing lies over an entry's drawing. A page test can't set the text's size.
 import assert from "node:assert/strict";
-import { click, run, waitFor, withSite } from "./chromium.mjs";
+import { run, waitFor, withSite } from "./chromium.mjs";
+import { listedSpots, lockOutEverything } from "./controls.mjs";
 import { allSizes, insideA4Margins, phones, useSize } from "./sizes.mjs";
 
 const screens = [
@@ -15,7 +16,8 @@ const phoneOnItsSide = [844, 390, 16];
 // This runs in the page. It tries each place of the slider, with "Whole machine" off and then on.
 async function findFaults() {
   const entry = document.querySelector(".entry");
-  const [slider, wholeMachine] = entry.querySelectorAll("figure input");
+  const slider = entry.querySelector("[type=range]");
+  const wholeMachine = entry.querySelector("[role=switch]");
   const faults = new Set();
   const nameOf = (it) => it.ariaLabel ?? it.localName;
   const overlap = (a, b) =>
@@ -53,26 +55,13 @@ async function findFaults() {
 }
 
 // Goes to an entry as Back would, over the empty sheets, which is far quicker than loading it.
-async function openEntry(tab, { spot, title }) {
+async function openEntry(tab, { id, title }) {
   const go = (address) => {
     history.replaceState(null, "", address);
     dispatchEvent(new PopStateEvent("popstate"));
   };
-  await run(tab, go, `?screen=sheets&spot=${spot}`);
+  await run(tab, go, `?screen=sheets&spot=${id}`);
   await waitFor(tab, `.entry[aria-label="${title}"]`);
-}
-
-async function listEntries(tab) {
-  await click(tab, ".facet:nth-of-type(3) [name=access]");
-  await waitFor(tab, "main:not(:has(.ruled-out))");
-  const read = () =>
-    [...document.querySelectorAll(".cover")].map((link) => ({
-      spot: new URL(link).searchParams.get("spot"),
-      title: link.textContent,
-    }));
-  const entries = await run(tab, read);
-  assert.equal(entries.length, 49);
-  return entries;
 }
 
 async function checkEntries(tab, entries, sizes, media) {
@@ -83,7 +72,7 @@ async function checkEntries(tab, entries, sizes, media) {
       await openEntry(tab, entry);
       const faults = await run(tab, findFaults);
       if (faults.length === 0) continue;
-      console.log(`${entry.spot} in ${media} at ${size}: ${faults.join(", ")}`);
+      console.log(`${entry.id} in ${media} at ${size}: ${faults.join(", ")}`);
       process.exitCode = 1;
     }
   }
@@ -92,8 +81,10 @@ async function checkEntries(tab, entries, sizes, media) {
 
 await withSite((visit) =>
   visit(async (tab) => {
-    const entries = await listEntries(tab);
-    const cup = entries.find((entry) => entry.spot === "hood-cup");
+    await lockOutEverything(tab);
+    const entries = await listedSpots(tab);
+    assert.equal(entries.length, 49);
+    const cup = entries.find((entry) => entry.id === "hood-cup");
     await checkEntries(tab, entries, screens, "screen");
     await checkEntries(tab, [cup], [...phones, ...allSizes, phoneOnItsSide], "screen");
     await checkEntries(tab, entries, [insideA4Margins], "print");
