@@ -81,6 +81,12 @@ export function textsOf(tab, selector) {
   return run(tab, read, selector);
 }
 
+export function boxesOf(tab, selector) {
+  const measure = (it) =>
+    [...document.querySelectorAll(it)].map((found) => found.getBoundingClientRect().toJSON());
+  return run(tab, measure, selector);
+}
+
 export async function click(tab, selector) {
   await waitFor(tab, selector);
   await run(tab, (it) => document.querySelector(it).click(), selector);
@@ -103,6 +109,21 @@ export async function load(tab, address) {
   const url = new URL(address, await run(tab, () => location.href));
   await tab("Page.navigate", { url });
   await waitFor(tab, "nav");
+}
+
+// Whatever is left out goes back to the browser's own choice.
+export function useMedia(tab, { media = "", scheme = "", forcedColors = "" }) {
+  const features = [
+    { name: "prefers-color-scheme", value: scheme },
+    { name: "forced-colors", value: forcedColors },
+  ];
+  return tab("Emulation.setEmulatedMedia", { media, features });
+}
+
+// Fails the script, but lets it go on to find any other faults.
+export function reportFault(fault) {
+  console.log(fault);
+  process.exitCode = 1;
 }
 
 // Opens the page in a new Chromium, takes the steps, and then ends that Chromium with the signal.
@@ -143,4 +164,9 @@ export async function withSite(script) {
     server.close();
     rmSync(profile, { recursive: true, force: true, maxRetries: 10 });
   }
+}
+
+// Takes the steps in a tab that's on its first visit.
+export function withTab(steps) {
+  return withSite((visit) => visit(steps));
 }

@@ -1,23 +1,11 @@
 #!/usr/bin/env node
 // Looks at the page's pixels with forced colors on, which a page test can't turn on.
 import assert from "node:assert/strict";
-import { load, run, textsOf, waitUntilStill, withSite } from "./chromium.mjs";
+import { boxesOf, load, run, textsOf, useMedia, waitUntilStill, withTab } from "./chromium.mjs";
 import { press } from "./controls.mjs";
 import { makeLunchAudit } from "./lunch.mjs";
-
-function useColors(tab, scheme, forced) {
-  const features = [
-    { name: "prefers-color-scheme", value: scheme },
-    { name: "forced-colors", value: forced },
-  ];
-  return tab("Emulation.setEmulatedMedia", { features });
-}
-
-function boxesOf(tab, selector) {
-  const find = (it) =>
-    [...document.querySelectorAll(it)].map((box) => box.getBoundingClientRect().toJSON());
-  return run(tab, find, selector);
-}
+import { findPatches } from "./patches.mjs";
+import { tallDesktop, useSize } from "./sizes.mjs";
 
 async function picture(tab, { x, y, width, height }) {
   const clip = { x: Math.round(x), y: Math.round(y), width, height, scale: 1 };
@@ -74,18 +62,14 @@ async function findUnseenChoices(tab) {
   return unseen;
 }
 
-// A patch of color with at most a letter on it is a key to a drawing, so it has to keep its color.
+// A key or a swatch has to keep its color, since the drawing does.
 async function findLostPatches(tab, scheme) {
-  const patches = () =>
-    [...document.querySelectorAll("main span")]
-      .filter((span) => span.textContent.length <= 1)
-      .map((span) => `${span.className} ${getComputedStyle(span).backgroundColor}`)
-      .filter((patch) => !/rgba.*, 0\)$/.test(patch));
-  await useColors(tab, scheme, "none");
-  const usual = await run(tab, patches);
-  assert(usual.length > 0);
-  await useColors(tab, scheme, "active");
-  const forced = await run(tab, patches);
+  const patchesWith = async (forcedColors) => {
+    await useMedia(tab, { scheme, forcedColors });
+    return (await findPatches(tab)).map((patch) => `${patch.kind} ${patch.color}`);
+  };
+  const usual = await patchesWith("none");
+  const forced = await patchesWith("active");
   return [...new Set(usual)].filter((patch) => !forced.includes(patch));
 }
 
@@ -99,17 +83,14 @@ async function checkEveryChoiceAndKey(tab, scheme) {
   assert.deepEqual([...lost, ...(await findUnseenChoices(tab))], []);
 }
 
-await withSite((visit) =>
-  visit(async (tab) => {
-    const screen = { width: 1280, height: 1800, deviceScaleFactor: 1, mobile: false };
-    await tab("Emulation.setDeviceMetricsOverride", screen);
-    await makeLunchAudit(tab);
-    for (const scheme of ["light", "dark"]) {
-      await useColors(tab, scheme, "active");
-      await checkEveryChoiceAndKey(tab, scheme);
-      await load(tab, "?");
-      await press(tab, "In service");
-      await checkIceMachine(tab);
-    }
-  }),
-);
+await withTab(async (tab) => {
+  await useSize(tab, tallDesktop, { mobile: false });
+  await makeLunchAudit(tab);
+  for (const scheme of ["light", "dark"]) {
+    await useMedia(tab, { scheme, forcedColors: "active" });
+    await checkEveryChoiceAndKey(tab, scheme);
+    await load(tab, "?");
+    await press(tab, "In service");
+    await checkIceMachine(tab);
+  }
+});

@@ -1,4 +1,4 @@
-// Reads and compares the PDFs that Chromium makes, for the scripts in this folder.
+// Prints the page to PDF and reads that back, for the scripts in this folder.
 import { createHash } from "node:crypto";
 import { inflateSync } from "node:zlib";
 
@@ -46,9 +46,14 @@ function fillsOf(page, follow) {
   return fills;
 }
 
-// Each page's text, its fills, and the addresses of its links.
-export function readPages(base64) {
-  const pdf = Buffer.from(base64, "base64").toString("latin1");
+async function print(tab, options) {
+  const { data } = await tab("Page.printToPDF", options);
+  return Buffer.from(data, "base64").toString("latin1");
+}
+
+// Prints the page, and returns each page's text, its fills, and the addresses of its links.
+export async function printPages(tab, paper) {
+  const pdf = await print(tab, paper);
   const found = pdf.matchAll(/^(\d+) 0 obj$(.*?)^endobj$/gms);
   const objects = new Map([...found].map(([, number, body]) => [number, body]));
   const follow = (object, name) => objects.get(object.match(`/${name} (\\d+) 0 R`)[1]);
@@ -66,7 +71,7 @@ export function readPages(base64) {
 // Prints the page, and returns a hash that's the same only if every stroke and letter is. Comparing
 // the text wouldn't do, since a PDF has it even where it's covered or too faint to see.
 export async function printout(tab, paper) {
-  const { data } = await tab("Page.printToPDF", { ...paper, generateTaggedPDF: false });
-  const undated = Buffer.from(data, "base64").toString("latin1").replace(/Date \(D:.*?\)/g, "");
+  const pdf = await print(tab, { ...paper, generateTaggedPDF: false });
+  const undated = pdf.replace(/Date \(D:.*?\)/g, "");
   return createHash("sha256").update(undated).digest("hex");
 }

@@ -1,10 +1,10 @@
 #!/usr/bin/env node
 // Checks that the page fits a phone, with larger text too. A page test can't set the text's size.
 import assert from "node:assert/strict";
-import { click, load, run, textsOf, waitFor, withSite } from "./chromium.mjs";
+import { boxesOf, click, load, reportFault, run, textsOf, waitFor, withTab } from "./chromium.mjs";
 import { listedSpots, lockOutEverything, press } from "./controls.mjs";
 import { makeLunchAudit } from "./lunch.mjs";
-import { allSizes, largestText, narrowestPhone, phones, useSize } from "./sizes.mjs";
+import { allSizes, largestText, narrowestPhone, phones, useSize, usualPhone } from "./sizes.mjs";
 
 // This runs in the page.
 function findMisfits(width) {
@@ -48,8 +48,7 @@ async function checkFit(tab, screen, sizes) {
   for (const size of sizes) {
     await useSize(tab, size);
     for (const misfit of await run(tab, findMisfits, size[0])) {
-      console.log(`${screen} at ${size}: ${misfit}`);
-      process.exitCode = 1;
+      reportFault(`${screen} at ${size}: ${misfit}`);
     }
   }
 }
@@ -110,23 +109,19 @@ async function pickEverySpot(tab) {
 // The bar is at its tallest with all the spots picked.
 async function checkFourCards(tab) {
   await load(tab, "?");
-  await useSize(tab, [390, 844, 16]);
-  const boxes = (it) =>
-    [...document.querySelectorAll(it)].map((box) => box.getBoundingClientRect().toJSON());
-  const [bar, ...cards] = await run(tab, boxes, ".masthead, .spot-card");
+  await useSize(tab, usualPhone);
+  const [bar, ...cards] = await boxesOf(tab, ".masthead, .spot-card");
   assert.equal(cards.length, 49);
   for (let at = 3; at < 49; at++) assert(cards[at].bottom - cards[at - 3].top <= 844 - bar.height);
 }
 
-await withSite((visit) =>
-  visit(async (tab) => {
-    await tab("Emulation.setTouchEmulationEnabled", { enabled: true });
-    await makeLunchAudit(tab);
-    await checkEachScreen(tab);
-    await checkWhatOpens(tab);
-    await pickEverySpot(tab);
-    await checkEachScreen(tab);
-    await checkFourCards(tab);
-    await checkEveryEntry(tab);
-  }),
-);
+await withTab(async (tab) => {
+  await tab("Emulation.setTouchEmulationEnabled", { enabled: true });
+  await makeLunchAudit(tab);
+  await checkEachScreen(tab);
+  await checkWhatOpens(tab);
+  await pickEverySpot(tab);
+  await checkEachScreen(tab);
+  await checkFourCards(tab);
+  await checkEveryEntry(tab);
+});

@@ -3,9 +3,9 @@
 // that every page is marked as illustrative. A page test can't, since it gets the print styles but
 // is never split into sheets of paper.
 import assert from "node:assert/strict";
-import { run, waitFor, withSite } from "./chromium.mjs";
+import { run, waitFor, withTab } from "./chromium.mjs";
 import { lockOutEverything, press } from "./controls.mjs";
-import { a4, readPages } from "./pdf.mjs";
+import { a4, printPages } from "./pdf.mjs";
 
 const papers = {
   A4: a4,
@@ -33,10 +33,6 @@ async function pick(tab, spotsPerMachine) {
   return picked.map((ids) => ids.sort());
 }
 
-async function print(tab, paper) {
-  return readPages((await tab("Page.printToPDF", paper)).data);
-}
-
 // Each spot's title is a link to its entry.
 function spotsOn(page) {
   return [...new Set(page.links.map((link) => new URL(link).searchParams.get("spot")))].sort();
@@ -54,7 +50,7 @@ async function printSheets(tab) {
     assert.equal(picked.flat().length, spotsPerMachine === 1 ? 8 : 49);
     for (const [name, paper] of Object.entries(papers)) {
       console.log(`Printing ${picked.flat().length} picks on ${name}`);
-      const pages = await print(tab, paper);
+      const pages = await printPages(tab, paper);
       assert.deepEqual(pages.map(spotsOn), picked);
       assert.deepEqual(pages.map(countRisks), picked.map((ids) => ids.length));
     }
@@ -71,7 +67,7 @@ async function printEachScreen(tab) {
   for (const [link, screen] of screens) {
     await press(tab, link);
     await waitFor(tab, screen);
-    const pages = await print(tab, { paperWidth: 8.27, paperHeight: 4 });
+    const pages = await printPages(tab, { paperWidth: 8.27, paperHeight: 4 });
     const unmarked = pages.filter((page) => !/illustrative/i.test(page.text));
     console.log(`Printing ${screen}: ${unmarked.length} of ${pages.length} pages are unmarked`);
     assert(pages.length > 1);
@@ -79,9 +75,7 @@ async function printEachScreen(tab) {
   }
 }
 
-await withSite((visit) =>
-  visit(async (tab) => {
-    await printSheets(tab);
-    await printEachScreen(tab);
-  }),
-);
+await withTab(async (tab) => {
+  await printSheets(tab);
+  await printEachScreen(tab);
+});

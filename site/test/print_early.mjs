@@ -2,7 +2,7 @@
 // Prints while the drawings move, and checks that the printout is the one that she'd get later.
 import assert from "node:assert/strict";
 import { setTimeout as sleep } from "node:timers/promises";
-import { load, run, textsOf, waitFor, waitUntilStill, withSite } from "./chromium.mjs";
+import { load, run, textsOf, waitFor, waitUntilStill, withTab } from "./chromium.mjs";
 import { press } from "./controls.mjs";
 import { makeLunchAudit } from "./lunch.mjs";
 import { printout } from "./pdf.mjs";
@@ -70,10 +70,8 @@ async function printAfterEveryPress(tab) {
   assert.deepEqual(differing, []);
 }
 
-await withSite((visit) =>
-  visit(async (tab) => {
-    await makeLunchAudit(tab);
-    await printSheetsAndRingGuard(tab);
-    await printAfterEveryPress(tab);
-  }),
-);
+await withTab(async (tab) => {
+  await makeLunchAudit(tab);
+  await printSheetsAndRingGuard(tab);
+  await printAfterEveryPress(tab);
+});

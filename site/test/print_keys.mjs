@@ -2,14 +2,15 @@
 // Reads the colors of keys and swatches from the PDF. A page test can't, since a browser leaves
 // backgrounds out only when it really prints.
 import assert from "node:assert/strict";
-import { load, run, waitFor, waitUntilStill, withSite } from "./chromium.mjs";
+import { load, reportFault, run, useMedia, waitFor, waitUntilStill, withTab } from "./chromium.mjs";
 import { press } from "./controls.mjs";
 import { makeLunchAudit } from "./lunch.mjs";
-import { a4, readPages } from "./pdf.mjs";
+import { findPatches, shownPatch } from "./patches.mjs";
+import { a4, printPages } from "./pdf.mjs";
 import { insideA4Margins, useSize } from "./sizes.mjs";
 
 async function printFills(tab, paper) {
-  return readPages((await tab("Page.printToPDF", paper)).data).flatMap((page) => page.fills);
+  return (await printPages(tab, paper)).flatMap((page) => page.fills);
 }
 
 // What these elements put on paper, which is the fills that go when they're hidden.
@@ -52,40 +53,24 @@ async function printIceMachineAndCup(tab) {
   await checkColor(tab, ".entry .swatch", ".entry .pin", "rgb(108, 60, 181)");
 }
 
-// This runs in the page. A patch of color with at most a letter on it stands for something that's
-// drawn, which is the pin of its soil, or else a tinted part. Each one that shows is marked.
-function findPatches() {
-  function colorOfDrawn(patch) {
+// This runs in the page. Each patch stands for the pin of its soil, or else for a tinted part.
+function colorsOfDrawn(selector) {
+  return [...document.querySelectorAll(selector)].map((patch) => {
     const soil = patch.closest("[data-soil]")?.dataset.soil;
     if (soil) return getComputedStyle(document.querySelector(`.pin[data-soil=${soil}] path`)).fill;
     const part = document.querySelector(patch.matches(".off") ? ".piece.lit" : ".piece.stuck");
     part.style.color = "var(--metal)";
     return getComputedStyle(part).color;
-  }
-
-  const patches = [];
-  for (const span of document.querySelectorAll("span")) {
-    const color = getComputedStyle(span).backgroundColor;
-    const isClear = color === "rgba(0, 0, 0, 0)";
-    const isPatch = span.checkVisibility() && span.textContent.length <= 1 && !isClear;
-    span.toggleAttribute("data-patch", isPatch);
-    if (isPatch) patches.push({ color, drawn: colorOfDrawn(span) });
-  }
-  return patches;
-}
-
-function useMedia(tab, media, scheme) {
-  const features = [{ name: "prefers-color-scheme", value: scheme }];
-  return tab("Emulation.setEmulatedMedia", { media, features });
+  });
 }
 
 // Checks that each patch is styled in the color of what it stands for, and returns those colors.
 async function matchPatches(tab, media, scheme) {
-  await useMedia(tab, media, scheme);
-  const patches = await run(tab, findPatches);
-  assert(patches.length > 0);
-  assert.deepEqual(patches.filter((patch) => patch.color !== patch.drawn), []);
-  return patches.map((patch) => patch.drawn).sort();
+  await useMedia(tab, { media, scheme });
+  const patches = (await findPatches(tab)).filter((patch) => patch.isShown);
+  const drawn = await run(tab, colorsOfDrawn, shownPatch);
+  assert.deepEqual(patches.map((patch) => patch.color), drawn);
+  return drawn.sort();
 }
 
 // A printout is light, even from a dark screen.
@@ -94,13 +79,12 @@ async function checkEveryPatch(tab, screen) {
   await matchPatches(tab, "screen", "light");
   await matchPatches(tab, "screen", "dark");
   const drawn = await matchPatches(tab, "print", "light");
-  await useMedia(tab, "", "dark");
+  await useMedia(tab, { scheme: "dark" });
   for (const printBackground of [false, true]) {
-    const printed = await printedColors(tab, "[data-patch]", { ...a4, printBackground });
+    const printed = await printedColors(tab, shownPatch, { ...a4, printBackground });
     if (printed.join() === drawn.join()) continue;
     const fault = `${drawn.length} patches are printed in ${[...new Set(printed)].join(" and ")}`;
-    console.log(`${screen}, with backgrounds ${printBackground ? "on" : "off"}: ${fault}`);
-    process.exitCode = 1;
+    reportFault(`${screen}, with backgrounds ${printBackground ? "on" : "off"}: ${fault}`);
   }
 }
 
@@ -122,9 +106,7 @@ async function checkEachScreen(tab) {
   await checkEveryPatch(tab, "the drawer");
 }
 
-await withSite((visit) =>
-  visit(async (tab) => {
-    await printIceMachineAndCup(tab);
-    await checkEachScreen(tab);
-  }),
-);
+await withTab(async (tab) => {
+  await printIceMachineAndCup(tab);
+  await checkEachScreen(tab);
+});

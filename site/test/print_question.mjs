@@ -2,10 +2,11 @@
 // Prints with a question open, and checks that the printout is the one that she'd get without it.
 import assert from "node:assert/strict";
 import { setTimeout as sleep } from "node:timers/promises";
-import { click, load, run, waitFor, waitUntilStill, withSite } from "./chromium.mjs";
+import { click, load, run, waitFor, waitUntilStill, withTab } from "./chromium.mjs";
 import { press } from "./controls.mjs";
 import { makeLunchAudit } from "./lunch.mjs";
 import { printout } from "./pdf.mjs";
+import { useSize, usualPhone } from "./sizes.mjs";
 
 const question = "[role=alertdialog]";
 
@@ -72,13 +73,10 @@ async function printEveryQuestion(tab) {
   assert(questions >= 5);
 }
 
-await withSite((visit) =>
-  visit(async (tab) => {
-    await makeLunchAudit(tab);
-    await printLunchQuestions(tab);
+await withTab(async (tab) => {
+  await makeLunchAudit(tab);
+  await printLunchQuestions(tab);
 
-    const phone = { width: 390, height: 844, deviceScaleFactor: 1, mobile: true };
-    await tab("Emulation.setDeviceMetricsOverride", phone);
-    await printEveryQuestion(tab);
-  }),
-);
+  await useSize(tab, usualPhone);
+  await printEveryQuestion(tab);
+});

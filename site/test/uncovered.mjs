@@ -1,17 +1,14 @@
 #!/usr/bin/env node
 // Checks that nothing lies over an entry's drawing. A page test can't set the text's size.
 import assert from "node:assert/strict";
-import { run, waitFor, withSite } from "./chromium.mjs";
+import { reportFault, run, useMedia, waitFor, withTab } from "./chromium.mjs";
 import { listedSpots, lockOutEverything } from "./controls.mjs";
-import { allSizes, insideA4Margins, phones, useSize } from "./sizes.mjs";
+import {
+  allSizes, desktop, insideA4Margins, largestText, narrowestPhone, phoneOnItsSide, phones, useSize,
+  usualPhone,
+} from "./sizes.mjs";
 
-const screens = [
-  [320, 568, 16],
-  [390, 844, 16],
-  [360, 800, 24],
-  [1280, 800, 16],
-];
-const phoneOnItsSide = [844, 390, 16];
+const screens = [narrowestPhone, usualPhone, largestText, desktop];
 
 // This runs in the page. It tries each place of the slider, with "Whole machine" off and then on.
 async function findFaults() {
@@ -65,28 +62,25 @@ async function openEntry(tab, { id, title }) {
 }
 
 async function checkEntries(tab, entries, sizes, media) {
-  await tab("Emulation.setEmulatedMedia", { media });
+  await useMedia(tab, { media });
   for (const size of sizes) {
     await useSize(tab, size);
     for (const entry of entries) {
       await openEntry(tab, entry);
       const faults = await run(tab, findFaults);
       if (faults.length === 0) continue;
-      console.log(`${entry.id} in ${media} at ${size}: ${faults.join(", ")}`);
-      process.exitCode = 1;
+      reportFault(`${entry.id} in ${media} at ${size}: ${faults.join(", ")}`);
     }
   }
-  await tab("Emulation.setEmulatedMedia", { media: "" });
+  await useMedia(tab, {});
 }
 
-await withSite((visit) =>
-  visit(async (tab) => {
-    await lockOutEverything(tab);
-    const entries = await listedSpots(tab);
-    assert.equal(entries.length, 49);
-    const cup = entries.find((entry) => entry.id === "hood-cup");
-    await checkEntries(tab, entries, screens, "screen");
-    await checkEntries(tab, [cup], [...phones, ...allSizes, phoneOnItsSide], "screen");
-    await checkEntries(tab, entries, [insideA4Margins], "print");
-  }),
-);
+await withTab(async (tab) => {
+  await lockOutEverything(tab);
+  const entries = await listedSpots(tab);
+  assert.equal(entries.length, 49);
+  const cup = entries.find((entry) => entry.id === "hood-cup");
+  await checkEntries(tab, entries, screens, "screen");
+  await checkEntries(tab, [cup], [...phones, ...allSizes, phoneOnItsSide], "screen");
+  await checkEntries(tab, entries, [insideA4Margins], "print");
+});
