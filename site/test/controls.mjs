@@ -37,3 +37,10 @@ export function listedSpots(tab) {
     }));
   return run(tab, read);
 }
+
+export async function pickEverySpot(tab) {
+  await lockOutEverything(tab);
+  await run(tab, () => {
+    for (const button of document.querySelectorAll(".pick[aria-pressed=false]")) button.click();
+  });
+}
