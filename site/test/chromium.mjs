@@ -49,9 +49,13 @@ async function openTab(chromium) {
       chromium.stdio[3].write(JSON.stringify({ id, method, params, sessionId }) + "\0");
     });
 
-  const { targetId } = await send("Target.createTarget", { url: "about:blank" });
-  const { sessionId } = await send("Target.attachToTarget", { targetId, flatten: true });
-  return (method, params) => send(method, params, sessionId);
+  // A tab is a function that sends it a message. Its `attach` gives another of the same browser's.
+  async function attach({ targetId }) {
+    const { sessionId } = await send("Target.attachToTarget", { targetId, flatten: true });
+    return Object.assign((method, params) => send(method, params, sessionId), { attach });
+  }
+
+  return attach(await send("Target.createTarget", { url: "about:blank" }));
 }
 
 // Runs a function in the page, and returns its answer.
