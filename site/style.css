@@ -1,6 +1,7 @@
 @import "stet/look";
 @import "./styles/figure.css";
 @import "./styles/manual.css";
+@import "./styles/print.css";
 
 @palette { color: #b5440f; gray: cool; buttons: ink }
 
@@ -26,13 +27,6 @@
 [data-soil="scale"] { --soil: light-dark(#0f7fa6, #62d0f5) }
 [data-soil="dust"] { --soil: light-dark(#687080, #b4bccb) }
 [data-soil="pests"] { --soil: light-dark(#6c3cb5, #bd9bff) }
-
-/* This keeps the keyboard's focus clear of the masthead, which may be taller on a phone. */
-:root { scroll-padding-top: 4.5rem }
-
-@media (max-width: 35rem) {
-  :root { scroll-padding-top: 6.5rem }
-}
 
 @media screen {
   :root:has(:modal) { overflow: hidden }
@@ -65,3 +59,7 @@ p { margin: 0 }
 }
 
 .lacking { color: var(--alarm); font-size: 0.85rem }
+.toolbar { display: flex; flex-wrap: wrap; align-items: center; gap: 0.5rem }
+
+/* This covers its whole label, which is drawn in its place and has to be positioned. */
+.unseen-radio { position: absolute; inset: 0; width: 100%; height: 100%; margin: 0; border-radius: 0; opacity: 0; cursor: pointer }

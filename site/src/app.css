@@ -15,6 +15,13 @@
   border-bottom: 2px solid var(--on-yellow);
 }
 
+/* This keeps the keyboard's focus clear of the masthead, which may be taller on a phone. */
+:global(:root) { scroll-padding-top: 4.5rem }
+
+@media (max-width: 35rem) {
+  :global(:root) { scroll-padding-top: 6.5rem }
+}
+
 h1 { flex: 1; font-size: clamp(1.05rem, 3.4vw, 1.75rem); line-height: 1; text-transform: uppercase }
 main { padding-block: 1.25rem 2.5rem }
 footer { padding-block: 1.25rem; color: var(--muted-foreground); font-size: 0.85rem; border-top: 1px solid var(--rule) }

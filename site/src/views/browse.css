@@ -3,7 +3,6 @@
 aside { position: sticky; top: 4.5rem; align-self: start; max-height: calc(100dvh - 5rem); overflow-y: auto; scrollbar-width: thin }
 section { display: grid; grid-template-columns: minmax(0, 1fr); gap: 1rem; align-content: start }
 
-.toolbar { display: flex; flex-wrap: wrap; align-items: center; gap: 0.5rem }
 .toolbar h2 { flex: 1 1 auto; font-size: 1.6rem; outline: none }
 .toolbar input { width: 15rem }
 .drawer-button, .kit-summary { display: none }

@@ -22,8 +22,8 @@
   border-radius: var(--radius);
 }
 
-/* The radio button is unseen, and covers its whole tile. */
-input { position: absolute; inset: 0; z-index: 1; width: 100%; height: 100%; margin: 0; border-radius: 0; opacity: 0; cursor: pointer }
+/* A press on the count or the picture has to reach the radio button too. */
+.unseen-radio { z-index: 1 }
 
 .facet:hover { border-color: var(--ink) }
 .facet:has(:checked) { background: var(--lit); border-color: var(--ink); box-shadow: 0 0 0 1px var(--ink) }

@@ -23,6 +23,7 @@ view Tile(id: Text?, name: Str, children: view()) {
   <label class="facet" class.barren={count == 0}>
     <input
       type="radio"
+      class="unseen-radio"
       name="machine"
       checked={browsing.interest.machine == id}
       on.change={browsing.choose(:machine(id))}

@@ -17,9 +17,6 @@
   border-radius: var(--radius);
 }
 
-/* The radio button is unseen, and covers its whole cell. */
-input { position: absolute; inset: 0; width: 100%; height: 100%; margin: 0; border-radius: 0; opacity: 0; cursor: pointer }
-
 .setting:hover { border-color: var(--ink) }
 .setting:has(:checked) { font-weight: 700; background: var(--lit); border: 2px solid var(--ink) }
 .setting:has(:focus-visible) { z-index: 1; outline: 2px solid var(--ring); outline-offset: 1px }

@@ -26,6 +26,7 @@ view Cell(machine: Machine, setting: Setting) {
   <label class="setting">
     <input
       type="radio"
+      class="unseen-radio"
       name="setting-{machine.id}"
       checked={audit.todays_kitchen.setting_of(machine.id) == setting}
       on.change={browsing.choose(:setting(machine.id, setting))}
