@@ -1,8 +1,39 @@
 import test_tabs { BrowserTab, css, open_tab }
-import ./helpers { open_with_access, open_with_save }
+import ./helpers { choose, open_sheets, open_with_access, open_with_save, set_machine }
 import ./saving/saved { Saved, SavedKit }
 
 with test_tabs
+
+test "the first audit in README.md runs as it's shown" {
+  set_time_limit(120s)
+  tab = open_tab("/")
+  expect tab.is_visible("13 spots within reach")
+  set_machine(tab, "Meat slicer", "Switched off")
+  expect tab.is_visible("18 spots within reach")
+  choose(tab, "Screwdriver")
+  expect tab.is_visible("16 spots within reach")
+  for name in ["Behind the blade guard", "Pick Behind the blade guard", "Close"] { tab.click(name) }
+
+  tab.click("Plan my visit")
+  tab.type("Minutes I have", "10")
+  expect tab.is_visible("Adds 3 spots: 2 high, 1 medium, 0 low. 10 min in all.")
+  tab.click("Add these picks")
+  open_sheets(tab)
+  expect tab.is_visible("2 sheets, 10 min in all")
+  tab.click("Print")
+  expect tab.texts(css(".teardown h3")) == ["Meat slicer", "Ice machine"]
+
+  tab.click("Soiled: Behind the blade guard")
+  tab.click("Clean: Under the sharpener")
+  tab.click("Copy report")
+  expect tab.copied() == """
+    Illustrative wording. Check it against what you saw.
+    Behind the blade guard (Meat slicer): Dried meat residue was found on the slicer blade behind its guard. This surface touches ready-to-eat food. Strip, clean and sanitize it before further use.
+    Between the pusher's teeth (Meat slicer): Not inspected.
+    Under the sharpener (Meat slicer): Inspected and found clean.
+    Along the bin door's hinge (Ice machine): Not inspected.
+    """
+}
 
 test "a card says what its spot takes, counting every part in the way" {
   tab = open_with_access("/", :off)
