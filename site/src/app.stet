@@ -7,6 +7,7 @@ import ./audit
 import ./browsing
 import ./rules/checklist { Checklist }
 import ./saving/earlier
+import ./saving/store
 import ./views/browse { Browse }
 import ./views/entry { EntryDialog }
 import ./views/figure { Stencils }
@@ -36,6 +37,9 @@ claim never uses Storage.set except [
   audit.start_follow_up,
   earlier.delete_audit,
 ]
+
+// An earlier version's audit goes only once there's a newer save.
+claim never uses earlier.delete_audit except [store.forget_earlier]
 
 // Invented wording never reaches the clipboard without a first line that says so.
 claim before Clipboard.write(text) {
